@@ -1,0 +1,25 @@
+# Notes
+
+## Open questions
+SPEC.md is silent on these. Each has the answer that the program gives today.
+
+- **What does a sign do when it has no file?** It has to show the causeway as closed, and not keep
+  what it last read. That's so for any day that was never forecast. The publisher also relies on it
+  in one emergency: if an unsafe table's closure notice is lost or can't be renamed, the table is
+  removed. That departs from "renames alone", but the other choice is to leave it up.
+- **Which clock do the signs show?** Days and times in the tables are UTC, and each table says so.
+  A sign that shows local time has to convert them.
+- **How high is the water between two tide heights?** As high as the higher of the two, so the
+  warden has to include every high water. If they're over an hour apart, it's unknown, and unsafe.
+- **Does a forecast add to the last one?** No, it replaces it. A table that offers a departure which
+  the new forecast doesn't cover is withdrawn, even if that time has passed.
+
+## Rules that must always hold
+1. If I set out at any time that a new table offers, the water stays below my limit until I'm across.
+2. An update is acknowledged only when no file offers a departure that the new forecast doesn't
+   allow, and a power cut afterward can't bring one back.
+3. Every unsafe table is down before anything is written, and taking it down needs no free space.
+4. No table goes up until its closure notice is ready on the disk.
+5. An old table that is still safe stays up if its replacement can't be written.
+6. A sign never reads half a file.
+7. Tables are written nearest day first, and I'm told of each one that couldn't be.
