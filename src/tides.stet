@@ -1,0 +1,108 @@
+// The warden's forecast, and what it says about the water on the causeway.
+import time
+
+pub const minutes_per_day = 24 * 60
+
+// A whole tide could pass unseen in a long gap between readings, so such a gap counts as flooded.
+const max_gap_minutes = 60
+
+// Minutes since the start of 1970 in UTC. The range is that of a date: the years 0 to 9999.
+pub type Minute = Int where -719_528 * minutes_per_day <= it < 2_932_897 * minutes_per_day
+pub type Metres = Decimal(3)
+pub type Traveller = walkers | vehicles
+
+// How long a crossing takes, and the height that the water has to stay below.
+pub data Crossing { minutes: Int, limit: Metres } where minutes > 0
+
+// The height of the tide at one time.
+pub data Reading { at: Minute, height: Metres }
+
+// A correction that's added to the tide, starting at `from` and ending just before `until`.
+pub data Surge { from: Minute, until: Minute, correction: Metres } where from < until
+
+pub type Water { pub readonly readings: List<Reading> = [], pub readonly surges: List<Surge> = [] }
+  claim every j in 0..@readings.size {
+    every i in 0..j { @readings[i].at < @readings[j].at }
+  }
+  claim every j in 0..@surges.size {
+    every i in 0..j { @surges[i].until <= @surges[j].from }
+  }
+
+pub data Forecast { walkers: Crossing, vehicles: Crossing, water: Water }
+
+pub fn Forecast.crossing(self, traveller: Traveller) -> Crossing {
+  match traveller {
+    :walkers => @walkers
+    :vehicles => @vehicles
+  }
+}
+
+pub fn Water.new() -> Water { Water {} }
+
+// Returns false, and adds nothing, unless the reading is later than all the others.
+pub fn Water.add_reading(edit self, reading: Reading) -> Bool {
+  if @readings.last() is some(latest) and reading.at <= latest.at { return false }
+  @readings.push(reading)
+  true
+}
+
+// Returns false, and adds nothing, if the surge begins before the previous one has ended.
+pub fn Water.add_surge(edit self, surge: Surge) -> Bool {
+  if @surges.last() is some(latest) and surge.from < latest.until { return false }
+  @surges.push(surge)
+  true
+}
+
+// The days that have a reading, in order.
+pub fn Water.days(self) -> List<time.Date> {
+  var numbers = @readings.map(reading => Int(reading.at).floor_div(minutes_per_day))
+  numbers.dedup()
+  numbers.map(number => time.Date.from_day_number(number))
+}
+
+// This height of tide is below the limit, once it's corrected by any surge in that minute.
+pub spec fn stays_below(water: Water, tide: Metres, minute: Int, limit: Metres) -> Bool {
+  if any surge in water.surges { surge.from <= minute < surge.until } {
+    every surge in water.surges {
+      if surge.from <= minute < surge.until { tide.units + surge.correction.units < limit.units }
+    }
+  } else {
+    tide.units < limit.units
+  }
+}
+
+// The minute lies between two readings that are at most an hour apart, and both are low enough.
+pub spec fn is_dry(water: Water, minute: Int, limit: Metres) -> Bool {
+  any i in 1..water.readings.size {
+    water.readings[i - 1].at <= minute < water.readings[i].at
+      and water.readings[i].at - water.readings[i - 1].at <= 60
+      and stays_below(water, water.readings[i - 1].height, minute, limit)
+      and stays_below(water, water.readings[i].height, minute, limit)
+  }
+}
+
+// Returns true if the water is known to be below the limit for the whole of this minute.
+pub fn Water.is_below(self, limit: Metres, minute: Int) -> Bool {
+  claim result == is_dry(self, minute, limit)
+
+  next = @readings.partition_point(reading => reading.at <= minute)
+  if next == 0 or next == @readings.size { return false }
+  before = @readings[next - 1]
+  after = @readings[next]
+  if after.at - before.at > max_gap_minutes { return false }
+
+  // The tide is a curve that bulges above a straight line near high water, so don't interpolate.
+  tide = max(before.height.units, after.height.units)
+  i128(tide) + @correction_at(minute).units < limit.units
+}
+
+fn Water.correction_at(self, minute: Int) -> Metres {
+  claim every surge in @surges {
+    if surge.from <= minute < surge.until { result == surge.correction }
+  }
+
+  claim result == 0 or any surge in @surges { surge.from <= minute < surge.until }
+
+  next = @surges.partition_point(surge => surge.until <= minute)
+  if @surges.get(next) is some(surge) and surge.from <= minute { surge.correction } else { 0 }
+}

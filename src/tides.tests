@@ -1,0 +1,55 @@
+fn water_with(readings: [(Minute, Metres)], surges: [Surge] = []) -> Water {
+  var water = Water.new()
+  for (at, height) in readings { expect water.add_reading(Reading { at, height }) }
+  for surge in surges { expect water.add_surge(surge) }
+  water
+}
+
+fn dry_minutes(water: Water, limit: Metres) -> List<Int> {
+  var dry = List<Int>()
+  for minute in -100..200 {
+    if water.is_below(limit, minute) { dry.push(minute) }
+  }
+
+  dry
+}
+
+test "between two readings the water counts as the higher one, and the limit itself is too high" {
+  water = water_with([(0, 2.0), (2, 1.0), (4, 1.999), (6, 2.5)])
+  expect dry_minutes(water, 2.0) == [2, 3]
+  expect dry_minutes(water, 2.001) == [0, 1, 2, 3]
+}
+
+test "water that isn't forecast is never dry" {
+  expect dry_minutes(Water.new(), 9.0).is_empty()
+  expect dry_minutes(water_with([(0, 1.0)]), 9.0).is_empty()
+  expect dry_minutes(water_with([(0, 1.0), (60, 1.0)]), 9.0).size == 60
+  expect dry_minutes(water_with([(0, 1.0), (61, 1.0)]), 9.0).is_empty()
+}
+
+test "a surge raises or lowers the water for just its own minutes" {
+  rise = Surge { from: 1, until: 3, correction: 0.5 }
+  fall = Surge { from: 3, until: 4, correction: -0.5 }
+  water = water_with([(0, 1.5), (6, 1.5)], [rise, fall])
+  expect dry_minutes(water, 2.0) == [0, 3, 4, 5]
+  expect dry_minutes(water, 1.5) == [3]
+}
+
+test "the largest heights don't overflow" {
+  most = Metres.units(Int.max_value())
+  water = water_with([(0, most), (6, most)], [Surge { from: 0, until: 6, correction: most }])
+  expect dry_minutes(water, most).is_empty()
+}
+
+test "readings and surges that are out of order are refused" {
+  var water = water_with([(5, 1.0)], [Surge { from: 0, until: 5, correction: 0.1 }])
+  expect not water.add_reading(Reading { at: each(4, 5), height: 1.0 })
+  expect not water.add_surge(Surge { from: 4, until: 9, correction: 0.1 })
+}
+
+test "only days with a reading are forecast" {
+  water = water_with([(-1, 1.0), (0, 1.0), (1439, 1.0), (3 * 1440, 1.0)])
+  expect water.days().map(day => "{day}") == ["1969-12-31", "1970-01-01", "1970-01-04"]
+}
+
+test "every minute has a date" (at: Minute) { expect water_with([(at, 1.0)]).days().size == 1 }
