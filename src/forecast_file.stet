@@ -1,0 +1,91 @@
+// Reads the file in which the warden gives the forecast. README.md describes its lines.
+import zone
+import ./tides { Crossing, Forecast, Metres, Minute, Traveller, Water }
+
+pub table Problem | message: Str {
+  unknown_line    | "expected walkers, vehicles, tide, surge or end"
+  crossing_form   | "expected minutes and a limit, as in: walkers minutes 90 limit 1.8"
+  tide_form       | "expected a time and a height, as in: tide 2027-01-08T06:00Z 1.25"
+  surge_form      | "expected two times and a correction, as in: surge FROM UNTIL +0.4"
+  bad_minutes     | "a crossing takes a whole number of minutes, and at least 1"
+  bad_height      | "expected metres, with at most three decimal places"
+  bad_time        | "expected a whole minute and its offset, as in 2027-01-08T06:00Z"
+  repeated        | "this crossing was already given"
+  tide_order      | "each tide height has to be later than the one before"
+  empty_surge     | "a surge has to end after it begins"
+  surge_order     | "a surge can't begin until the one before has ended"
+  lacks_crossing  | "both walkers and vehicles need a line before the end"
+  after_end       | "nothing may follow the end"
+  cut_short       | "there's no end line, so the forecast may have been cut short"
+}
+
+pub data BadLine { number: Int, problem: Problem }
+
+type Draft { crossings: Map<Traveller, Crossing>, water: Water }
+
+// A forecast that was saved on a full disk may have lost its surges, and would then look safer than
+// it is. So it only counts if it has its `end` line.
+pub fn parse(text: Str) -> Forecast {
+  var draft = Draft { crossings: Map(), water: Water.new() }, forecast: Forecast? = none
+  lines = text.lines()
+  for index, line in lines {
+    words = line.cut('#').0.words().list()
+    if words.is_empty() { continue }
+    {
+      if forecast is not none { fail Problem.after_end }
+      if words is ["end"] { forecast = draft.finish() } else { draft.add(words) }
+    } catch problem {
+      fail BadLine { number: index + 1, problem }
+    }
+  }
+
+  forecast else fail BadLine { number: lines.size + 1, problem: :cut_short }
+}
+
+fn Draft.add(edit self, words: [Str]) {
+  match words[0] {
+    "tide" => if not @water.add_reading(parse_reading(words)) { fail Problem.tide_order }
+    "surge" => if not @water.add_surge(parse_surge(words)) { fail Problem.surge_order }
+    else => {
+      traveller = Traveller.from_name(words[0]) else fail Problem.unknown_line
+      if @crossings.has(traveller) { fail Problem.repeated }
+      @crossings[traveller] = parse_crossing(words)
+    }
+  }
+}
+
+fn Draft.finish(self) -> Forecast {
+  Forecast {
+    walkers: @crossings.get(:walkers) else fail Problem.lacks_crossing,
+    vehicles: @crossings.get(:vehicles) else fail Problem.lacks_crossing,
+    water: @water,
+  }
+}
+
+fn parse_crossing(words: [Str]) -> Crossing {
+  [_, "minutes", digits, "limit", limit] = words else fail Problem.crossing_form
+  minutes = digits.to_int() else fail Problem.bad_minutes
+  if minutes < 1 { fail Problem.bad_minutes }
+  Crossing { minutes, limit: parse_metres(limit) }
+}
+
+fn parse_reading(words: [Str]) -> tides.Reading {
+  [_, at, height] = words else fail Problem.tide_form
+  tides.Reading { at: parse_minute(at), height: parse_metres(height) }
+}
+
+fn parse_surge(words: [Str]) -> tides.Surge {
+  [_, start, end, correction] = words else fail Problem.surge_form
+  (from, until) = (parse_minute(start), parse_minute(end))
+  if until <= from { fail Problem.empty_surge }
+  tides.Surge { from, until, correction: parse_metres(correction) }
+}
+
+fn parse_metres(word: Str) -> Metres { Metres.read(word) else fail Problem.bad_height }
+
+// The offset is required, since summer time that's taken for UTC would move the tide by an hour.
+fn parse_minute(word: Str) -> Minute {
+  moment = zone.parse_iso8601(word)?.moment() else fail Problem.bad_time
+  if moment.micros() % 60_000_000 != 0 { fail Problem.bad_time }
+  Minute.of(moment.seconds() / 60) else fail Problem.bad_time
+}

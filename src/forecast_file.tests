@@ -1,0 +1,72 @@
+const sample = """
+  # Issued by the warden.
+  walkers  minutes 90 limit 1.8
+  vehicles minutes 15 limit 2.05
+
+  tide 1970-01-01T06:00Z -0.125
+  tide 1970-01-01T07:30+01:00 1  # summer time
+  surge 1970-01-01T05:00Z 1970-01-01T06:10Z +0.4
+  surge 1970-01-01T06:10Z 1970-01-01T07:00:00Z -0.2
+  end
+  """
+
+test "every kind of line is read" {
+  forecast = parse(each(copy sample, sample.replace("\n", "\r\n"), "\u{feff}{sample}\n\n# bye\n"))
+  expect forecast.crossing(:walkers) == Crossing { minutes: 90, limit: 1.8 }
+  expect forecast.crossing(:vehicles) == Crossing { minutes: 15, limit: 2.05 }
+  expect forecast.water.readings
+    == [tides.Reading { at: 360, height: -0.125 }, tides.Reading { at: 390, height: 1.0 }]
+  expect forecast.water.surges == [
+    tides.Surge { from: 300, until: 370, correction: 0.4 },
+    tides.Surge { from: 370, until: 420, correction: -0.2 },
+  ]
+}
+
+test "a forecast that's cut short anywhere is refused" {
+  for size in 0..sample.size { expect parse(sample[..size]) fails BadLine { .. } }
+  expect parse(sample.trim_suffix("end")) fails BadLine { number: 9, problem: :cut_short }
+}
+
+// Puts the line just before the sample's end, and returns what's wrong with it.
+fn problem_with(line: Str) -> Problem? {
+  _ = parse(sample.replace("end", "{line}\nend")) catch bad {
+    expect bad.number == 9
+    return bad.problem
+  }
+
+  none
+}
+
+test "a wrong line is refused, with its number" {
+  expect problem_with(each("cyclists minutes 5 limit 1", "end now")) == :unknown_line
+  expect problem_with("walkers minutes 5 limit 1") == :repeated
+  expect problem_with("tide 1970-01-01T08:00Z") == :tide_form
+  expect problem_with("tide 1970-01-01T06:30Z 1") == :tide_order
+  expect problem_with("surge 1970-01-01T08:00Z 0.1") == :surge_form
+  expect problem_with("surge 1970-01-01T08:00Z 1970-01-01T08:00Z 0.1") == :empty_surge
+  expect problem_with("surge 1970-01-01T06:59Z 1970-01-01T08:00Z 0.1") == :surge_order
+  expect parse("{sample}\nend") fails BadLine { number: 10, problem: :after_end }
+}
+
+test "a height isn't rounded or guessed" {
+  height = each("1.2345", "1,5", "1.5m", "nan", "99999999999999999999")
+  expect problem_with("tide 1970-01-01T08:00Z {height}") == :bad_height
+}
+
+test "a time needs an offset, and has no seconds" {
+  at = each("1970-01-01T08:00", "1970-01-02", "1970-01-01T08:00:30Z", "1970-02-30T08:00Z")
+  expect problem_with("tide {at} 1") == :bad_time
+}
+
+test "both crossings are needed, and take some time" {
+  expect parse("walkers minutes 5 limit 1\nend") fails BadLine { problem: :lacks_crossing, .. }
+  expect parse("walkers 5 1") fails BadLine { problem: :crossing_form, .. }
+  minutes = each("0", "-5", "1.5", "99999999999999999999")
+  expect parse("walkers minutes {minutes} limit 1") fails BadLine { problem: :bad_minutes, .. }
+}
+
+test "a damaged forecast doesn't panic" (position: u16, byte: u8) {
+  var damaged = copy sample.bytes
+  damaged[Int(position) % damaged.size] = byte
+  _ = parse(damaged.utf8_lossy()) catch _ { return }
+}
