@@ -1,0 +1,84 @@
+// The files that the signs read: their names, their text, and whether one is safe to show.
+import time
+import ./tides { Forecast, Traveller, minutes_per_day }
+import ./windows { MinuteOfDay, Window }
+
+// A notice on the disk only counts if it has exactly this text. So after a change to it, the
+// notices that were prepared earlier are lost until an update has had room to write them again.
+pub const closure_notice: Str = "CAUSEWAY CLOSED\nDo not cross. No safe times are available.\n"
+
+// Each day has one file for walkers, and one for vehicles.
+pub data Slot { day: time.Date, traveller: Traveller }
+
+pub fn Slot.file_name(self) -> Text { "{@day}-{@traveller.name}.txt" }
+
+// Returns none for a name that no sign reads.
+pub fn Slot.from_file_name(name: Str) -> Slot? {
+  (day, traveller) = (try name.strip_suffix(".txt")).cut_last('-')
+  Slot { day: try time.Date.parse(day), traveller: try Traveller.from_name(try traveller) }
+}
+
+pub fn Slot.safe_windows(self, forecast: Forecast) -> List<Window> {
+  windows.safe_windows(forecast.water, forecast.crossing(@traveller), @day)
+}
+
+// The crossing's duration is left out, so that the windows are the only advice that can go stale.
+pub fn Slot.table_text(self, offered: [Window]) -> Text {
+  var text = "Causeway crossing times for {@traveller.name} on {@day} (UTC)\n"
+  for window in offered {
+    text.add("Set out {clock(window.first)} to {clock(window.last)}\n")
+  }
+
+  text + if offered.is_empty() { "Do not cross.\n" } else { "Do not set out at any other time.\n" }
+}
+
+fn clock(minute: MinuteOfDay) -> Text { "{(minute / 60).zero_pad(2)}:{(minute % 60).zero_pad(2)}" }
+
+// Returns none unless every byte is what would be written for these windows in this slot, since
+// there's no telling what a sign would make of anything else.
+pub fn Slot.read_table(self, contents: [u8]) -> List<Window>? {
+  claim if result is some(shown) { contents == @table_text(shown).bytes }
+
+  shown = (try contents.utf8()).lines().filter_map(line => read_window(line))
+  if contents == @table_text(shown).bytes { shown } else { none }
+}
+
+fn read_window(line: Str) -> Window? {
+  ["Set", "out", from, "to", to] = line.words().list() else return none
+  (first, last) = (try read_clock(from), try read_clock(to))
+  if first <= last { Window { first, last } } else { none }
+}
+
+fn read_clock(word: Str) -> MinuteOfDay? {
+  at = try time.TimeOfDay.parse(word)
+  Int(at.hour) * 60 + at.minute
+}
+
+// What a file amounts to under a new forecast. An `outdated` table is safe, but offers too little.
+pub type Standing = closed | current | outdated | unsafe
+
+// The forecast allows every departure that these windows offer.
+pub spec fn allows(forecast: Forecast, slot: Slot, shown: [Window]) -> Bool {
+  every minute in 0..minutes_per_day {
+    if windows.offers(shown, minute) {
+      windows.is_safe_departure(
+        forecast.water,
+        if slot.traveller is :walkers { forecast.walkers } else { forecast.vehicles },
+        windows.midnight(slot.day) + minute,
+      )
+    }
+  }
+}
+
+pub fn Slot.judge(self, contents: [u8], forecast: Forecast) -> Standing {
+  // **Unsafe tables.** A file passes if, and only if, it's the closure notice, or a table whose
+  // every departure allows the whole crossing.
+  claim (result is not :unsafe)
+    == (contents == closure_notice.bytes
+      or (@read_table(contents) is some(shown) and allows(forecast, self, shown)))
+
+  if contents == closure_notice.bytes { return :closed }
+  shown = @read_table(contents) else return :unsafe
+  safe = @safe_windows(forecast)
+  if windows.exceeds(shown, safe) { :unsafe } else if shown == safe { :current } else { :outdated }
+}
