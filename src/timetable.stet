@@ -18,6 +18,28 @@ pub fn Slot.from_file_name(name: Str) -> Slot? {
   Slot { day: try time.Date.parse(day), traveller: try Traveller.from_name(try traveller) }
 }
 
+// Where the slot's closure notice waits until it's needed. It's in the table's own folder, so that
+// the rename can't cross file systems, and needs no new entry in any folder.
+pub fn Slot.notice_name(self) -> Text { ".{@day}-{@traveller.name}.notice" }
+
+// Today comes first, and then the days ahead. Nobody can use a day that has passed, so those go
+// last.
+pub fn nearest_first(slots: [Slot], today: time.Date) -> List<Slot> {
+  claim is_permutation(result, slots)
+  claim every j in 0..result.size {
+    every i in 0..j {
+      if result[j].day.day_number() >= today.day_number() {
+        today.day_number() <= result[i].day.day_number() <= result[j].day.day_number()
+      }
+    }
+  }
+
+  slots.sorted_by(slot => {
+    days_ahead = Int(slot.day.day_number()) - today.day_number()
+    (days_ahead < 0, days_ahead.abs())
+  })
+}
+
 pub fn Slot.safe_windows(self, forecast: Forecast) -> List<Window> {
   windows.safe_windows(forecast.water, forecast.crossing(@traveller), @day)
 }

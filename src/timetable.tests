@@ -16,6 +16,7 @@ test "a table lists its windows, or says not to cross" {
 test "a table and its name read back" (slot: Slot, offered: List<Window>) {
   expect slot.read_table(slot.table_text(offered)) == offered
   expect Slot.from_file_name(slot.file_name()) == slot
+  expect Slot.from_file_name(slot.notice_name()) is none
 }
 
 test "other names aren't tables" {
@@ -50,4 +51,10 @@ test "a file that's damaged, added to or in the wrong slot is unsafe" {
   )
   expect slot.judge(bad, forecast) == :unsafe
   expect slot.judge([0xff], forecast) == :unsafe
+}
+
+test "today comes first, and days that have passed come last" {
+  slots = [walkers(1), walkers(2), walkers(9), walkers(4), vehicles(4), walkers(3)]
+  expect nearest_first(slots, helpers.march(3))
+    == [walkers(3), walkers(4), vehicles(4), walkers(9), walkers(2), walkers(1)]
 }

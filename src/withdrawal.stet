@@ -1,0 +1,104 @@
+// The first half of an update: taking down every unsafe table, with no need for free space.
+import io
+import time
+import ./tides { Forecast }
+import ./timetable { Slot, Standing, closure_notice }
+
+// An unsafe table is `closed` by its notice, or else `removed`, or at worst `stuck` where it is.
+pub type Outcome = closed | removed | stuck(io.Error)
+pub data Withdrawal { slot: Slot, outcome: Outcome }
+
+// Returns none if the slot has no file. One that can't be read might say anything, so it's unsafe.
+pub fn inspect(signs: io.Folder, slot: Slot, forecast: Forecast) -> Standing? {
+  contents = signs.read(slot.file_name()) catch e {
+    return if e.reason is :missing { none } else { :unsafe }
+  }
+
+  slot.judge(contents, forecast)
+}
+
+// A notice is read before it's relied on, since it goes straight onto a sign.
+pub fn is_notice_ready(signs: io.Folder, slot: Slot) -> Bool {
+  contents = signs.read(slot.notice_name()) catch _ { return false }
+  contents == closure_notice.bytes
+}
+
+// Takes down every unsafe table that it can, and adds each to `withdrawals`. It fails unless all
+// are down for good.
+pub fn withdraw_unsafe(
+  signs: io.Folder,
+  forecast: Forecast,
+  today: time.Date,
+  edit withdrawals: List<Withdrawal>,
+) {
+  // **Nothing is written.** Withdrawing only reads, renames, removes and syncs.
+  claim never uses files except [files.read, io.Folder.rename, io.Folder.remove, io.Folder.sync]
+
+  // **Only unsafe tables come down.**
+  claim before take_down(_, slot) {
+    last inspect(_, inspected, _) returned standing and inspected == slot and standing == :unsafe
+  }
+
+  // **All of them come down,** and the folder is synced afterward.
+  claim if succeeds {
+    any list_slots(_, _) returned slots {
+      every slot in slots { is_cleared(slot, forecast) }
+    }
+  }
+
+  claim if succeeds { io.Folder.sync returned _ }
+  claim before take_down(_, _) { not io.Folder.sync called }
+
+  var failure: io.Error? = none
+  slots = list_slots(signs, today)
+  for at, slot in slots {
+    invariant if failure is none {
+      every done in slots[..at] { is_cleared(done, forecast) }
+    }
+
+    if inspect(signs, slot, forecast) != :unsafe { continue }
+    outcome = take_down(signs, slot) catch e {
+      failure = e
+      :stuck(e)
+    }
+
+    withdrawals.push(Withdrawal { slot, outcome })
+  }
+
+  // This is needed even if nothing came down. A run that was killed before its own sync leaves
+  // notices that look fine, and that a power cut would turn back into unsafe tables.
+  signs.sync()
+  if failure is some(e) { fail e }
+}
+
+// The slot was found to be safe under this forecast, or its file was taken down.
+spec fn is_cleared(slot: Slot, forecast: Forecast) -> Bool {
+  (any inspect(_, inspected, against) returned standing {
+    inspected == slot and against == forecast and standing != :unsafe
+  }) or (any take_down(_, taken) returned _ { taken == slot })
+}
+
+// Goes by the folder and not by the forecast, since a day that's no longer forecast isn't safe.
+fn list_slots(signs: io.Folder, today: time.Date) -> List<Slot> {
+  timetable.nearest_first(signs.list_names().filter_map(name => Slot.from_file_name(name)), today)
+}
+
+// The caller syncs once for all the tables, so that no sign waits on a slow disk for its turn.
+fn take_down(signs: io.Folder, slot: Slot) -> Outcome {
+  claim if succeeds {
+    (any io.Folder.rename(_, from, to, _, _) returned _ {
+      from == slot.notice_name() and to == slot.file_name()
+    }) or (any io.Folder.remove(_, name, _) returned _ { name == slot.file_name() })
+  }
+
+  claim before io.Folder.rename(_, _, _, _, _) { is_notice_ready(_, slot) returned true }
+
+  if is_notice_ready(signs, slot) and put_up_notice(signs, slot) { return :closed }
+  signs.remove(slot.file_name(), durable: false)
+  :removed
+}
+
+fn put_up_notice(signs: io.Folder, slot: Slot) -> Bool {
+  signs.rename(slot.notice_name(), slot.file_name(), durable: false) catch _ { return false }
+  true
+}

@@ -1,0 +1,85 @@
+import system { FakeDisk }
+import ./helpers { forecast_for, march, table_until, vehicles, walkers }
+
+with Fs, Disk, FileInfo, FileControl = FakeDisk.new()
+
+fn put_up(slot: Slot, last: Str) {
+  io.make_folders("signs")
+  io.save("signs/{slot.notice_name()}", closure_notice)
+  io.save("signs/{slot.file_name()}", table_until(slot, last))
+}
+
+fn shown(slot: Slot) -> Text? { Fs.files.get("signs/{slot.file_name()}")?.utf8_lossy() }
+
+// Withdraws what a surge on the 1st and 2nd makes unsafe for walkers.
+fn withdraw_for_surge(edit withdrawals: List<Withdrawal>) {
+  forecast = forecast_for([(1, "0.5"), (2, "0.5")])
+  withdraw_unsafe(io.Folder.open_to_edit("signs"), forecast, march(1), edit withdrawals)
+}
+
+fn outcomes_of_surge() -> List<(Slot, Outcome)> {
+  var withdrawals = List<Withdrawal>()
+  withdraw_for_surge(edit withdrawals)
+  withdrawals.map(each => (each.slot, each.outcome))
+}
+
+test "on a full disk, unsafe tables are closed and the rest are left alone" {
+  put_up(walkers(1), "11:59")
+  put_up(vehicles(1), "12:44")
+  put_up(walkers(2), "10:30")
+  put_up(vehicles(3), "12:44")
+  io.save("signs/README", "not a table")
+  Fs.free_bytes = 0
+
+  expect outcomes_of_surge() == [(walkers(1), :closed), (vehicles(3), :closed)]
+  expect shown(each(walkers(1), vehicles(3))) == closure_notice
+  expect shown(vehicles(1)) == table_until(vehicles(1), "12:44")
+  expect shown(walkers(2)) == table_until(walkers(2), "10:30")
+  expect Fs.files.has("signs/README")
+}
+
+test "a withdrawal survives a power cut" {
+  put_up(walkers(1), "11:59")
+  _ = outcomes_of_surge()
+  Disk.restart(each(0..10))
+  expect shown(walkers(1)) == closure_notice
+}
+
+test "what a killed run renamed is made durable by the next" {
+  put_up(walkers(1), "11:59")
+  expect take_down(io.Folder.open_to_edit("signs"), walkers(1)) == :closed
+  expect outcomes_of_surge().is_empty()
+  Disk.restart(each(0..10))
+  expect shown(walkers(1)) == closure_notice
+}
+
+test "a table whose notice is lost or damaged is removed" {
+  put_up(walkers(1), "11:59")
+  notice: Path = "signs/{walkers(1).notice_name()}"
+  if each(true, false) { io.remove(notice) } else { io.save(notice, "Set out at any time\n") }
+  expect outcomes_of_surge() == [(walkers(1), :removed)]
+  expect shown(walkers(1)) is none
+}
+
+test "a table whose notice can't be renamed is removed" {
+  put_up(walkers(1), "11:59")
+  Fs.failing_changes = [0]
+  expect outcomes_of_surge() == [(walkers(1), :removed)]
+  expect shown(walkers(1)) is none
+}
+
+test "a table that won't come down is a failure, but doesn't keep the others up" {
+  put_up(walkers(1), "11:59")
+  put_up(walkers(2), "11:59")
+  Fs.failing_changes = [0, 0]
+  var withdrawals = List<Withdrawal>()
+  expect withdraw_for_surge(edit withdrawals) fails io.Error { .. }
+  expect withdrawals.map(each => each.outcome) is [:stuck(_), :closed]
+  expect shown(walkers(2)) == closure_notice
+}
+
+test "a sync that fails is a failure" {
+  put_up(walkers(1), "11:59")
+  Fs.failing_syncs = 1
+  expect outcomes_of_surge() fails io.Error { .. }
+}
