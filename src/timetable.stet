@@ -41,6 +41,8 @@ pub fn nearest_first(slots: [Slot], today: time.Date) -> List<Slot> {
 }
 
 pub fn Slot.safe_windows(self, forecast: Forecast) -> List<Window> {
+  claim allows(forecast, self, result)
+
   windows.safe_windows(forecast.water, forecast.crossing(@traveller), @day)
 }
 

@@ -1,0 +1,65 @@
+import system { FakeDisk }
+import ./helpers { forecast_for, march, table_until, vehicles, walkers }
+
+with Fs, Disk, FileInfo, FileControl = FakeDisk.new()
+
+fn contents_of(name: Str) -> Text? { Fs.files.get("signs/{name}")?.utf8_lossy() }
+
+fn update_for(days: [(Int, Str)], today: Int = 1) -> List<Write> {
+  var progress = Progress {}
+  update(io.Folder.open_or_create("signs"), forecast_for(days), march(today), edit progress)
+  progress.writes
+}
+
+fn outcomes_for(days: [(Int, Str)]) -> List<Outcome> {
+  update_for(days).map(write => write.outcome)
+}
+
+test "each table goes up with a notice beside it, nearest day first" {
+  writes = update_for([(1, "0"), (2, "0"), (3, "1")], today: 2)
+  expect writes.map(write => write.slot)
+    == [walkers(2), vehicles(2), walkers(3), vehicles(3), walkers(1), vehicles(1)]
+  expect writes.all(write => write.outcome is :written)
+  expect writes.all(write => contents_of(write.slot.notice_name()) == closure_notice)
+  expect contents_of(walkers(2).file_name()) == table_until(walkers(2), "11:59")
+  expect contents_of(vehicles(3).file_name()) == table_until(vehicles(3), "11:44")
+}
+
+test "the same forecast again needs no room" {
+  _ = update_for([(1, "0")])
+  Fs.free_bytes = 0
+  expect outcomes_for([(1, "0")]) == [:unchanged, :unchanged]
+}
+
+test "a notice is replaced once it has been used" {
+  _ = update_for([(1, "0")])
+  expect outcomes_for([(1, "0.5")]) == [:written, :unchanged]
+  expect contents_of(walkers(1).file_name()) == table_until(walkers(1), "10:59")
+  expect contents_of(walkers(1).notice_name()) == closure_notice
+}
+
+test "a damaged notice is mended, even if its table is unchanged" {
+  _ = update_for([(1, "0")])
+  io.save("signs/{walkers(1).notice_name()}", "CAUSE")
+  expect outcomes_for([(1, "0")]) == [:unchanged, :unchanged]
+  expect contents_of(walkers(1).notice_name()) == closure_notice
+}
+
+test "an old table that's still safe stays up if its replacement can't be written" {
+  _ = update_for([(1, "0.5")])
+  Fs.free_bytes = 0
+  expect outcomes_for([(1, "0")]) is [:failed(io.Error { reason: :full, .. }, some(:outdated)), _]
+  expect contents_of(walkers(1).file_name()) == table_until(walkers(1), "10:59")
+}
+
+test "a table isn't written if its notice can't be" {
+  io.make_folders("signs/{walkers(1).notice_name()}")
+  expect outcomes_for([(1, "0")]) is [:failed(_, none), :written]
+  expect contents_of(walkers(1).file_name()) is none
+}
+
+test "nothing is written while an unsafe table is stuck" {
+  io.make_folders("signs/{walkers(2).file_name()}/in the way")
+  expect update_for([(1, "0")]) fails io.Error { .. }
+  expect Fs.files.is_empty()
+}
