@@ -1,0 +1,47 @@
+// Tells the warden what an update did, with a line for each file.
+import ./publisher { Progress, Write }
+import ./timetable { Slot }
+import ./withdrawal { Withdrawal }
+
+pub fn lines(progress: Progress) -> Text {
+  (progress.withdrawals.map(withdrawal_line) + progress.writes.map(write_line)).join("")
+}
+
+pub fn acknowledgement(failed_writes: Int) -> Text {
+  "acknowledged: no unsafe times are published"
+    + if failed_writes == 0 {
+      "\n"
+    } else {
+      ", but {failed_writes.with_noun("write", "writes")} failed\n"
+    }
+}
+
+fn withdrawal_line(withdrawal: Withdrawal) -> Text {
+  match withdrawal.outcome {
+    :closed => line("withdrew", withdrawal.slot)
+    :removed => line("removed", withdrawal.slot, ", as its closure notice couldn't be used")
+    :stuck(cause) => line("UNSAFE", withdrawal.slot, " couldn't be withdrawn: {cause.unquoted()}")
+  }
+}
+
+fn write_line(write: Write) -> Text {
+  match write.outcome {
+    :written => line("published", write.slot)
+    :unchanged => line("unchanged", write.slot)
+    :failed(cause, showing) => {
+      (verdict, state) = match showing {
+        none => ("closed", "has no file")
+        some(:closed) => ("closed", "shows its closure notice")
+        some(:outdated) => ("kept", "shows an older table that is still safe")
+        some(:current) => ("kept", "shows the right times, but a write failed")
+        some(:unsafe) => ("UNSAFE", "can't be confirmed as safe")
+      }
+
+      line(verdict, write.slot, " {state}: {cause.unquoted()}")
+    }
+  }
+}
+
+fn line(verdict: Str, slot: Slot, detail: Str = "") -> Text {
+  "{verdict.pad_end(9)} {slot.file_name()}{detail}\n"
+}
