@@ -69,7 +69,9 @@ test "on a full disk, the report says what's closed and what was kept" with scen
 test "a table that can't be withdrawn isn't acknowledged" with scenarios {
   with_tool(() => {
     expect run_command("calm signs").exit_code == 0
-    main_host().edit_disk((edit disk) => disk.failing_changes = [0, 0])
+
+    // Each attempt to rename its notice fails, and then so does the removal.
+    main_host().edit_disk((edit disk) => disk.failing_changes = [0, 0, 0, 0])
     cause = "signs/2027-03-01-walkers.txt: the system reported an error"
     expect run_command("storm signs") == CommandResult {
       exit_code: 3,

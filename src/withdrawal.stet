@@ -4,23 +4,50 @@ import time
 import ./tides { Forecast }
 import ./timetable { Slot, Standing, closure_notice }
 
+// One passing disk error shouldn't cost a sign its safe table or its notice. There's no pause
+// between attempts, since other signs may still be waiting to be closed.
+const attempts = 3
+
 // An unsafe table is `closed` by its notice, or else `removed`, or at worst `stuck` where it is.
 pub type Outcome = closed | removed | stuck(io.Error)
 pub data Withdrawal { slot: Slot, outcome: Outcome }
 
 // Returns none if the slot has no file. One that can't be read might say anything, so it's unsafe.
 pub fn inspect(signs: io.Folder, slot: Slot, forecast: Forecast) -> Standing? {
-  contents = signs.read(slot.file_name()) catch e {
-    return if e.reason is :missing { none } else { :unsafe }
+  claim if result is some(standing) and standing is not :unsafe {
+    any io.Folder.read(_, name, _) returned contents {
+      name == slot.file_name() and standing == slot.judge(contents, forecast)
+    }
   }
 
-  slot.judge(contents, forecast)
+  claim if result is none { io.Folder.read failed io.Error { reason: :missing, .. } }
+
+  for _ in 0..attempts {
+    contents = signs.read(slot.file_name()) catch e {
+      if e.reason is :missing { return none }
+      continue
+    }
+
+    return slot.judge(contents, forecast)
+  }
+
+  :unsafe
 }
 
 // A notice is read before it's relied on, since it goes straight onto a sign.
 pub fn is_notice_ready(signs: io.Folder, slot: Slot) -> Bool {
-  contents = signs.read(slot.notice_name()) catch _ { return false }
-  contents == closure_notice.bytes
+  claim if result {
+    any io.Folder.read(_, name, _) returned contents {
+      name == slot.notice_name() and contents == closure_notice.bytes
+    }
+  }
+
+  for _ in 0..attempts {
+    contents = signs.read(slot.notice_name()) catch _ { continue }
+    return contents == closure_notice.bytes
+  }
+
+  false
 }
 
 // Takes down every unsafe table that it can, and adds each to `withdrawals`. It fails unless all
@@ -99,6 +126,10 @@ fn take_down(signs: io.Folder, slot: Slot) -> Outcome {
 }
 
 fn put_up_notice(signs: io.Folder, slot: Slot) -> Bool {
-  signs.rename(slot.notice_name(), slot.file_name(), durable: false) catch _ { return false }
-  true
+  for _ in 0..attempts {
+    signs.rename(slot.notice_name(), slot.file_name(), durable: false) catch _ { continue }
+    return true
+  }
+
+  false
 }

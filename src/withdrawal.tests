@@ -63,7 +63,7 @@ test "a table whose notice is lost or damaged is removed" {
 
 test "a table whose notice can't be renamed is removed" {
   put_up(walkers(1), "11:59")
-  Fs.failing_changes = [0]
+  Fs.failing_changes = [0, 0, 0]
   expect outcomes_of_surge() == [(walkers(1), :removed)]
   expect shown(walkers(1)) is none
 }
@@ -71,7 +71,7 @@ test "a table whose notice can't be renamed is removed" {
 test "a table that won't come down is a failure, but doesn't keep the others up" {
   put_up(walkers(1), "11:59")
   put_up(walkers(2), "11:59")
-  Fs.failing_changes = [0, 0]
+  Fs.failing_changes = [0, 0, 0, 0]  // Each rename fails, and then the removal.
   var withdrawals = List<Withdrawal>()
   expect withdraw_for_surge(edit withdrawals) fails io.Error { .. }
   expect withdrawals.map(each => each.outcome) is [:stuck(_), :closed]
@@ -82,4 +82,21 @@ test "a sync that fails is a failure" {
   put_up(walkers(1), "11:59")
   Fs.failing_syncs = 1
   expect outcomes_of_surge() fails io.Error { .. }
+}
+
+test "a passing error doesn't cost a safe table or a notice" {
+  put_up(walkers(1), "11:59")
+  put_up(walkers(2), "10:30")
+  Fs.failing_calls = [each(0..40)]
+  _ = outcomes_of_surge() catch _ { [] }
+  Fs.failing_calls = []
+  _ = outcomes_of_surge()
+  expect shown(walkers(1)) == closure_notice
+  expect shown(walkers(2)) == table_until(walkers(2), "10:30")
+}
+
+test "a table that can't be read at all is closed" {
+  put_up(walkers(2), "10:30")
+  for _ in 0..attempts { Fs.read.answer_next(:failed(:other)) }
+  expect outcomes_of_surge() == [(walkers(2), :closed)]
 }
