@@ -17,13 +17,53 @@ expect_text() {
   grep -qF -- "$2" "$1" || { echo "expected '$2' in $1, but got: $(cat "$1")"; exit 1; }
 }
 
+first=signs/2999-03-01-walkers.txt
+second=signs/2999-03-02-walkers.txt
 forecast 0 0.5 > calm
 forecast 0.5 0 > storm
 mkdir signs
 "$PROGRAM" calm signs > report
 expect_text report 'acknowledged: no unsafe times are published'
-expect_text signs/2999-03-01-walkers.txt 'Set out 10:00 to 11:59'
+expect_text $first 'Set out 10:00 to 11:59'
 
 "$PROGRAM" - signs < storm > report
 expect_text report 'withdrew  2999-03-01-walkers.txt'
-expect_text signs/2999-03-01-walkers.txt 'Set out 10:00 to 10:59'
+expect_text $first 'Set out 10:00 to 10:59'
+
+# When the kernel refuses every write, the notice that goes up is the very file made earlier.
+notice=$(stat -c %i signs/.2999-03-02-walkers.notice)
+(ulimit -f 0; "$PROGRAM" calm signs || echo "exit $?") | cat > report
+expect_text report 'exit 1'
+expect_text report 'closed    2999-03-02-walkers.txt shows its closure notice'
+expect_text report 'kept      2999-03-01-walkers.txt shows an older table that is still safe'
+expect_text $second 'CAUSEWAY CLOSED'
+expect_text $first 'Set out 10:00 to 10:59'
+test "$(stat -c %i $second)" = "$notice"
+
+# A report that can't be written has its own exit code, and doesn't stop the update.
+"$PROGRAM" calm signs > /dev/full 2> errors || echo "exit $?" >> errors
+expect_text errors 'exit 4'
+expect_text $first 'Set out 10:00 to 11:59'
+
+# A link or a pipe in a table's place is replaced, and is neither followed nor waited on.
+cp $first elsewhere
+ln -sf ../elsewhere $first
+rm $second
+mkfifo $second
+timeout 60 "$PROGRAM" storm signs > report
+test ! -L $first
+expect_text $first 'Set out 10:00 to 10:59'
+expect_text $second 'Set out 10:00 to 11:59'
+expect_text elsewhere 'Set out 10:00 to 11:59'
+
+# A run that has to wait for the folder publishes the forecast as it is when its turn comes.
+cp calm latest
+exec 9< signs
+flock 9
+timeout 60 "$PROGRAM" latest signs > report 9<&- &
+sleep 1
+cp storm next
+mv next latest
+exec 9<&-
+wait $!
+expect_text $first 'Set out 10:00 to 10:59'

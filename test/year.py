@@ -1,0 +1,56 @@
+#!/usr/bin/env python3
+"""Publishes a year of tides, and checks the tables against the curve that they were sampled from."""
+import math
+import os
+import re
+import subprocess
+from datetime import datetime, timedelta
+
+START = datetime(2999, 1, 1)
+MINUTES = 365 * 24 * 60
+CROSSINGS = {"walkers": (90, 1.8), "vehicles": (15, 2.1)}
+
+
+def tide(minute):
+    """The moon's tide and the sun's, which together give springs and neaps."""
+    return 2.8 + 1.7 * math.cos(minute * math.tau / 745.2) + 0.5 * math.cos(minute * math.tau / 720)
+
+
+def stamp(minute):
+    return f"{START + timedelta(minutes=minute):%Y-%m-%dT%H:%MZ}"
+
+
+def publish(surge):
+    lines = [f"{who} minutes {taken} limit {limit}" for who, (taken, limit) in CROSSINGS.items()]
+    for minute in range(MINUTES):
+        if minute % 5 == 0:
+            lines.append(f"tide {stamp(minute)} {math.ceil(tide(minute) * 1000) / 1000}")
+    lines += [f"surge {stamp(0)} {stamp(MINUTES)} {surge}", "end"]
+    command = [os.environ["PROGRAM"], "-", "signs"]
+    subprocess.run(command, input="\n".join(lines), text=True, check=True, stdout=subprocess.DEVNULL)
+
+
+def offered(who):
+    minutes = set()
+    for day in range(365):
+        with open(f"signs/{START + timedelta(days=day):%Y-%m-%d}-{who}.txt") as table:
+            for window in re.findall(r"(\d\d):(\d\d) to (\d\d):(\d\d)", table.read()):
+                first, last = (day * 1440 + int(window[i]) * 60 + int(window[i + 1]) for i in (0, 2))
+                minutes.update(range(first, last + 1))
+    return minutes
+
+
+os.mkdir("signs")
+for surge in (0, 0.3):
+    publish(surge)
+    water = [tide(minute) + surge for minute in range(MINUTES)]
+    for who, (taken, limit) in CROSSINGS.items():
+        departures = offered(who)
+        assert departures
+        for minute in departures:
+            assert max(water[minute : minute + taken + 2]) < limit, (who, stamp(minute))
+
+        # Caution costs no more than the time between two readings, and the rounding.
+        for minute in range(5, MINUTES - taken - 10, 7):
+            if max(water[minute - 5 : minute + taken + 7]) < limit - 0.001:
+                assert minute in departures, (who, stamp(minute))
