@@ -18,13 +18,14 @@ pub data Progress { withdrawals: List<Withdrawal> = [], writes: List<Write> = []
 pub fn update(signs: io.Folder, forecast: Forecast, today: time.Date, edit progress: Progress) {
   // **Withdraw first.** Nothing is written, and no update succeeds, until the withdrawal has.
   claim never uses files except [files.read, withdraw_unsafe, io.Folder.save]
+  claim never uses files except [files.read, withdraw_unsafe, publish]
   claim before io.Folder.save(_, _, _, _, _) { has_withdrawn(forecast) }
   claim if succeeds { has_withdrawn(forecast) }
 
   // **Only safe advice is written.** It's a closure notice or a table from this forecast.
   claim before io.Folder.save(_, name, contents, _, _) {
     contents == closure_notice.bytes or any slot: Slot {
-      name == slot.file_name() and contents == new_table(slot, forecast).bytes
+      name == slot.file_name() and contents == slot.table_text(slot.safe_windows(forecast)).bytes
     }
   }
 
@@ -53,10 +54,6 @@ fn forecast_slots(forecast: Forecast) -> List<Slot> {
   forecast.water.days().flat_map(day => Traveller.all.map(traveller => Slot { day, traveller }))
 }
 
-fn new_table(slot: Slot, forecast: Forecast) -> Text {
-  slot.table_text(slot.safe_windows(forecast))
-}
-
 fn publish(signs: io.Folder, slot: Slot, forecast: Forecast) -> Outcome {
   // **A notice for every table.** No table is saved until its notice is ready.
   claim before save_table(_, saved, _) { prepare_notice(_, saved) returned _ }
@@ -82,5 +79,5 @@ fn prepare_notice(signs: io.Folder, slot: Slot) {
 
 // A save replaces the old file in one step, so that stays whole if this fails.
 fn save_table(signs: io.Folder, slot: Slot, forecast: Forecast) {
-  signs.save(slot.file_name(), new_table(slot, forecast))
+  signs.save(slot.file_name(), slot.table_text(slot.safe_windows(forecast)))
 }

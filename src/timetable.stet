@@ -41,7 +41,9 @@ pub fn nearest_first(slots: [Slot], today: time.Date) -> List<Slot> {
 }
 
 pub fn Slot.safe_windows(self, forecast: Forecast) -> List<Window> {
-  claim allows(forecast, self, result)
+  claim every minute in 0..minutes_per_day {
+    windows.offers(result, minute) == allows_departure(forecast, self, minute)
+  }
 
   windows.safe_windows(forecast.water, forecast.crossing(@traveller), @day)
 }
@@ -81,16 +83,18 @@ fn read_clock(word: Str) -> MinuteOfDay? {
 // What a file amounts to under a new forecast. An `outdated` table is safe, but offers too little.
 pub type Standing = closed | current | outdated | unsafe
 
+pub spec fn allows_departure(forecast: Forecast, slot: Slot, minute: Int) -> Bool {
+  windows.is_safe_departure(
+    forecast.water,
+    if slot.traveller is :walkers { forecast.walkers } else { forecast.vehicles },
+    windows.midnight(slot.day) + minute,
+  )
+}
+
 // The forecast allows every departure that these windows offer.
 pub spec fn allows(forecast: Forecast, slot: Slot, shown: [Window]) -> Bool {
   every minute in 0..minutes_per_day {
-    if windows.offers(shown, minute) {
-      windows.is_safe_departure(
-        forecast.water,
-        if slot.traveller is :walkers { forecast.walkers } else { forecast.vehicles },
-        windows.midnight(slot.day) + minute,
-      )
-    }
+    if windows.offers(shown, minute) { allows_departure(forecast, slot, minute) }
   }
 }
 

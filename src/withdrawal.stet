@@ -60,10 +60,14 @@ pub fn withdraw_unsafe(
 ) {
   // **Nothing is written.** Withdrawing only reads, renames, removes and syncs.
   claim never uses files except [files.read, io.Folder.rename, io.Folder.remove, io.Folder.sync]
+  claim never uses files except [files.read, take_down, io.Folder.sync]
 
   // **Only unsafe tables come down.**
   claim before take_down(_, slot) {
-    last inspect(_, inspected, _) returned standing and inspected == slot and standing == :unsafe
+    last inspect(_, inspected, against) returned standing
+      and inspected == slot
+      and against == forecast
+      and standing == :unsafe
   }
 
   // **All of them come down,** and the folder is synced afterward.
@@ -107,6 +111,14 @@ spec fn is_cleared(slot: Slot, forecast: Forecast) -> Bool {
 
 // Goes by the folder and not by the forecast, since a day that's no longer forecast isn't safe.
 fn list_slots(signs: io.Folder, today: time.Date) -> List<Slot> {
+  claim if succeeds {
+    any io.Folder.list_names(_, _) returned names {
+      every name in names {
+        if Slot.from_file_name(name) is some(slot) { result.has(slot) }
+      }
+    }
+  }
+
   timetable.nearest_first(signs.list_names().filter_map(name => Slot.from_file_name(name)), today)
 }
 
@@ -118,7 +130,15 @@ fn take_down(signs: io.Folder, slot: Slot) -> Outcome {
     }) or (any io.Folder.remove(_, name, _) returned _ { name == slot.file_name() })
   }
 
-  claim before io.Folder.rename(_, _, _, _, _) { is_notice_ready(_, slot) returned true }
+  // Nothing else is touched, and the table is only removed if its notice couldn't be put up.
+  claim before io.Folder.rename(_, from, to, _, _) {
+    from == slot.notice_name() and to == slot.file_name() and is_notice_ready(_, slot) returned true
+  }
+
+  claim before io.Folder.remove(_, name, _) {
+    name == slot.file_name()
+      and (is_notice_ready(_, slot) returned false or io.Folder.rename failed _)
+  }
 
   if is_notice_ready(signs, slot) and put_up_notice(signs, slot) { return :closed }
   signs.remove(slot.file_name(), durable: false)
