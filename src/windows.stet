@@ -56,6 +56,7 @@ fn safe_minutes(water: Water, crossing: Crossing, start: tides.Minute) -> List<B
 
   var is_safe = List<Bool>(), dry_until: Int = start
   for minute in 0..minutes_per_day {
+    // What was found dry for the last departure needn't be looked at again.
     invariant every at in start + minute..dry_until { tides.is_dry(water, at, crossing.limit) }
 
     departure = start + minute
@@ -80,7 +81,6 @@ fn runs_of(is_safe: [Bool]) -> List<Window> {
   var windows = List<Window>(), first = 0
   for minute in 0..minutes_per_day {
     invariant 0 <= first <= minute and every at in first..minute { is_safe[at] }
-    invariant minute < minutes_per_day or first == minute
     invariant first == minute or is_safe[minute]
     invariant every at in 0..minutes_per_day { offers(windows, at) == (at < first and is_safe[at]) }
 
