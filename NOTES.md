@@ -23,3 +23,19 @@ SPEC.md is silent on these. Each has the answer that the program gives today.
 5. An old table that is still safe stays up if its replacement can't be written.
 6. A sign never reads half a file.
 7. Tables are written nearest day first, and I'm told of each one that couldn't be.
+
+## Other rules
+- Water that's exactly at the limit is unsafe. A window includes the whole of its last minute.
+- A crossing may end on the next day, if the forecast reaches that far.
+- Each day that has a tide height gets both tables, even if they only say not to cross.
+- The clock only sets the order: today, the days ahead, and then past days, latest first.
+- A forecast with any wrong line, or with no `end`, is refused whole.
+- A file with a table's name is unsafe if it can't be read in three tries, was edited out of the
+  table's exact form, or is a link or a pipe. Files with other names are left alone.
+- If an unsafe table can't be taken down, the others still are, but nothing is written.
+- One failed write doesn't stop the later ones. If its file then can't be confirmed as safe, the
+  update isn't acknowledged.
+- A table that's already right isn't written again, but its notice is if that's lost or damaged.
+- Closure notices for old days are never cleared away. They may be deleted by hand.
+- The signs' folder is never created. A forecast that's named has to be a regular file.
+- Updates of one folder take turns, by an flock on it, and wait as long as that takes.
