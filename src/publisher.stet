@@ -67,6 +67,7 @@ fn publish(signs: io.Folder, slot: Slot, forecast: Forecast) -> Outcome {
 
 // A notice that's already there is durable, since the withdrawal has synced the folder.
 fn prepare_notice(signs: io.Folder, slot: Slot) {
+  claim before io.Folder.save(_, name, _, _, _) { name == slot.notice_name() }
   claim if succeeds {
     is_notice_ready(_, slot) returned true
       or any io.Folder.save(_, name, contents, _, durable) returned _ {
@@ -79,5 +80,7 @@ fn prepare_notice(signs: io.Folder, slot: Slot) {
 
 // A save replaces the old file in one step, so that stays whole if this fails.
 fn save_table(signs: io.Folder, slot: Slot, forecast: Forecast) {
+  claim before io.Folder.save(_, name, _, _, _) { name == slot.file_name() }
+
   signs.save(slot.file_name(), slot.table_text(slot.safe_windows(forecast)))
 }

@@ -77,7 +77,10 @@ pub fn withdraw_unsafe(
     }
   }
 
-  claim if succeeds { io.Folder.sync returned _ }
+  claim if succeeds {
+    any io.Folder.sync(_, below) returned _ { below.is_empty() }
+  }
+
   claim before take_down(_, _) { not io.Folder.sync called }
 
   var failure: io.Error? = none
