@@ -1,6 +1,8 @@
 // Reads the file in which the warden gives the forecast. README.md describes its lines.
+part forecast_meaning
+
 import zone
-import ./tides { Crossing, Forecast, Metres, Minute, Traveller, Water }
+import ./tides { Crossing, Forecast, Metres, Minute, Reading, Surge, Traveller, Water }
 
 pub table Problem | message: Str {
   unknown_line    | "expected walkers, vehicles, tide, surge or end"
@@ -26,9 +28,17 @@ type Draft { crossings: Map<Traveller, Crossing>, water: Water }
 // A forecast that was saved on a full disk may have lost its surges, and would then look safer than
 // it is. So it only counts if it has its `end` line.
 pub fn parse(text: Str) -> Forecast {
+  // **Nothing is lost or made up.** The forecast has all that the text says, and nothing else.
+  claim if succeeds { facts_in(result).heed(text.lines()) }
+  claim if succeeds { facts_in(result).come_from(text.lines()) }
+  claim if succeeds { has_end(text.lines()) }
+
   var draft = Draft { crossings: Map(), water: Water.new() }, forecast: Forecast? = none
   lines = text.lines()
   for index, line in lines {
+    invariant draft.facts().heed(lines[..index]) and draft.facts().come_from(lines)
+    invariant if forecast is some(ended) { facts_in(ended) == draft.facts() and has_end(lines) }
+
     words = line.cut('#').0.words().list()
     if words.is_empty() { continue }
     {
@@ -43,6 +53,14 @@ pub fn parse(text: Str) -> Forecast {
 }
 
 fn Draft.add(edit self, words: [Str]) {
+  claim if succeeds {
+    @facts().include(words) and @facts().add_only(words, (old self).facts())
+  }
+
+  claim every earlier: List<List<u8>> {
+    if (old self).facts().include(earlier) { @facts().include(earlier) }
+  }
+
   match words[0] {
     "tide" => if not @water.add_reading(parse_reading(words)) { fail Problem.tide_order }
     "surge" => if not @water.add_surge(parse_surge(words)) { fail Problem.surge_order }
@@ -63,28 +81,36 @@ fn Draft.finish(self) -> Forecast {
 }
 
 fn parse_crossing(words: [Str]) -> Crossing {
+  claim if succeeds { gives_crossing(words, words[0], result) }
+
   [_, "minutes", digits, "limit", limit] = words else fail Problem.crossing_form
   minutes = digits.to_int() else fail Problem.bad_minutes
   if minutes < 1 { fail Problem.bad_minutes }
   Crossing { minutes, limit: parse_metres(limit) }
 }
 
-fn parse_reading(words: [Str]) -> tides.Reading {
+fn parse_reading(words: [Str]) -> Reading {
+  claim if succeeds and words[0] == "tide" { gives_reading(words, result) }
+
   [_, at, height] = words else fail Problem.tide_form
-  tides.Reading { at: parse_minute(at), height: parse_metres(height) }
+  Reading { at: parse_minute(at), height: parse_metres(height) }
 }
 
-fn parse_surge(words: [Str]) -> tides.Surge {
+fn parse_surge(words: [Str]) -> Surge {
+  claim if succeeds and words[0] == "surge" { gives_surge(words, result) }
+
   [_, start, end, correction] = words else fail Problem.surge_form
   (from, until) = (parse_minute(start), parse_minute(end))
   if until <= from { fail Problem.empty_surge }
-  tides.Surge { from, until, correction: parse_metres(correction) }
+  Surge { from, until, correction: parse_metres(correction) }
 }
 
 fn parse_metres(word: Str) -> Metres { Metres.read(word) else fail Problem.bad_height }
 
 // The offset is required, since summer time that's taken for UTC would move the tide by an hour.
 fn parse_minute(word: Str) -> Minute {
+  claim if succeeds { gives_minute(word, result) }
+
   moment = zone.parse_iso8601(word)?.moment() else fail Problem.bad_time
   if moment.micros() % 60_000_000 != 0 { fail Problem.bad_time }
   Minute.of(moment.seconds() / 60) else fail Problem.bad_time

@@ -15,11 +15,27 @@ test "every kind of line is read" {
   expect forecast.crossing(:walkers) == Crossing { minutes: 90, limit: 1.8 }
   expect forecast.crossing(:vehicles) == Crossing { minutes: 15, limit: 2.05 }
   expect forecast.water.readings
-    == [tides.Reading { at: 360, height: -0.125 }, tides.Reading { at: 390, height: 1.0 }]
+    == [Reading { at: 360, height: -0.125 }, Reading { at: 390, height: 1.0 }]
   expect forecast.water.surges == [
-    tides.Surge { from: 300, until: 370, correction: 0.4 },
-    tides.Surge { from: 370, until: 420, correction: -0.2 },
+    Surge { from: 300, until: 370, correction: 0.4 },
+    Surge { from: 370, until: 420, correction: -0.2 },
   ]
+}
+
+// The claims on `parse` would allow it to refuse this.
+test "a long forecast is accepted, with its kinds of line in any order" {
+  var text = "", readings = List<Reading>(), surges = List<Surge>()
+  for i in 0..500 {
+    (from, until) = (Moment.from_seconds(i * 600), Moment.from_seconds(i * 600 + 60))
+    height = Metres.units(i - 250)
+    text.add("surge {from} {until} {height}\n\ttide  {until} {height}#{i}\n")
+    if i == 100 { text.add("vehicles minutes 1 limit -3\n") }
+    surges.push(Surge { from: i * 10, until: i * 10 + 1, correction: height })
+    readings.push(Reading { at: i * 10 + 1, height })
+  }
+
+  forecast = parse(text + "walkers minutes 3000 limit 30\nend")
+  expect forecast.water.readings == readings and forecast.water.surges == surges
 }
 
 test "a forecast that's cut short anywhere is refused" {
@@ -56,6 +72,11 @@ test "a height isn't rounded or guessed" {
 test "a time needs an offset, and has no seconds" {
   at = each("1970-01-01T08:00", "1970-01-02", "1970-01-01T08:00:30Z", "1970-02-30T08:00Z")
   expect problem_with("tide {at} 1") == :bad_time
+}
+
+test "a time that's outside the calendar in UTC is refused" {
+  expect problem_with("tide {each("0000-01-01T00:00+01:00", "9999-12-31T23:30-01:00")} 1")
+    == :bad_time
 }
 
 test "both crossings are needed, and take some time" {

@@ -41,6 +41,10 @@ pub fn Water.new() -> Water { Water {} }
 
 // Returns false, and adds nothing, unless the reading is later than all the others.
 pub fn Water.add_reading(edit self, reading: Reading) -> Bool {
+  claim result == every earlier in old @readings { earlier.at < reading.at }
+  claim @readings == if result { old @readings + [reading] } else { old @readings }
+  claim @surges == old @surges
+
   if @readings.last() is some(latest) and reading.at <= latest.at { return false }
   @readings.push(reading)
   true
@@ -48,6 +52,10 @@ pub fn Water.add_reading(edit self, reading: Reading) -> Bool {
 
 // Returns false, and adds nothing, if the surge begins before the previous one has ended.
 pub fn Water.add_surge(edit self, surge: Surge) -> Bool {
+  claim result == every earlier in old @surges { earlier.until <= surge.from }
+  claim @surges == if result { old @surges + [surge] } else { old @surges }
+  claim @readings == old @readings
+
   if @surges.last() is some(latest) and surge.from < latest.until { return false }
   @surges.push(surge)
   true
