@@ -29,7 +29,8 @@ SPEC.md is silent on these. Each has the answer that the program gives today.
 - A crossing may end on the next day, if the forecast reaches that far.
 - Each day that has a tide height gets both tables, even if they only say not to cross.
 - The clock only sets the order: today, the days ahead, and then past days, latest first.
-- A forecast with any wrong line, or with no `end`, is refused whole.
+- A forecast with any wrong line, or with no `end`, is refused whole. A comment is wrong if it has
+  text after a lone carriage return, since an editor may show that as another line.
 - A file with a table's name is unsafe if it can't be read in three tries, was edited out of the
   table's exact form, or is a link or a pipe. Files with other names are left alone.
 - If an unsafe table can't be taken down, the others still are, but nothing is written.

@@ -17,6 +17,7 @@ pub table Problem | message: Str {
   empty_surge     | "a surge has to end after it begins"
   surge_order     | "a surge can't begin until the one before has ended"
   lacks_crossing  | "both walkers and vehicles need a line before the end"
+  stray_return    | "a carriage return can't end a comment, so use a line feed"
   after_end       | "nothing may follow the end"
   cut_short       | "there's no end line, so the forecast may have been cut short"
 }
@@ -39,9 +40,12 @@ pub fn parse(text: Str) -> Forecast {
     invariant draft.facts().heed(lines[..index]) and draft.facts().come_from(lines)
     invariant if forecast is some(ended) { facts_in(ended) == draft.facts() and has_end(lines) }
 
-    words = line.cut('#').0.words().list()
-    if words.is_empty() { continue }
+    (statement, comment) = line.cut('#')
+    words = statement.words().list()
     {
+      // An editor may show what follows the return as a line of its own, such as a surge.
+      if comment is some(remark) and remark.trim_end().has('\r') { fail Problem.stray_return }
+      if words.is_empty() { continue }
       if forecast is not none { fail Problem.after_end }
       if words is ["end"] { forecast = draft.finish() } else { draft.add(words) }
     } catch problem {

@@ -64,6 +64,11 @@ test "a wrong line is refused, with its number" {
   expect parse("{sample}\nend") fails BadLine { number: 10, problem: :after_end }
 }
 
+test "a carriage return can't hide a surge in a comment" {
+  expect problem_with("# Gale\rsurge 1970-01-01T08:00Z 1970-01-01T09:00Z 0.5") == :stray_return
+  expect problem_with("# Gale \r\r") is none
+}
+
 test "a height isn't rounded or guessed" {
   height = each("1.2345", "1,5", "1.5m", "nan", "99999999999999999999")
   expect problem_with("tide 1970-01-01T08:00Z {height}") == :bad_height
