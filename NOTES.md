@@ -32,7 +32,7 @@ SPEC.md is silent on these. Each has the answer that the program gives today.
 - A forecast with any wrong line, or with no `end`, is refused whole. A comment is wrong if it has
   text after a lone carriage return, since an editor may show that as another line.
 - A file with a table's name is unsafe if it can't be read in three tries, was edited out of the
-  table's exact form, or is a link or a pipe. Files with other names are left alone.
+  table's exact form, is over 64 KiB, or is a link or a pipe. Files with other names are left alone.
 - If an unsafe table can't be taken down, the others still are, but nothing is written.
 - One failed write doesn't stop the later ones. If its file then can't be confirmed as safe, the
   update isn't acknowledged.

@@ -8,6 +8,10 @@ import ./timetable { Slot, Standing, closure_notice }
 // between attempts, since other signs may still be waiting to be closed.
 const attempts = 3
 
+// A table with a window in every other minute has 17 kB. Reading a far larger file could use up the
+// memory, and end the run with unsafe tables still up.
+const max_file_bytes = 64 * 1024
+
 // An unsafe table is `closed` by its notice, or else `removed`, or at worst `stuck` where it is.
 pub type Outcome = closed | removed | stuck(io.Error)
 pub data Withdrawal { slot: Slot, outcome: Outcome }
@@ -23,7 +27,7 @@ pub fn inspect(signs: io.Folder, slot: Slot, forecast: Forecast) -> Standing? {
   claim if result is none { io.Folder.read failed io.Error { reason: :missing, .. } }
 
   for _ in 0..attempts {
-    contents = signs.read(slot.file_name()) catch e {
+    contents = signs.read(slot.file_name(), max_file_bytes) catch e {
       if e.reason is :missing { return none }
       continue
     }
@@ -43,7 +47,7 @@ pub fn is_notice_ready(signs: io.Folder, slot: Slot) -> Bool {
   }
 
   for _ in 0..attempts {
-    contents = signs.read(slot.notice_name()) catch _ { continue }
+    contents = signs.read(slot.notice_name(), max_file_bytes) catch _ { continue }
     return contents == closure_notice.bytes
   }
 

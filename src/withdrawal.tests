@@ -1,5 +1,7 @@
 import system { FakeDisk }
 import ./helpers { forecast_for, march, table_until, vehicles, walkers }
+import ./tides { Crossing, Reading, Water }
+import ./windows { Window }
 
 with Fs, Disk, FileInfo, FileControl = FakeDisk.new()
 
@@ -99,4 +101,18 @@ test "a table that can't be read at all is closed" {
   put_up(walkers(2), "10:30")
   for _ in 0..attempts { Fs.read.answer_next(:failed(:other)) }
   expect outcomes_of_surge() == [(walkers(2), :closed)]
+}
+
+test "the longest table isn't too large to read" {
+  var water = Water.new()
+  for hour in 0..=25 {
+    expect water.add_reading(Reading { at: march(1).day_number() * 1440 + hour * 60, height: 0.0 })
+  }
+
+  crossing = Crossing { minutes: 1, limit: 1.0 }
+  offered = List.filled_by(720, i => Window { first: 2 * i, last: 2 * i })
+  signs = io.Folder.open_or_create("signs")
+  signs.save(vehicles(1).file_name(), vehicles(1).table_text(offered))
+  expect inspect(signs, vehicles(1), Forecast { walkers: crossing, vehicles: crossing, water })
+    == :outdated
 }

@@ -56,6 +56,13 @@ expect_text $first 'Set out 10:00 to 10:59'
 expect_text $second 'Set out 10:00 to 11:59'
 expect_text elsewhere 'Set out 10:00 to 11:59'
 
+# A table or a notice that's too large for memory doesn't keep the next unsafe table up.
+truncate -s 1T $first signs/.2999-03-01-walkers.notice
+timeout 60 "$PROGRAM" calm signs > report
+expect_text report 'removed   2999-03-01-walkers.txt'
+expect_text report 'withdrew  2999-03-02-walkers.txt'
+expect_text $first 'Set out 10:00 to 11:59'
+
 # A run that has to wait for the folder publishes the forecast as it is when its turn comes.
 cp calm latest
 exec 9< signs
