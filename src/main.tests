@@ -81,6 +81,38 @@ test "a table that can't be withdrawn isn't acknowledged" with scenarios {
   })
 }
 
+// The listing doesn't have this name, so the withdrawal passes, and only the write finds the fault.
+fn deny_first_table() {
+  main_host().edit_disk((edit disk) => disk.denied = ["signs/2027-03-01-walkers.txt"])
+}
+
+test "a failed write whose file can't be confirmed as safe isn't acknowledged" with scenarios {
+  with_tool(() => {
+    deny_first_table()
+    cause = "signs/2027-03-01-walkers.txt: access is denied"
+    expect run_command("calm signs") == CommandResult {
+      exit_code: 3,
+      stdout: """
+        UNSAFE    2027-03-01-walkers.txt can't be confirmed as safe: {cause}
+        published 2027-03-01-vehicles.txt
+        published 2027-03-02-walkers.txt
+        published 2027-03-02-vehicles.txt
+
+        """,
+      stderr: "causeway: NOT ACKNOWLEDGED, unsafe times may be up: {cause}\n",
+    }
+  })
+}
+
+test "a lost report doesn't hide that unsafe times may be up" with scenarios {
+  with_tool(() => {
+    deny_first_table()
+    process = start_command("calm signs")
+    process.close_output()
+    expect process.wait_for_exit(1m) == 3
+  })
+}
+
 test "a forecast with no tides closes everything" with scenarios {
   with_tool(() => {
     expect run_command("calm signs").exit_code == 0

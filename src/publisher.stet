@@ -29,10 +29,15 @@ pub fn update(signs: io.Folder, forecast: Forecast, today: time.Date, edit progr
     }
   }
 
+  // **No doubt is acknowledged.** After a failed write, its file is looked at again, and passes.
+  claim if succeeds { are_failed_writes_safe(forecast) }
+
   withdraw_unsafe(signs, forecast, today, edit progress.withdrawals)
 
   var doubt: io.Error? = none
   for slot in timetable.nearest_first(forecast_slots(forecast), today) {
+    invariant if doubt is none { are_failed_writes_safe(forecast) }
+
     outcome = publish(signs, slot, forecast) catch e {
       // A save can fail after its file is in place, so look at what's there.
       showing = inspect(signs, slot, forecast)
@@ -48,6 +53,14 @@ pub fn update(signs: io.Folder, forecast: Forecast, today: time.Date, edit progr
 
 spec fn has_withdrawn(forecast: Forecast) -> Bool {
   any withdraw_unsafe(_, against, _, _) returned _ { against == forecast }
+}
+
+spec fn are_failed_writes_safe(forecast: Forecast) -> Bool {
+  after publish(_, slot, _) failed _ {
+    any inspect(_, inspected, against) returned showing {
+      inspected == slot and against == forecast and showing != :unsafe
+    }
+  }
 }
 
 fn forecast_slots(forecast: Forecast) -> List<Slot> {

@@ -63,3 +63,15 @@ test "nothing is written while an unsafe table is stuck" {
   expect update_for([(1, "0")]) fails io.Error { .. }
   expect Fs.files.is_empty()
 }
+
+test "a failed write whose file can't be checked fails the update, after the later writes" {
+  Fs.denied = ["signs/{walkers(1).file_name()}"]
+  var progress = Progress {}
+  signs = io.Folder.open_or_create("signs")
+  expect update(signs, forecast_for([(1, "0")]), march(1), edit progress) fails io.Error {
+    reason: :denied,
+    ..,
+  }
+
+  expect progress.writes.map(write => write.outcome) is [:failed(_, some(:unsafe)), :written]
+}
