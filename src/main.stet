@@ -65,6 +65,8 @@ fn run(options: Options) -> u8 {
 // before anything is printed, so that a reader who has stopped reading can't hold up the next
 // update.
 fn update_in_turn(options: Options, edit progress: publisher.Progress) -> io.Error? {
+  proved require progress.writes.is_empty()
+
   // Standard input is read before the lock, since a pipe may stall. A file is read after it, so
   // that a run that had to wait can't publish an earlier version.
   piped = if options.forecast.path() is none { io.read_stdin() } else { [] }

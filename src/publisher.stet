@@ -16,6 +16,8 @@ pub data Progress { withdrawals: List<Withdrawal> = [], writes: List<Write> = []
 // Succeeds only if no unsafe table is up, though some tables may not have been written. The caller
 // holds the folder's lock.
 pub fn update(signs: io.Folder, forecast: Forecast, today: time.Date, edit progress: Progress) {
+  proved require progress.writes.is_empty()
+
   // **Withdraw first.** Nothing is written, and no update succeeds, until the withdrawal has.
   claim never uses files except [files.read, withdraw_unsafe, io.Folder.save]
   claim never uses files except [files.read, withdraw_unsafe, publish]
@@ -32,11 +34,26 @@ pub fn update(signs: io.Folder, forecast: Forecast, today: time.Date, edit progr
   // **No doubt is acknowledged.** After a failed write, its file is looked at again, and passes.
   claim if succeeds { are_failed_writes_safe(forecast) }
 
+  // **Every day, nearest first.** Each table is tried in its turn, whatever became of the last.
+  claim before publish(_, slot, _) {
+    writing_order(forecast, today).get(publish.calls.size) == slot
+  }
+
+  claim if has_withdrawn(forecast) {
+    progress.writes.map(write => write.slot) == writing_order(forecast, today)
+  }
+
+  claim every write in progress.writes { is_true_record(write, forecast) }
+
   withdraw_unsafe(signs, forecast, today, edit progress.withdrawals)
 
   var doubt: io.Error? = none
-  for slot in timetable.nearest_first(forecast_slots(forecast), today) {
+  slots = writing_order(forecast, today)
+  for at, slot in slots {
     invariant if doubt is none { are_failed_writes_safe(forecast) }
+    invariant publish.calls.size == at
+    invariant progress.writes.map(write => write.slot) == slots[..at]
+    invariant every write in progress.writes { is_true_record(write, forecast) }
 
     outcome = publish(signs, slot, forecast) catch e {
       // A save can fail after its file is in place, so look at what's there.
@@ -63,14 +80,47 @@ spec fn are_failed_writes_safe(forecast: Forecast) -> Bool {
   }
 }
 
-fn forecast_slots(forecast: Forecast) -> List<Slot> {
-  forecast.water.days().flat_map(day => Traveller.all.map(traveller => Slot { day, traveller }))
+// The outcome is what `publish` returned, or else its failure and what the sign then showed.
+spec fn is_true_record(write: Write, forecast: Forecast) -> Bool {
+  if write.outcome is :failed(_, showing) {
+    (any publish(_, slot, _) failed _ { slot == write.slot })
+      and any inspect(_, slot, against) returned found {
+        slot == write.slot and against == forecast and found == showing
+      }
+  } else {
+    any publish(_, slot, against) returned outcome {
+      slot == write.slot and against == forecast and outcome == write.outcome
+    }
+  }
+}
+
+fn writing_order(forecast: Forecast, today: time.Date) -> List<Slot> {
+  claim every slot: Slot { result.has(slot) == forecast.water.has_reading_on(slot.day) }
+  claim timetable.is_nearest_first(result, today)
+
+  days = forecast.water.days()
+  slots = days.flat_map(day => Traveller.all.map(traveller => Slot { day, traveller }))
+  prove every slot: Slot { slots.has(slot) == days.has(slot.day) }
+  timetable.nearest_first(slots, today)
 }
 
 fn publish(signs: io.Folder, slot: Slot, forecast: Forecast) -> Outcome {
   // **A notice for every table.** No table is saved until its notice is ready.
   claim before save_table(_, saved, _) { prepare_notice(_, saved) returned _ }
   claim never uses files except [files.read, prepare_notice, save_table]
+
+  // Unless it fails, the sign has the new table.
+  claim if succeeds {
+    match result {
+      :written => any io.Folder.save(_, name, contents, _, _) returned _ {
+        name == slot.file_name() and contents == slot.table_text(slot.safe_windows(forecast)).bytes
+      }
+      :unchanged => any inspect(_, inspected, against) returned standing {
+        inspected == slot and against == forecast and standing == :current
+      }
+      :failed(_, _) => false
+    }
+  }
 
   prepare_notice(signs, slot)
   if inspect(signs, slot, forecast) == :current { return :unchanged }

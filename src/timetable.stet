@@ -23,16 +23,23 @@ pub fn Slot.from_file_name(name: Str) -> Slot? {
 pub fn Slot.notice_name(self) -> Text { ".{@day}-{@traveller.name}.notice" }
 
 // Today comes first, and then the days ahead. Nobody can use a day that has passed, so those go
-// last.
-pub fn nearest_first(slots: [Slot], today: time.Date) -> List<Slot> {
-  claim is_permutation(result, slots)
-  claim every j in 0..result.size {
+// last, with the latest first.
+pub spec fn is_nearest_first(slots: [Slot], today: time.Date) -> Bool {
+  every j in 0..slots.size {
     every i in 0..j {
-      if result[j].day.day_number() >= today.day_number() {
-        today.day_number() <= result[i].day.day_number() <= result[j].day.day_number()
+      (earlier, later) = (slots[i].day.day_number(), slots[j].day.day_number())
+      if later >= today.day_number() {
+        today.day_number() <= earlier <= later
+      } else {
+        earlier >= later
       }
     }
   }
+}
+
+pub fn nearest_first(slots: [Slot], today: time.Date) -> List<Slot> {
+  claim is_permutation(result, slots)
+  claim is_nearest_first(result, today)
 
   slots.sorted_by(slot => {
     days_ahead = Int(slot.day.day_number()) - today.day_number()
@@ -104,6 +111,10 @@ pub fn Slot.judge(self, contents: [u8], forecast: Forecast) -> Standing {
   claim (result is not :unsafe)
     == (contents == closure_notice.bytes
       or (@read_table(contents) is some(shown) and allows(forecast, self, shown)))
+
+  // What the report says of a file is true.
+  claim (result is :closed) == (contents == closure_notice.bytes)
+  claim if result is :current { contents == @table_text(@safe_windows(forecast)).bytes }
 
   if contents == closure_notice.bytes { return :closed }
   shown = @read_table(contents) else return :unsafe
