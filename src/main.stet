@@ -27,6 +27,20 @@ const report_lost: u8 = 4
 
 claim never uses files except [files.read, publisher.update, io.Folder.open_to_edit, io.Folder.lock]
 
+// **The right update.** There's at most one. It's given the folder that was locked, the forecast
+// that was parsed, and the date that the clock gave once the lock was held.
+claim before publisher.update(signs, forecast, today, _) {
+  not publisher.update called
+    and (any io.Folder.open_to_edit(_) returned opened { identical(opened, signs) })
+    and (any io.Folder.lock(locked, _, shared) returned _ {
+      identical(locked, signs) and not shared
+    })
+    and (last forecast_file.parse returned parsed and parsed == forecast)
+    and (last Clock.now returned now and today == time.date(now))
+}
+
+claim before Clock.now() { io.Folder.lock returned _ }
+
 fn main() -> u8 {
   options = cli.read<Options>("causeway") catch e { return cli.report(e) }
   run(options) catch e {
@@ -67,8 +81,26 @@ fn run(options: Options) -> u8 {
 fn update_in_turn(options: Options, edit progress: publisher.Progress) -> io.Error? {
   proved require progress.writes.is_empty()
 
+  // The folder and the forecast are those that the warden named, and all of the forecast is parsed.
+  claim before io.Folder.open_to_edit(path) { path == options.signs.path() }
+  claim before file_details.open_regular_file(path) { options.forecast.path() == path }
+  claim before forecast_file.parse(text) {
+    if options.forecast.path() is none {
+      last io.read_stdin returned contents and text == contents.utf8_lossy()
+    } else {
+      any file_details.open_regular_file(_) returned opened {
+        any io.File.read_all(file, _) returned contents {
+          identical(file, opened) and text == contents.utf8_lossy()
+        }
+      }
+    }
+  }
+
   // Standard input is read before the lock, since a pipe may stall. A file is read after it, so
   // that a run that had to wait can't publish an earlier version.
+  claim before io.read_stdin(_) { not io.Folder.lock called }
+  claim before file_details.open_regular_file(_) { io.Folder.lock returned _ }
+
   piped = if options.forecast.path() is none { io.read_stdin() } else { [] }
 
   // The folder is never created, or a mistyped name would be acknowledged with the real signs

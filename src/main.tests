@@ -220,6 +220,17 @@ test "the rules hold with any amount of free space" with scenarios {
   })
 }
 
+test "the last of the room goes to today, by the clock" with scenarios {
+  with_tool(() => {
+    today = each(1..=3)
+    scenarios.move_clock(24h * (today - 1))
+    set_free_bytes(closure_notice.size + table_until(walkers(today), "11:59").size)
+    days = [(1, "0"), (2, "0"), (3, "0")]
+    expect run_command("- signs", input: forecast_text(days)).exit_code == 1
+    expect slots.filter(slot => shown(slot) is not none) == [walkers(today)]
+  })
+}
+
 test "two updates at once act as if one ran after the other" with scenarios {
   set_time_limit(120s)
   with_tool(() => {
