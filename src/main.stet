@@ -41,7 +41,31 @@ claim before publisher.update(signs, forecast, today, _) {
 
 claim before Clock.now() { io.Folder.lock returned _ }
 
+// **Acknowledgement.** It's only put in words once an update has succeeded, and with the number of
+// writes that failed.
+claim before report.acknowledgement(count) { has_succeeded_with(count) }
+
+spec fn has_succeeded_with(failed_writes: Int) -> Bool {
+  any publisher.update(_, _, _, progress) returned _ {
+    failed_writes == progress.writes.count(write => write.outcome is :failed(_, _))
+  }
+}
+
+spec fn has_earned(exit_code: u8) -> Bool {
+  match exit_code {
+    0 => has_succeeded_with(0)
+    1 => publisher.update returned _ and not has_succeeded_with(0)
+    2 => publisher.update never called
+    3 => publisher.update failed _
+    4 => publisher.update returned _ and io.write_stdout failed _
+    else => false
+  }
+}
+
 fn main() -> u8 {
+  // **Exit codes** mean what README.md says, once the command line has been accepted.
+  claim cli.read<Options> failed _ or has_earned(result)
+
   options = cli.read<Options>("causeway") catch e { return cli.report(e) }
   run(options) catch e {
     reason = match e {
@@ -54,10 +78,14 @@ fn main() -> u8 {
 }
 
 fn run(options: Options) -> u8 {
-  // **Acknowledgement.** It's only given, in words or by the exit code, once an update has
-  // succeeded.
-  claim before report.acknowledgement(_) { publisher.update returned _ }
-  claim if succeeds and result is 0 | 1 { publisher.update returned _ }
+  // **The report** of what the update did is printed, whether or not it succeeded.
+  claim if succeeds { io.write_stdout called }
+  claim before io.write_stdout(text) {
+    (any publisher.update(_, _, _, progress) returned _ {
+      text.starts_with(report.lines(progress))
+    })
+      or (any publisher.update(_, _, _, progress) failed _ { text == report.lines(progress).bytes })
+  }
 
   var progress = publisher.Progress {}
   failure = update_in_turn(options, edit progress)

@@ -4,6 +4,9 @@ import ./timetable { Slot }
 import ./withdrawal { Withdrawal }
 
 pub fn lines(progress: Progress) -> Text {
+  // **No failure goes untold.** Each write has its line.
+  claim every write in progress.writes { result.contains(write_line(write)) }
+
   (progress.withdrawals.map(withdrawal_line) + progress.writes.map(write_line)).join("")
 }
 
@@ -24,7 +27,22 @@ fn withdrawal_line(withdrawal: Withdrawal) -> Text {
   }
 }
 
+// How the line for a write begins, as README.md gives it.
+spec fn heading(write: Write) -> [u8] {
+  verdict = match write.outcome {
+    :written => "published "
+    :unchanged => "unchanged "
+    :failed(_, none | some(:closed)) => "closed    "
+    :failed(_, some(:outdated | :current)) => "kept      "
+    :failed(_, some(:unsafe)) => "UNSAFE    "
+  }
+
+  verdict.bytes + write.slot.file_name().bytes
+}
+
 fn write_line(write: Write) -> Text {
+  claim result.starts_with(heading(write))
+
   match write.outcome {
     :written => line("published", write.slot)
     :unchanged => line("unchanged", write.slot)

@@ -1,0 +1,39 @@
+import io
+import ./helpers { vehicles, walkers }
+
+test "each outcome has its own line" {
+  cause = io.error("signs", :full)
+  withdrawals: List<Withdrawal> = [
+    Withdrawal { slot: walkers(1), outcome: :closed },
+    Withdrawal { slot: walkers(2), outcome: :removed },
+    Withdrawal { slot: walkers(3), outcome: :stuck(cause) },
+  ]
+  writes: List<Write> = [
+    Write { slot: vehicles(1), outcome: :written },
+    Write { slot: vehicles(2), outcome: :unchanged },
+    Write { slot: vehicles(3), outcome: :failed(cause, none) },
+    Write { slot: vehicles(4), outcome: :failed(cause, :closed) },
+    Write { slot: vehicles(5), outcome: :failed(cause, :outdated) },
+    Write { slot: vehicles(6), outcome: :failed(cause, :current) },
+    Write { slot: vehicles(7), outcome: :failed(cause, :unsafe) },
+  ]
+  why = "signs: the disk is full"
+  expect lines(Progress { withdrawals, writes }) == """
+    withdrew  2027-03-01-walkers.txt
+    removed   2027-03-02-walkers.txt, as its closure notice couldn't be used
+    UNSAFE    2027-03-03-walkers.txt couldn't be withdrawn: {why}
+    published 2027-03-01-vehicles.txt
+    unchanged 2027-03-02-vehicles.txt
+    closed    2027-03-03-vehicles.txt has no file: {why}
+    closed    2027-03-04-vehicles.txt shows its closure notice: {why}
+    kept      2027-03-05-vehicles.txt shows an older table that is still safe: {why}
+    kept      2027-03-06-vehicles.txt shows the right times, but a write failed: {why}
+    UNSAFE    2027-03-07-vehicles.txt can't be confirmed as safe: {why}
+
+    """
+}
+
+test acknowledgement {
+  0 => "acknowledged: no unsafe times are published\n"
+  1 => "acknowledged: no unsafe times are published, but 1 write failed\n"
+}
