@@ -31,6 +31,9 @@ pub fn update(signs: io.Folder, forecast: Forecast, today: time.Date, edit progr
     }
   }
 
+  // **Whole files.** Each save is synced before it takes its name, so a power cut can't tear it.
+  claim before io.Folder.save(_, _, _, _, durable) { durable }
+
   // **No doubt is acknowledged.** After a failed write, its file is looked at again, and passes.
   claim if succeeds { are_failed_writes_safe(forecast) }
 

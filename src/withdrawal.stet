@@ -25,6 +25,11 @@ pub fn inspect(signs: io.Folder, slot: Slot, forecast: Forecast) -> Standing? {
   }
 
   claim if result is none { io.Folder.read failed io.Error { reason: :missing, .. } }
+  claim before io.Folder.read(_, name, _) { name == slot.file_name() }
+
+  // A safe table is only given up on if it couldn't be read in three tries.
+  claim every io.Folder.read(_, _, _) returned contents { result == slot.judge(contents, forecast) }
+  claim if result == :unsafe { io.Folder.read returned _ or io.Folder.read.calls.size == 3 }
 
   for _ in 0..attempts {
     contents = signs.read(slot.file_name(), max_file_bytes) catch e {
@@ -45,6 +50,14 @@ pub fn is_notice_ready(signs: io.Folder, slot: Slot) -> Bool {
       name == slot.notice_name() and contents == closure_notice.bytes
     }
   }
+
+  // A good notice is only given up on if it couldn't be read in three tries.
+  claim before io.Folder.read(_, name, _) { name == slot.notice_name() }
+  claim every io.Folder.read(_, _, _) returned contents {
+    result == (contents == closure_notice.bytes)
+  }
+
+  claim io.Folder.read returned _ or io.Folder.read.calls.size == 3
 
   for _ in 0..attempts {
     contents = signs.read(slot.notice_name(), max_file_bytes) catch _ { continue }
@@ -119,8 +132,8 @@ spec fn is_cleared(slot: Slot, forecast: Forecast) -> Bool {
 // Goes by the folder and not by the forecast, since a day that's no longer forecast isn't safe.
 fn list_slots(signs: io.Folder, today: time.Date) -> List<Slot> {
   claim if succeeds {
-    any io.Folder.list_names(_, _) returned names {
-      every name in names {
+    any io.Folder.list_names(_, below) returned names {
+      below.is_empty() and every name in names {
         if Slot.from_file_name(name) is some(slot) { result.has(slot) }
       }
     }

@@ -77,6 +77,7 @@ test "a table that won't come down is a failure, but doesn't keep the others up"
   var withdrawals = List<Withdrawal>()
   expect withdraw_for_surge(edit withdrawals) fails io.Error { .. }
   expect withdrawals.map(each => each.outcome) is [:stuck(_), :closed]
+  Disk.restart(each(0..10))
   expect shown(walkers(2)) == closure_notice
 }
 
