@@ -14,6 +14,8 @@ pub fn Slot.file_name(self) -> Text { "{@day}-{@traveller.name}.txt" }
 
 // Returns none for a name that no sign reads.
 pub fn Slot.from_file_name(name: Str) -> Slot? {
+  claim if result is some(slot) { name == slot.file_name() }
+
   (day, traveller) = (try name.strip_suffix(".txt")).cut_last('-')
   Slot { day: try time.Date.parse(day), traveller: try Traveller.from_name(try traveller) }
 }
@@ -21,6 +23,14 @@ pub fn Slot.from_file_name(name: Str) -> Slot? {
 // Where the slot's closure notice waits until it's needed. It's in the table's own folder, so that
 // the rename can't cross file systems, and needs no new entry in any folder.
 pub fn Slot.notice_name(self) -> Text { ".{@day}-{@traveller.name}.notice" }
+
+// The withdrawal finds every table by its name, and saving a notice can't replace a table or
+// another slot's notice.
+pub proof fn names_are_distinct(slot: Slot, other: Slot) {
+  claim Slot.from_file_name(slot.file_name()) == slot
+  claim slot.notice_name() != other.file_name()
+  claim if slot.notice_name() == other.notice_name() { slot == other }
+}
 
 // Today comes first, and then the days ahead. Nobody can use a day that has passed, so those go
 // last, with the latest first.
@@ -55,8 +65,32 @@ pub fn Slot.safe_windows(self, forecast: Forecast) -> List<Window> {
   windows.safe_windows(forecast.water, forecast.crossing(@traveller), @day)
 }
 
+// What a sign says: whose table it is, a line for each window, and a warning.
+pub spec fn wording(slot: Slot, offered: [Window]) -> [u8] {
+  title = "Causeway crossing times for {slot.traveller.name} on {slot.day} (UTC)\n"
+  warning = if offered.is_empty() {
+    "Do not cross.\n"
+  } else {
+    "Do not set out at any other time.\n"
+  }
+
+  title.bytes + offered.flat_map(window => advice(window)) + warning.bytes
+}
+
+spec fn advice(window: Window) -> [u8] {
+  "Set out ".bytes + dial(window.first) + " to ".bytes + dial(window.last) + "\n".bytes
+}
+
+// The minute as a 24-hour clock shows it, digit by digit.
+spec fn dial(minute: MinuteOfDay) -> [u8] {
+  digit = "0123456789".bytes
+  [digit[minute / 600], digit[minute / 60 % 10], ':', digit[minute / 10 % 6], digit[minute % 10]]
+}
+
 // The crossing's duration is left out, so that the windows are the only advice that can go stale.
 pub fn Slot.table_text(self, offered: [Window]) -> Text {
+  claim result == wording(self, offered)
+
   var text = "Causeway crossing times for {@traveller.name} on {@day} (UTC)\n"
   for window in offered {
     text.add("Set out {clock(window.first)} to {clock(window.last)}\n")
@@ -65,7 +99,11 @@ pub fn Slot.table_text(self, offered: [Window]) -> Text {
   text + if offered.is_empty() { "Do not cross.\n" } else { "Do not set out at any other time.\n" }
 }
 
-fn clock(minute: MinuteOfDay) -> Text { "{(minute / 60).zero_pad(2)}:{(minute % 60).zero_pad(2)}" }
+fn clock(minute: MinuteOfDay) -> Text {
+  claim result == dial(minute)
+
+  "{(minute / 60).zero_pad(2)}:{(minute % 60).zero_pad(2)}"
+}
 
 // Returns none unless every byte is what would be written for these windows in this slot, since
 // there's no telling what a sign would make of anything else.

@@ -19,6 +19,17 @@ test "a table and its name read back" (slot: Slot, offered: List<Window>) {
   expect Slot.from_file_name(slot.notice_name()) is none
 }
 
+test "every minute of the day reads back" {
+  offered = List.filled_by(minutes_per_day, minute => Window { first: minute, last: minute })
+  expect walkers(1).read_table(walkers(1).table_text(offered)) == offered
+}
+
+// A change to either would lose every notice that an earlier version has left ready.
+test "the closure notice keeps its text and its name" {
+  expect closure_notice == "CAUSEWAY CLOSED\nDo not cross. No safe times are available.\n"
+  expect walkers(1).notice_name() == ".2027-03-01-walkers.notice"
+}
+
 test "other names aren't tables" {
   name = each("", "README", "2027-03-01-walkers", ".2027-03-01-walkers.txt", "2027-03-01-cows.txt")
   expect Slot.from_file_name(name) is none
