@@ -1,7 +1,9 @@
 // These tests run the real main on a simulated machine.
+import random
 import sim
 import server/scenarios { CommandResult, main_host, read_file, run_command, start_command }
 import ./helpers { forecast_text, table_until, vehicles, walkers }
+import ./model
 import ./timetable { Slot, closure_notice }
 
 // From `calm` to `storm`, the walkers' window shrinks on the 1st and grows on the 2nd. The
@@ -236,5 +238,52 @@ test "two updates at once act as if one ran after the other" with scenarios {
   with_tool(() => {
     expect run_command("calm signs").exit_code == 0
     scenarios.check_concurrent("storm signs", "calm signs")
+  })
+}
+
+test "a run of updates, some on a full disk, agrees with a plain model" (seed: u64) with scenarios {
+  with_tool(() => {
+    var rng = random.new(seed), files = Map<Text, Text>(), offers = Map<Text, List<Int>>()
+    for _ in 0..4 {
+      weather = model.Weather(edit rng, midnight: [0, 0, 0, 1440][rng.below(4)])
+      has_room = rng.below(2) == 0
+      set_free_bytes(if has_room { 1_000_000 } else { rng.below(300) })
+      result = run_command("- signs", input: weather.text)
+
+      var withdrawals = List<Text>(), writes = List<Text>()
+      for sign in model.all_signs() {
+        (name, safe) = (sign.name(), weather.safe_departures(sign))
+        if offers.get(name) is some(offered) and offered.any(minute => not safe.has(minute)) {
+          (files[name], offers[name]) = (closure_notice, [])
+          withdrawals.push("withdrew {name}")
+        }
+
+        if weather.days.has(sign.day) {
+          // The model doesn't count bytes, so it takes the report's word for which writes fitted.
+          if not has_room
+              and result.stdout.lines()
+                .any(line => line.contains(name) and line.ends_with("the disk is full")) {
+            is_closed = not files.has(name) or files.get(name) == closure_notice
+            writes.push("{if is_closed { "closed" } else { "kept" }} {name}")
+          } else {
+            is_same = files.get(name) == sign.table_for(safe)
+            writes.push("{if is_same { "unchanged" } else { "published" }} {name}")
+            (files[name], offers[name]) = (sign.table_for(safe), safe)
+          }
+        }
+
+        expect read_file("signs/{name}") == files.get(name)
+      }
+
+      headings = result.stdout.lines().map(line => line.words().list().first_items(2).join(" "))
+      expect headings[withdrawals.size..] == writes + ["acknowledged: no"]
+
+      // Tables come down nearest day first too, but a day's two may do so in either order.
+      expect headings[..withdrawals.size].sorted() == withdrawals.sorted()
+      for i, line in withdrawals { expect headings[i].cut_last('-').0 == line.cut_last('-').0 }
+
+      expect result.exit_code == if result.stdout.contains("the disk is full") { 1 } else { 0 }
+      scenarios.power_loss()
+    }
   })
 }

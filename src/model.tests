@@ -1,0 +1,97 @@
+// A slow, plain account of the tables, for tests of the whole program. It makes up a forecast as
+// text, and works out the safe departures from its own numbers, with none of the program's code.
+import random
+import time
+
+// Minutes are counted from the start of the day on which a test's clock starts, 2027-03-01.
+const epoch_seconds = 1_803_859_200
+
+pub data Sign { day: Int, traveller: Text }
+
+// The signs that a forecast can reach, in the order that they have to be written.
+pub fn all_signs() -> List<Sign> {
+  [0, 1, -1].flat_map(day => ["walkers", "vehicles"].map(traveller => Sign { day, traveller }))
+}
+
+fn Sign.date(self) -> time.Date { time.date(moment(@day * 1440)) }
+
+pub fn Sign.name(self) -> Text { "{@date()}-{@traveller}.txt" }
+
+pub fn Sign.table_for(self, departures: [Int]) -> Text {
+  var text = "Causeway crossing times for {@traveller} on {@date()} (UTC)\n"
+  for i, minute in departures {
+    if departures.get(i - 1) != minute - 1 { text.add("Set out {hour_and_minute(minute)}") }
+    if departures.get(i + 1) != minute + 1 { text.add(" to {hour_and_minute(minute)}\n") }
+  }
+
+  text
+    + if departures.is_empty() { "Do not cross.\n" } else { "Do not set out at any other time.\n" }
+}
+
+// Heights are in decimetres.
+pub type Weather {
+  pub readonly text: Text = "",
+  pub readonly days: Set<Int> = Set(),
+  chart: Map<Int, Int> = Map(),              // the water in each minute for which it's known
+  crossings: Map<Text, (Int, Int)> = Map(),  // the minutes and the limit
+}
+
+// Makes up some hours of tides and surges around one of today's two midnights.
+pub fn Weather.new(edit rng: random.Rng, midnight: Int) -> Weather {
+  var weather = Weather {}, at = midnight - rng.below(300), previous: Int? = none
+  for traveller in ["walkers", "vehicles"] {
+    (minutes, limit) = (1 + rng.below(40), 4 + rng.below(6))
+    weather.crossings[traveller] = (minutes, limit)
+    weather.text.add("{traveller} minutes {minutes} limit {metres(limit)}\n")
+  }
+
+  for _ in 0..rng.below(16) {
+    (step, height) = (1 + rng.below(65), rng.below(9) - 2)
+    if previous is some(before) and step <= 60 {
+      for minute in at..at + step { weather.chart[minute] = max(before, height) }
+    }
+
+    (at, previous) = (at + step, height)
+    weather.days.add(at.floor_div(1440))
+    weather.text.add("tide {stamp(edit rng, at)} {metres(height)}\n")
+  }
+
+  at = midnight - 300
+  for _ in 0..rng.below(16) {
+    (from, correction) = (at + 20 * rng.below(3), rng.below(13) - 5)
+    at = from + 1 + rng.below(40)
+    for minute in from..at {
+      if edit weather.chart.get(minute) is some(level) { level += correction }
+    }
+
+    weather.text.add("surge {stamp(edit rng, from)} {stamp(edit rng, at)} {metres(correction)}\n")
+  }
+
+  weather.text.add("end\n")
+  weather
+}
+
+// Walks each crossing over the chart.
+pub fn Weather.safe_departures(self, sign: Sign) -> List<Int> {
+  (minutes, limit) = @crossings.get(sign.traveller) else panic("both crossings are given")
+  @chart.keys().filter(departure => {
+    for minute in departure..=departure + minutes {
+      if not (@chart.get(minute) is some(level) and level < limit) { return false }
+    }
+
+    departure.floor_div(1440) == sign.day
+  })
+}
+
+fn moment(minute: Int) -> Moment { Moment.from_seconds(epoch_seconds + minute * 60) }
+
+fn hour_and_minute(minute: Int) -> Text { "{moment(minute)}"[11..16] }
+
+fn stamp(edit rng: random.Rng, minute: Int) -> Text {
+  (offset, written) = [(0, "Z"), (60, "+01:00"), (-210, "-03:30")][rng.below(3)]
+  "{"{moment(minute + offset)}"[..16]}{written}"
+}
+
+fn metres(decimetres: Int) -> Text {
+  "{if decimetres < 0 { "-" } else { "" }}0.{decimetres.abs()}"
+}
