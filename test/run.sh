@@ -74,3 +74,16 @@ mv next latest
 exec 9<&-
 wait $!
 expect_text $first 'Set out 10:00 to 10:59'
+
+# A run whose report isn't being read doesn't hold up the next update.
+mkfifo stalled
+exec 8<> stalled
+dd if=/dev/zero of=stalled bs=4096 count=1000 oflag=nonblock 2> /dev/null || true
+timeout 60 "$PROGRAM" calm signs > stalled 8<&- &
+timeout 60 sh -c "until grep -q 11:59 $first; do sleep 0.1; done"
+timeout 30 "$PROGRAM" storm signs > report
+expect_text $first 'Set out 10:00 to 10:59'
+exec 8<&-
+code=0
+wait $! || code=$?
+test $code = 4

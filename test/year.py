@@ -20,12 +20,19 @@ def stamp(minute):
     return f"{START + timedelta(minutes=minute):%Y-%m-%dT%H:%MZ}"
 
 
+def correction(surge, minute):
+    """A surge changes every six hours, and sometimes lowers the water."""
+    return round(surge * (minute // 360 % 5 - 1), 3)
+
+
 def publish(surge):
     lines = [f"{who} minutes {taken} limit {limit}" for who, (taken, limit) in CROSSINGS.items()]
     for minute in range(MINUTES):
         if minute % 5 == 0:
             lines.append(f"tide {stamp(minute)} {math.ceil(tide(minute) * 1000) / 1000}")
-    lines += [f"surge {stamp(0)} {stamp(MINUTES)} {surge}", "end"]
+        if minute % 360 == 0:
+            lines.append(f"surge {stamp(minute)} {stamp(minute + 360)} {correction(surge, minute)}")
+    lines.append("end")
     command = [os.environ["PROGRAM"], "-", "signs"]
     subprocess.run(command, input="\n".join(lines), text=True, check=True, stdout=subprocess.DEVNULL)
 
@@ -41,16 +48,21 @@ def offered(who):
 
 
 os.mkdir("signs")
+tides = [tide(minute) for minute in range(MINUTES)]
 for surge in (0, 0.3):
     publish(surge)
-    water = [tide(minute) + surge for minute in range(MINUTES)]
+    surges = [correction(surge, minute) for minute in range(MINUTES)]
+
+    # The highest water in each minute, from its start to its end.
+    water = [max(tides[minute : minute + 2]) + surges[minute] for minute in range(MINUTES)]
     for who, (taken, limit) in CROSSINGS.items():
         departures = offered(who)
         assert departures
         for minute in departures:
-            assert max(water[minute : minute + taken + 2]) < limit, (who, stamp(minute))
+            assert max(water[minute : minute + taken + 1]) < limit, (who, stamp(minute))
 
         # Caution costs no more than the time between two readings, and the rounding.
         for minute in range(5, MINUTES - taken - 10, 7):
-            if max(water[minute - 5 : minute + taken + 7]) < limit - 0.001:
+            highest_surge = max(surges[minute : minute + taken + 1])
+            if max(tides[minute - 5 : minute + taken + 7]) + highest_surge < limit - 0.001:
                 assert minute in departures, (who, stamp(minute))
