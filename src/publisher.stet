@@ -37,6 +37,9 @@ pub fn update(signs: io.Folder, forecast: Forecast, today: time.Date, edit progr
   // **No doubt is acknowledged.** After a failed write, its file is looked at again, and passes.
   claim if succeeds { are_failed_writes_safe(forecast) }
 
+  // No other failed write keeps an update from being acknowledged.
+  claim if has_withdrawn(forecast) { fails == has_doubt(progress.writes) }
+
   // **Every day, nearest first.** Each table is tried in its turn, whatever became of the last.
   claim before publish(_, slot, _) {
     writing_order(forecast, today).get(publish.calls.size) == slot
@@ -54,6 +57,7 @@ pub fn update(signs: io.Folder, forecast: Forecast, today: time.Date, edit progr
   slots = writing_order(forecast, today)
   for at, slot in slots {
     invariant if doubt is none { are_failed_writes_safe(forecast) }
+    invariant (doubt is not none) == has_doubt(progress.writes)
     invariant publish.calls.size == at
     invariant progress.writes.map(write => write.slot) == slots[..at]
     invariant every write in progress.writes { is_true_record(write, forecast) }
@@ -81,6 +85,10 @@ spec fn are_failed_writes_safe(forecast: Forecast) -> Bool {
       inspected == slot and against == forecast and showing != :unsafe
     }
   }
+}
+
+spec fn has_doubt(writes: [Write]) -> Bool {
+  any write in writes { write.outcome is :failed(_, some(:unsafe)) }
 }
 
 // The outcome is what `publish` returned, or else its failure and what the sign then showed.

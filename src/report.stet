@@ -4,7 +4,8 @@ import ./timetable { Slot }
 import ./withdrawal { Withdrawal }
 
 pub fn lines(progress: Progress) -> Text {
-  // **No failure goes untold.** Each write has its line.
+  // **Nothing goes untold.** Each withdrawal and each write has its line.
+  claim every withdrawal in progress.withdrawals { result.contains(withdrawal_line(withdrawal)) }
   claim every write in progress.writes { result.contains(write_line(write)) }
 
   (progress.withdrawals.map(withdrawal_line) + progress.writes.map(write_line)).join("")

@@ -100,9 +100,13 @@ pub fn withdraw_unsafe(
 
   claim before take_down(_, _) { not io.Folder.sync called }
 
+  // Each one is recorded for the report.
+  claim withdrawals.size == old withdrawals.size + take_down.calls.size
+
   var failure: io.Error? = none
   slots = list_slots(signs, today)
   for at, slot in slots {
+    invariant withdrawals.size == old withdrawals.size + take_down.calls.size
     invariant if failure is none {
       every done in slots[..at] { is_cleared(done, forecast) }
     }
