@@ -37,6 +37,8 @@ SPEC.md is silent on these. Each has the answer that the program gives today.
 - One failed write doesn't stop the later ones. If its file then can't be confirmed as safe, the
   update isn't acknowledged.
 - A table that's already right isn't written again, but its notice is if that's lost or damaged.
+- A link, a pipe or a folder in a notice's place isn't replaced. Its table's write is reported as
+  failed until that's removed by hand.
 - Closure notices for old days are never cleared away. They may be deleted by hand.
 - The signs' folder is never created. A forecast that's named has to be a regular file.
 - Updates of one folder take turns, by an flock on it, and wait as long as that takes.

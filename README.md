@@ -60,24 +60,53 @@ A sign reads `DAY-walkers.txt` or `DAY-vehicles.txt`, and **has to show "closed"
 | 4 | No unsafe times are up, but the report couldn't be printed |
 
 ## What's proved
+**From the warden's file to a table**
+- A forecast that's accepted has every crossing, tide height and surge that its text gives, and no
+  others, and the text has an `end` line. What one time or height means is left to Stet's library.
+- A run makes at most one update. It's for the whole of the forecast that was named, in the folder
+  that was named, after taking its lock, and with the clock's date as today.
 - A new table offers exactly the departures for which the forecast water stays below the limit for
-  the whole crossing.
+  the whole crossing, and its text gives just those times.
+
+**Withdrawing**
 - A file passes as safe exactly when it's the closure notice, or reads as a table that offers no
-  other departures.
-- The withdrawal takes down only the tables that didn't pass or couldn't be read. It writes no data,
-  and removes a table only if its notice wasn't ready or a rename failed.
+  other departures. Every table's name is recognised, and no notice has the name of a table or of
+  another notice.
+- The withdrawal takes down only the tables that didn't pass, or couldn't be read in three tries. It
+  writes no data, and removes a table only if its notice wasn't ready or a rename failed.
 - Nothing is written, and no update is acknowledged, until every table in the folder's listing has
-  passed or been taken down, and the folder has then been synced.
-- All that's saved is closure notices and new tables, and no table is saved until its notice has
-  been saved or read back.
+  passed, been found missing or been taken down, and the folder has then been synced.
+
+**Writing and reporting**
+- All that's saved is closure notices and new tables, each by a save that's atomic and synced. No
+  table is saved until its notice has been saved or read back.
+- After the withdrawal, both tables of every day that has a tide height are tried: today's, those of
+  the days ahead, and then those of past days, latest first. A failed write doesn't stop the rest.
+- After a failed write, the update is only acknowledged if that file then passes or is missing.
+- The report has a line for each of those tables, whose first word says what became of it, and one
+  for each withdrawal.
+- Exit codes 0, 1 and 4 are only given after an update that succeeded, 0 only if no write failed,
+  2 only if no update began, and 3 whenever one failed. `--help` also exits with 0.
+
+The proofs stop at the calls that read, save, rename, remove and sync. They say which are made, and
+in what order, but not what the disk then holds. Nor do they rule out a crash, as from a lack of
+memory.
+
+## What's checked at run time
+- A file only reads as a table if it's byte for byte the text of the windows that were read from it.
 
 ## What's only tested
-- Reading the forecast, naming the files, turning windows into text and back, and the report. That a
-  file is byte for byte the table that it was read as is checked on every read.
-- That every forecast day is written, and nearest first. Only the sort is proved.
+- That a well-formed forecast is accepted, and what's said of a wrong one.
+- That a table which the program wrote reads back, and isn't too large to read. If it didn't, a safe
+  table would be closed.
+- That the lock is held for the whole update, and released before the report is printed.
+- That tables come down nearest day first, that one which is stuck doesn't keep the others up, and
+  the wording of the report, apart from how a write's line begins.
 - What's on the disk after a kill, a power cut, a disk error or a lack of space, including that a
-  safe table stays up, and two updates at once. Those run on a simulated disk.
-- The built program, with writes that the kernel refuses, and against a year of tide curves.
+  safe table stays up and that no file is torn, and two updates at once. Those run on a simulated
+  disk, as do runs of generated forecasts whose tables and reports are compared with a plain model's.
+- The built program, with writes that the kernel refuses, with links, pipes and huge files in the
+  folder, and against a year of tide curves and surges.
 
 All of it assumes that nothing else changes the folder during an update, and that the file system
 can rename over an existing name when it's full, which a copy-on-write one such as Btrfs may not.
