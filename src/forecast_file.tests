@@ -69,6 +69,11 @@ test "a carriage return can't hide a surge in a comment" {
   expect problem_with("# Gale \r\r") is none
 }
 
+test "nor can another kind of line break, or a block of zeros" {
+  gap = each("\u{2028}", "\u{0}\u{0}\u{0}")
+  expect problem_with("# Gale{gap}surge 1970-01-01T08:00Z 1970-01-01T09:00Z 0.5") is not none
+}
+
 test "a height isn't rounded or guessed" {
   height = each("1.2345", "1,5", "1.5m", "nan", "99999999999999999999")
   expect problem_with("tide 1970-01-01T08:00Z {height}") == :bad_height
