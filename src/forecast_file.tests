@@ -74,6 +74,34 @@ test "nor can another kind of line break, or a block of zeros" {
   expect problem_with("# Gale{gap}surge 1970-01-01T08:00Z 1970-01-01T09:00Z 0.5") is not none
 }
 
+// With a comment on every line, any of them could swallow the next.
+fn commented_sample() -> Text { sample.replace("\n", " # Café…\tnote\n") }
+
+fn expect_whole_or_refused(text: Str) {
+  whole = parse(commented_sample())
+  forecast = parse(text) catch _ { return }
+  expect forecast == whole
+}
+
+test "whatever ends a line, the next one isn't lost" {
+  text = commented_sample()
+
+  // These are all of Unicode's line breaks.
+  line_break = each("\n", "\r\n", "\r", "\u{b}", "\u{c}", "\u{85}", "\u{2028}", "\u{2029}")
+  for at, byte in text.bytes {
+    if byte == '\n' {
+      expect_whole_or_refused("{text[..at]}{line_break}{text[at + 1..]}")
+    }
+  }
+}
+
+test "wherever a crash leaves zeros in a forecast, no line is lost" (start: u16, size: u8) {
+  var damaged = copy commented_sample().bytes
+  from = Int(start) % damaged.size
+  for at in from..min(from + size, damaged.size) { damaged[at] = 0 }
+  expect_whole_or_refused(damaged.utf8_lossy())
+}
+
 test "a height isn't rounded or guessed" {
   height = each("1.2345", "1,5", "1.5m", "nan", "99999999999999999999")
   expect problem_with("tide 1970-01-01T08:00Z {height}") == :bad_height
