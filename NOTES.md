@@ -29,8 +29,9 @@ SPEC.md is silent on these. Each has the answer that the program gives today.
 - A crossing may end on the next day, if the forecast reaches that far.
 - Each day that has a tide height gets both tables, even if they only say not to cross.
 - The clock only sets the order: today, the days ahead, and then past days, latest first.
-- A forecast with any wrong line, or with no `end`, is refused whole. A comment is wrong if it has
-  text after a lone carriage return, since an editor may show that as another line.
+- A forecast with any wrong line, or with no `end`, is refused whole. A comment is wrong if it may
+  hide another line: if it has a zero byte, or a line break with no line feed, such as a lone carriage
+  return or U+2028. White space at its end is fine.
 - A file with a table's name is unsafe if it can't be read in three tries, was edited out of the
   table's exact form, is over 64 KiB, or is a link or a pipe. Files with other names are left alone.
 - If an unsafe table can't be taken down, the others still are, but nothing is written.

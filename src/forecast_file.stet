@@ -17,7 +17,7 @@ pub table Problem | message: Str {
   empty_surge     | "a surge has to end after it begins"
   surge_order     | "a surge can't begin until the one before has ended"
   lacks_crossing  | "both walkers and vehicles need a line before the end"
-  stray_return    | "a carriage return can't end a comment, so use a line feed"
+  hidden_line     | "this comment may hide a line: it has a zero byte, or a break with no line feed"
   after_end       | "nothing may follow the end"
   cut_short       | "there's no end line, so the forecast may have been cut short"
 }
@@ -43,8 +43,7 @@ pub fn parse(text: Str) -> Forecast {
     (statement, comment) = line.cut('#')
     words = statement.words().list()
     {
-      // An editor may show what follows the return as a line of its own, such as a surge.
-      if comment is some(remark) and remark.trim_end().has('\r') { fail Problem.stray_return }
+      if comment is some(remark) and may_hide_line(remark) { fail Problem.hidden_line }
       if words.is_empty() { continue }
       if forecast is not none { fail Problem.after_end }
       if words is ["end"] { forecast = draft.finish() } else { draft.add(words) }
@@ -54,6 +53,13 @@ pub fn parse(text: Str) -> Forecast {
   }
 
   forecast else fail BadLine { number: lines.size + 1, problem: :cut_short }
+}
+
+// An editor may show what follows one of these breaks as a line of its own, such as a surge. Zeros
+// are what a crash leaves in place of text that never reached the disk.
+fn may_hide_line(comment: Str) -> Bool {
+  comment.trim_end().chars
+    .any(c => c is '\r' | '\u{b}' | '\u{c}' | '\u{85}' | '\u{2028}' | '\u{2029}' | '\u{0}')
 }
 
 fn Draft.add(edit self, words: [Str]) {

@@ -64,14 +64,10 @@ test "a wrong line is refused, with its number" {
   expect parse("{sample}\nend") fails BadLine { number: 10, problem: :after_end }
 }
 
-test "a carriage return can't hide a surge in a comment" {
-  expect problem_with("# Gale\rsurge 1970-01-01T08:00Z 1970-01-01T09:00Z 0.5") == :stray_return
+test "a comment can't hide a surge" {
+  gap = each("\r", "\u{2028}", "\u{0}\u{0}\u{0}")
+  expect problem_with("# Gale{gap}surge 1970-01-01T08:00Z 1970-01-01T09:00Z 0.5") == :hidden_line
   expect problem_with("# Gale \r\r") is none
-}
-
-test "nor can another kind of line break, or a block of zeros" {
-  gap = each("\u{2028}", "\u{0}\u{0}\u{0}")
-  expect problem_with("# Gale{gap}surge 1970-01-01T08:00Z 1970-01-01T09:00Z 0.5") is not none
 }
 
 // With a comment on every line, any of them could swallow the next.
