@@ -1,3 +1,4 @@
+import file_details
 import system { FakeDisk }
 import ./helpers { forecast_for, march, table_until, vehicles, walkers }
 
@@ -74,4 +75,20 @@ test "a failed write whose file can't be checked fails the update, after the lat
   }
 
   expect progress.writes.map(write => write.outcome) is [:failed(_, some(:unsafe)), :written]
+}
+
+// The mode, the owner and the group of a slot's table.
+fn permissions_of(slot: Slot) -> (Int, Int, Int) {
+  table = file_details.metadata_of(io.open("signs/{slot.file_name()}"))
+  (table.mode, table.user, table.group)
+}
+
+// `chmod 644 signs/*` passes over the notices, which are hidden.
+test "a table that was opened up to the signs is still readable after a withdrawal" {
+  Fs.default_umask = 0o077
+  _ = update_for([(1, "0")])
+  file_details.chmod("signs/{walkers(1).file_name()}", 0o644)
+  _ = update_for([(1, "0")])
+  expect outcomes_for([(1, "0.5")]) == [:written, :unchanged]
+  expect permissions_of(walkers(1)) == (0o644, 0, 0)
 }
