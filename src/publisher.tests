@@ -92,3 +92,45 @@ test "a table that was opened up to the signs is still readable after a withdraw
   expect outcomes_for([(1, "0.5")]) == [:written, :unchanged]
   expect permissions_of(walkers(1)) == (0o644, 0, 0)
 }
+
+// What may happen to the folder between updates.
+type Event =
+  | run(has_surge: Bool)
+  | set_umask(is_private: Bool)
+  | set_mode(is_private: Bool)
+  | give_away(user: u8, group: u8)
+  | lose_table
+  | lose_notice
+
+fn Event.happen(self, slot: Slot) {
+  table: Path = "signs/{slot.file_name()}"
+  match self {
+    :run(has_surge) => _ = update_for([(1, if has_surge { "0.5" } else { "0" })])
+    :set_umask(is_private) => Fs.default_umask = if is_private { 0o077 } else { 0o022 }
+    :set_mode(is_private) => if io.exists(table) {
+      file_details.chmod(table, if is_private { 0o640 } else { 0o664 })
+    }
+    :give_away(user, group) => if io.exists(table) { file_details.chown(table, user, group) }
+    :lose_table => io.remove(table)
+    :lose_notice => io.remove("signs/{slot.notice_name()}")
+  }
+}
+
+test "whoever can read a table after an update can read its closure" (events: List<Event>) {
+  slot = walkers(1)
+  _ = update_for([(1, "0.5")])
+  for event in events { event.happen(slot) }
+
+  // The last update may have room for the notice alone.
+  Fs.free_bytes = each(closure_notice.size, 1000)
+  _ = update_for([(1, "0")])
+  if contents_of(slot.file_name()) is none { return }
+  before = permissions_of(slot)
+  io.sync("signs/{slot.file_name()}")
+  Disk.restart(each(0..3))
+
+  Fs.free_bytes = 0
+  _ = update_for([])
+  expect contents_of(slot.file_name()) == closure_notice
+  expect permissions_of(slot) == before
+}
