@@ -38,6 +38,8 @@ SPEC.md is silent on these. Each has the answer that the program gives today.
 - One failed write doesn't stop the later ones. If its file then can't be confirmed as safe, the
   update isn't acknowledged.
 - A table that's already right isn't written again, but its notice is if that's lost or damaged.
+- Each update gives the notices of its days their tables' mode, group and ACL, and owner if it may.
+  If it can't, that table's write fails. A day's first table has the permissions that the umask gives.
 - A link, a pipe or a folder in a notice's place isn't replaced. Its table's write is reported as
   failed until that's removed by hand.
 - Closure notices for old days are never cleared away. They may be deleted by hand.

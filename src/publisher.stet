@@ -1,4 +1,5 @@
 // One update of the signs' folder: withdraw what's unsafe, and only then write.
+import file_details
 import io
 import time
 import ./tides { Forecast, Traveller }
@@ -19,8 +20,9 @@ pub fn update(signs: io.Folder, forecast: Forecast, today: time.Date, edit progr
   proved require progress.writes.is_empty()
 
   // **Withdraw first.** Nothing is written, and no update succeeds, until the withdrawal has.
-  claim never uses files except [files.read, withdraw_unsafe, io.Folder.save]
+  claim never uses files except [files.read, withdraw_unsafe, io.Folder.save, match_permissions]
   claim never uses files except [files.read, withdraw_unsafe, publish]
+  claim before publish(_, _, _) { has_withdrawn(forecast) }
   claim before io.Folder.save(_, _, _, _, _) { has_withdrawn(forecast) }
   claim if succeeds { has_withdrawn(forecast) }
 
@@ -118,7 +120,7 @@ fn writing_order(forecast: Forecast, today: time.Date) -> List<Slot> {
 fn publish(signs: io.Folder, slot: Slot, forecast: Forecast) -> Outcome {
   // **A notice for every table.** No table is saved until its notice is ready.
   claim before save_table(_, saved, _) { prepare_notice(_, saved) returned _ }
-  claim never uses files except [files.read, prepare_notice, save_table]
+  claim never uses files except [files.read, prepare_notice, match_permissions, save_table]
 
   // Unless it fails, the sign has the new table.
   claim if succeeds {
@@ -134,8 +136,10 @@ fn publish(signs: io.Folder, slot: Slot, forecast: Forecast) -> Outcome {
   }
 
   prepare_notice(signs, slot)
+  match_permissions(signs, slot)
   if inspect(signs, slot, forecast) == :current { return :unchanged }
   save_table(signs, slot, forecast)
+  match_permissions(signs, slot)  // There may have been no table to match until now.
   :written
 }
 
@@ -150,6 +154,23 @@ fn prepare_notice(signs: io.Folder, slot: Slot) {
   }
 
   if not is_notice_ready(signs, slot) { signs.save(slot.notice_name(), closure_notice) }
+}
+
+// A rename brings the notice's own permissions, and the next table inherits them. So they have to
+// be the table's, or a sign might be able to read neither.
+fn match_permissions(signs: io.Folder, slot: Slot) {
+  claim never uses files except [files.read, file_details.copy_permissions, io.File.sync]
+
+  table = signs.open(slot.file_name()) catch io.Error { reason: :missing, .. } { return }
+  notice = signs.open(slot.notice_name())
+  before = permissions(notice)
+  if not file_details.copy_permissions(from: table, to: notice) { fail notice.error(:denied) }
+  if permissions(notice) != before { notice.sync() }
+}
+
+fn permissions(file: io.File) -> (Int, Int, Int) {
+  metadata = file_details.metadata_of(file)
+  (metadata.mode, metadata.user, metadata.group)
 }
 
 // A save replaces the old file in one step, so that stays whole if this fails.

@@ -83,6 +83,24 @@ fn permissions_of(slot: Slot) -> (Int, Int, Int) {
   (table.mode, table.user, table.group)
 }
 
+test "tables go up on a disk that has no permissions" {
+  Fs.fixed_mode = 0o700
+  expect outcomes_for([(1, "0")]) == [:written, :written]
+  expect outcomes_for([(1, "0.5")]) == [:written, :unchanged]
+}
+
+test "two wardens in one group can take turns" {
+  Fs.default_umask = 0o007
+  io.make_folders("signs")
+  file_details.chown("signs", 0, 50)
+  (Fs.user, Fs.group) = (1001, 50)
+  expect outcomes_for([(1, "0.5")]) == [:written, :written]
+  for (user, surge) in [(1002, "0"), (1001, "0.5"), (1002, "0")] {
+    Fs.user = user
+    expect outcomes_for([(1, surge)]) == [:written, :unchanged]
+  }
+}
+
 // `chmod 644 signs/*` passes over the notices, which are hidden.
 test "a table that was opened up to the signs is still readable after a withdrawal" {
   Fs.default_umask = 0o077
