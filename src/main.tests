@@ -68,6 +68,17 @@ test "on a full disk, the report says what's closed and what was kept" with scen
   })
 }
 
+test "a sign that's left saying not to cross is reported as closed" with scenarios {
+  with_tool(() => {
+    too_slow = forecast_text([(1, "0")]).replace("minutes 60", "minutes 600")
+    expect run_command("- signs", input: too_slow).exit_code == 0
+    set_free_bytes(0)
+    report = run_command("calm signs").stdout
+    expect shown(walkers(1))?.ends_with("Do not cross.\n") == true
+    expect report.starts_with("closed    2027-03-01-walkers.txt")
+  })
+}
+
 test "a table that can't be withdrawn isn't acknowledged" with scenarios {
   with_tool(() => {
     expect run_command("calm signs").exit_code == 0
