@@ -274,7 +274,7 @@ test "a run of updates, some on a full disk, agrees with a plain model" (seed: u
           if not has_room
               and result.stdout.lines()
                 .any(line => line.contains(name) and line.ends_with("the disk is full")) {
-            is_closed = not files.has(name) or files.get(name) == closure_notice
+            is_closed = (offers.get(name) else []).is_empty()
             writes.push("{if is_closed { "closed" } else { "kept" }} {name}")
           } else {
             is_same = files.get(name) == sign.table_for(safe)

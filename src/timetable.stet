@@ -153,6 +153,11 @@ pub fn Slot.judge(self, contents: [u8], forecast: Forecast) -> Standing {
   // What the report says of a file is true.
   claim (result is :closed) == (contents == closure_notice.bytes)
   claim if result is :outdated { @read_table(contents) != @safe_windows(forecast) }
+  claim if result is :outdated {
+    @read_table(contents) is some(shown)
+      and any minute in 0..minutes_per_day { windows.offers(shown, minute) }
+  }
+
   claim if result is :current { contents == @table_text(@safe_windows(forecast)).bytes }
 
   if contents == closure_notice.bytes { return :closed }
