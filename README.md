@@ -47,8 +47,8 @@ A sign reads `DAY-walkers.txt` or `DAY-vehicles.txt`, and **has to show "closed"
 | `withdrew` | The table was unsafe, and its closure notice replaced it |
 | `removed` | The table was unsafe, and its notice couldn't be used |
 | `published`, `unchanged` | The new table is up |
-| `closed` | A write failed, and the sign offers no times |
-| `kept` | A write failed, and the sign shows a table that is safe |
+| `closed` | A write failed, and the sign has its notice, no file, or an older table with no times |
+| `kept` | A write failed, and the sign shows the right table, or an older one with some safe times |
 | `UNSAFE` | The file couldn't be withdrawn or checked |
 
 | Exit code | It means |

@@ -33,7 +33,7 @@ spec fn heading(write: Write) -> [u8] {
   verdict = match write.outcome {
     :written => "published "
     :unchanged => "unchanged "
-    :failed(_, none | some(:closed)) => "closed    "
+    :failed(_, none | some(:closed | :empty)) => "closed    "
     :failed(_, some(:outdated | :current)) => "kept      "
     :failed(_, some(:unsafe)) => "UNSAFE    "
   }
@@ -51,6 +51,7 @@ fn write_line(write: Write) -> Text {
       (verdict, state) = match showing {
         none => ("closed", "has no file")
         some(:closed) => ("closed", "shows its closure notice")
+        some(:empty) => ("closed", "shows an older table that offers no times")
         some(:outdated) => ("kept", "shows an older table that is still safe")
         some(:current) => ("kept", "shows the right times, but a write failed")
         some(:unsafe) => ("UNSAFE", "can't be confirmed as safe")

@@ -16,6 +16,7 @@ test "each outcome has its own line" {
     Write { slot: vehicles(5), outcome: :failed(cause, :outdated) },
     Write { slot: vehicles(6), outcome: :failed(cause, :current) },
     Write { slot: vehicles(7), outcome: :failed(cause, :unsafe) },
+    Write { slot: vehicles(8), outcome: :failed(cause, :empty) },
   ]
   why = "signs: the disk is full"
   expect lines(Progress { withdrawals, writes }) == """
@@ -29,6 +30,7 @@ test "each outcome has its own line" {
     kept      2027-03-05-vehicles.txt shows an older table that is still safe: {why}
     kept      2027-03-06-vehicles.txt shows the right times, but a write failed: {why}
     UNSAFE    2027-03-07-vehicles.txt can't be confirmed as safe: {why}
+    closed    2027-03-08-vehicles.txt shows an older table that offers no times: {why}
 
     """
 }

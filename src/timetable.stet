@@ -125,8 +125,9 @@ fn read_clock(word: Str) -> MinuteOfDay? {
   Int(at.hour) * 60 + at.minute
 }
 
-// What a file amounts to under a new forecast. An `outdated` table is safe, but offers too little.
-pub type Standing = closed | current | outdated | unsafe
+// What a file amounts to under a new forecast. An `outdated` table offers only some of the safe
+// times, and an `empty` one none of them.
+pub type Standing = closed | current | outdated | empty | unsafe
 
 pub spec fn allows_departure(forecast: Forecast, slot: Slot, minute: Int) -> Bool {
   windows.is_safe_departure(
@@ -152,16 +153,21 @@ pub fn Slot.judge(self, contents: [u8], forecast: Forecast) -> Standing {
 
   // What the report says of a file is true.
   claim (result is :closed) == (contents == closure_notice.bytes)
-  claim if result is :outdated { @read_table(contents) != @safe_windows(forecast) }
+  claim if result is :outdated | :empty { @read_table(contents) != @safe_windows(forecast) }
   claim if result is :outdated {
     @read_table(contents) is some(shown)
       and any minute in 0..minutes_per_day { windows.offers(shown, minute) }
   }
 
+  claim if result is :empty { contents == @table_text([]).bytes }
   claim if result is :current { contents == @table_text(@safe_windows(forecast)).bytes }
 
   if contents == closure_notice.bytes { return :closed }
   shown = @read_table(contents) else return :unsafe
   safe = @safe_windows(forecast)
-  if windows.exceeds(shown, safe) { :unsafe } else if shown == safe { :current } else { :outdated }
+  if windows.exceeds(shown, safe) { return :unsafe }
+
+  // A table with a window offers that window's first minute.
+  prove if not shown.is_empty() { windows.offers(shown, shown[0].first) }
+  if shown == safe { :current } else if shown.is_empty() { :empty } else { :outdated }
 }

@@ -40,6 +40,7 @@ test "a file is judged by what it offers" {
   expect slot.judge(table_until(slot, "11:58"), forecast) == :outdated
   expect slot.judge(table_until(slot, "11:59"), forecast) == :current
   expect slot.judge(table_until(slot, "12:00"), forecast) == :unsafe
+  expect slot.judge(slot.table_text([]), forecast) == :empty
   expect slot.judge(closure_notice, forecast) == :closed
 }
 
