@@ -46,6 +46,12 @@ test "a damaged notice is mended, even if its table is unchanged" {
   expect contents_of(walkers(1).notice_name()) == closure_notice
 }
 
+test "a link in a notice's place doesn't keep its sign closed" {
+  io.make_folders("signs")
+  file_details.make_symlink("nowhere", "signs/{walkers(1).notice_name()}")
+  expect outcomes_for([(1, "0")]) == [:written, :written]
+}
+
 test "an old table that's still safe stays up if its replacement can't be written" {
   _ = update_for([(1, "0.5")])
   Fs.free_bytes = 0
