@@ -52,6 +52,37 @@ test "a link in a notice's place doesn't keep its sign closed" {
   expect outcomes_for([(1, "0")]) == [:written, :written]
 }
 
+type Intruder = nothing | other_text | huge_file | link_to_notice | broken_link | pipe | folder
+
+fn Intruder.put_at(self, path: Path) {
+  io.remove(path)
+  match self {
+    :nothing => {}
+    :other_text => io.save(path, "Set out at any time\n")
+    :huge_file => io.save(path, closure_notice.repeat(2000))
+    :link_to_notice => file_details.make_symlink("../elsewhere", path)
+    :broken_link => file_details.make_symlink("nowhere", path)
+    :pipe => file_details.make_pipe(path, 0o644)
+    :folder => io.make_folders(path)
+  }
+}
+
+test "whatever has taken a table's or a notice's place, one update mends it" {
+  slot = walkers(1)
+  io.save("elsewhere", closure_notice)
+  _ = update_for([(1, "0")])
+  each(Intruder.all).put_at("signs/{slot.notice_name()}")
+  if each(false, true) { each(Intruder.all).put_at("signs/{slot.file_name()}") }
+
+  expect outcomes_for([(1, "0")]) is [:written | :unchanged, :unchanged]
+  expect contents_of(slot.file_name()) == table_until(slot, "11:59")
+
+  Fs.free_bytes = 0
+  _ = update_for([])
+  expect contents_of(slot.file_name()) == closure_notice
+  expect io.read_text("elsewhere") == closure_notice
+}
+
 test "an old table that's still safe stays up if its replacement can't be written" {
   _ = update_for([(1, "0.5")])
   Fs.free_bytes = 0
