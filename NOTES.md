@@ -40,8 +40,8 @@ SPEC.md is silent on these. Each has the answer that the program gives today.
 - A table that's already right isn't written again, but its notice is if that's lost or damaged.
 - Each update gives the notices of its days their tables' mode, group and ACL, and owner if it may.
   If it can't, that table's write fails. A day's first table has the permissions that the umask gives.
-- A link, a pipe or a folder in a notice's place isn't replaced. Its table's write is reported as
-  failed until that's removed by hand.
+- A link, a pipe or an empty folder in a notice's place is replaced. A folder with anything in it is
+  never removed: in a notice's place it fails that table's write, and in a table's it's stuck.
 - Closure notices for old days are never cleared away. They may be deleted by hand.
 - The signs' folder is never created. A forecast that's named has to be a regular file.
 - Updates of one folder take turns, by an flock on it, and wait as long as that takes.

@@ -20,7 +20,13 @@ pub fn update(signs: io.Folder, forecast: Forecast, today: time.Date, edit progr
   proved require progress.writes.is_empty()
 
   // **Withdraw first.** Nothing is written, and no update succeeds, until the withdrawal has.
-  claim never uses files except [files.read, withdraw_unsafe, io.Folder.save, match_permissions]
+  claim never uses files except [
+    files.read,
+    withdraw_unsafe,
+    io.Folder.save,
+    clear_notice_name,
+    match_permissions,
+  ]
   claim never uses files except [files.read, withdraw_unsafe, publish]
   claim before publish(_, _, _) { has_withdrawn(forecast) }
   claim before io.Folder.save(_, _, _, _, _) { has_withdrawn(forecast) }
@@ -153,7 +159,23 @@ fn prepare_notice(signs: io.Folder, slot: Slot) {
       }
   }
 
-  if not is_notice_ready(signs, slot) { signs.save(slot.notice_name(), closure_notice) }
+  if is_notice_ready(signs, slot) { return }
+  clear_notice_name(signs, slot)
+  signs.save(slot.notice_name(), closure_notice)
+}
+
+// A save only replaces a regular file, so this removes a link, a pipe or an empty folder.
+fn clear_notice_name(signs: io.Folder, slot: Slot) {
+  // No file is ever lost here, since one that couldn't be read may still be a good notice.
+  claim never uses files except [files.read, io.Folder.remove]
+  claim before io.Folder.remove(_, name, _) {
+    name == slot.notice_name() and any io.Folder.stat(_, examined) returned some(found) {
+      examined == name and found.kind != :file
+    }
+  }
+
+  name = slot.notice_name()
+  if signs.stat(name) is some(found) and found.kind != :file { signs.remove(name) }
 }
 
 // A rename brings the notice's own permissions, and the next table inherits them. So they have to

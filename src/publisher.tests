@@ -91,7 +91,7 @@ test "an old table that's still safe stays up if its replacement can't be writte
 }
 
 test "a table isn't written if its notice can't be" {
-  io.make_folders("signs/{walkers(1).notice_name()}")
+  io.make_folders("signs/{walkers(1).notice_name()}/in the way")
   expect outcomes_for([(1, "0")]) is [:failed(_, none), :written]
   expect contents_of(walkers(1).file_name()) is none
 }

@@ -56,6 +56,15 @@ expect_text $first 'Set out 10:00 to 10:59'
 expect_text $second 'Set out 10:00 to 11:59'
 expect_text elsewhere 'Set out 10:00 to 11:59'
 
+# So is one in a notice's place.
+ln -sf ../elsewhere signs/.2999-03-01-walkers.notice
+rm signs/.2999-03-02-walkers.notice
+mkfifo signs/.2999-03-02-walkers.notice
+timeout 60 "$PROGRAM" storm signs > report
+expect_text signs/.2999-03-01-walkers.notice 'CAUSEWAY CLOSED'
+test -f signs/.2999-03-02-walkers.notice
+expect_text elsewhere 'Set out 10:00 to 11:59'
+
 # A table or a notice that's too large for memory doesn't keep the next unsafe table up.
 truncate -s 1T $first signs/.2999-03-01-walkers.notice
 timeout 60 "$PROGRAM" calm signs > report
