@@ -96,3 +96,15 @@ exec 8<&-
 code=0
 wait $! || code=$?
 test $code = 4
+
+# Nor does a log that isn't being read hold up a run that has waited long for its turn.
+"$PROGRAM" calm signs > report
+exec 8<> stalled
+dd if=/dev/zero of=stalled bs=4096 count=1000 oflag=nonblock 2> /dev/null || true
+exec 9< signs
+flock 9
+timeout 40 "$PROGRAM" storm signs > report 2> stalled 8<&- 9<&- &
+sleep 12
+exec 9<&-
+wait $! || echo "exit $?" >> report
+expect_text report 'withdrew  2999-03-01-walkers.txt'
