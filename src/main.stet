@@ -124,6 +124,12 @@ fn update_in_turn(options: Options, edit progress: publisher.Progress) -> io.Err
     }
   }
 
+  // Nothing is printed, since any output could block with unsafe times still up.
+  claim never uses Console
+  claim never uses Stdout
+  claim never uses Stderr
+  claim never uses Log except [io.Folder.lock]
+
   // Standard input is read before the lock, since a pipe may stall. A file is read after it, so
   // that a run that had to wait can't publish an earlier version.
   claim before io.read_stdin(_) { not io.Folder.lock called }

@@ -161,6 +161,23 @@ test "a report that nobody reads doesn't stop the update" with scenarios {
   })
 }
 
+// Any output could block, with unsafe times still up.
+test "nothing is printed until the update is over, however long it waits" with scenarios {
+  with_tool(() => {
+    expect run_command("calm signs").exit_code == 0
+    process = main_host().run_function(() => {
+      _lock = io.lock("signs/") catch e { panic("{e}") }
+      waiting = start_command("storm signs")
+      scenarios.wait(each(1s, 30s, 5m))
+      expect waiting.exit_code() is none and waiting.stdout() + waiting.stderr() == ""
+      waiting
+    })
+
+    expect process.wait_for_exit(1m) == 0
+    expect shown(walkers(1)) == table_until(walkers(1), "10:59")
+  })
+}
+
 const slots = [walkers(1), vehicles(1), walkers(2), vehicles(2), walkers(3), vehicles(3)]
 
 // Like `storm`, but it also adds a day.
