@@ -44,4 +44,4 @@ SPEC.md is silent on these. Each has the answer that the program gives today.
   never removed: in a notice's place it fails that table's write, and in a table's it's stuck.
 - Closure notices for old days are never cleared away. They may be deleted by hand.
 - The signs' folder is never created. A forecast that's named has to be a regular file.
-- Updates of one folder take turns, by an flock on it, and wait as long as that takes.
+- Updates of one folder take turns, by an flock on it, and wait in silence as long as that takes.

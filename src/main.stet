@@ -25,6 +25,9 @@ const not_started: u8 = 2
 const maybe_unsafe: u8 = 3
 const report_lost: u8 = 4
 
+// This stands in for `forever`, with which the library logs that it's waiting, and so may block.
+const lock_wait = 24h * 365 * 100
+
 claim never uses files except [files.read, publisher.update, io.Folder.open_to_edit, io.Folder.lock]
 
 // **The right update.** There's at most one. It's given the folder that was locked, the forecast
@@ -140,7 +143,7 @@ fn update_in_turn(options: Options, edit progress: publisher.Progress) -> io.Err
   // The folder is never created, or a mistyped name would be acknowledged with the real signs
   // stale.
   signs = io.Folder.open_to_edit(options.signs.path())
-  _lock = signs.lock()
+  _lock = signs.lock(wait: lock_wait)
   contents = if options.forecast.path() is some(path) {
     file_details.open_regular_file(path).read_all()
   } else {
