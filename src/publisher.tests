@@ -120,6 +120,20 @@ fn permissions_of(slot: Slot) -> (Int, Int, Int) {
   (table.mode, table.user, table.group)
 }
 
+test "a first table has the umask's permissions, and so has its closure" {
+  // An earlier run, with another umask, only had room for the notice.
+  Fs.default_umask = 0o077
+  Fs.free_bytes = closure_notice.size
+  expect outcomes_for([(1, "0")]) is [:failed(_, none), _]
+
+  Fs.default_umask = 0o022
+  Fs.free_bytes = 1000
+  _ = update_for([(1, "0")])
+  expect permissions_of(walkers(1)) == (0o644, 0, 0)
+  _ = update_for([])
+  expect permissions_of(each(walkers(1), vehicles(1))) == (0o644, 0, 0)
+}
+
 test "tables go up on a disk that has no permissions" {
   Fs.fixed_mode = 0o700
   expect outcomes_for([(1, "0")]) == [:written, :written]
