@@ -20,7 +20,20 @@ pub fn acknowledgement(failed_writes: Int) -> Text {
     }
 }
 
+// How the line for a withdrawal begins, as README.md gives it.
+spec fn withdrawal_heading(withdrawal: Withdrawal) -> [u8] {
+  verdict = match withdrawal.outcome {
+    :closed => "withdrew  "
+    :removed => "removed   "
+    :stuck(_) => "UNSAFE    "
+  }
+
+  verdict.bytes + withdrawal.slot.file_name().bytes
+}
+
 fn withdrawal_line(withdrawal: Withdrawal) -> Text {
+  claim result.starts_with(withdrawal_heading(withdrawal))
+
   match withdrawal.outcome {
     :closed => line("withdrew", withdrawal.slot)
     :removed => line("removed", withdrawal.slot, ", as its closure notice couldn't be used")
@@ -29,7 +42,7 @@ fn withdrawal_line(withdrawal: Withdrawal) -> Text {
 }
 
 // How the line for a write begins, as README.md gives it.
-spec fn heading(write: Write) -> [u8] {
+spec fn write_heading(write: Write) -> [u8] {
   verdict = match write.outcome {
     :written => "published "
     :unchanged => "unchanged "
@@ -42,7 +55,7 @@ spec fn heading(write: Write) -> [u8] {
 }
 
 fn write_line(write: Write) -> Text {
-  claim result.starts_with(heading(write))
+  claim result.starts_with(write_heading(write))
 
   match write.outcome {
     :written => line("published", write.slot)

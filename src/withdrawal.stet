@@ -100,13 +100,15 @@ pub fn withdraw_unsafe(
 
   claim before take_down(_, _) { not io.Folder.sync called }
 
-  // Each one is recorded for the report.
+  // Each one is recorded for the report, with what became of it.
   claim withdrawals.size == old withdrawals.size + take_down.calls.size
+  claim are_all_recorded(withdrawals)
 
   var failure: io.Error? = none
   slots = list_slots(signs, today)
   for at, slot in slots {
     invariant withdrawals.size == old withdrawals.size + take_down.calls.size
+    invariant are_all_recorded(withdrawals)
     invariant if failure is none {
       every done in slots[..at] { is_cleared(done, forecast) }
     }
@@ -133,6 +135,13 @@ spec fn is_cleared(slot: Slot, forecast: Forecast) -> Bool {
   }) or (any take_down(_, taken) returned _ { taken == slot })
 }
 
+spec fn are_all_recorded(withdrawals: [Withdrawal]) -> Bool {
+  (every take_down(_, slot) returned outcome { withdrawals.has(Withdrawal { slot, outcome }) })
+    and every take_down(_, slot) failed _ {
+      any withdrawal in withdrawals { withdrawal.slot == slot and withdrawal.outcome is :stuck(_) }
+    }
+}
+
 // Goes by the folder and not by the forecast, since a day that's no longer forecast isn't safe.
 fn list_slots(signs: io.Folder, today: time.Date) -> List<Slot> {
   claim if succeeds {
@@ -152,6 +161,10 @@ fn take_down(signs: io.Folder, slot: Slot) -> Outcome {
     (any io.Folder.rename(_, from, to, _, _) returned _ {
       from == slot.notice_name() and to == slot.file_name()
     }) or (any io.Folder.remove(_, name, _) returned _ { name == slot.file_name() })
+  }
+
+  claim if succeeds {
+    result == if io.Folder.rename returned _ { :closed } else { :removed }
   }
 
   // Nothing else is touched, and the table is only removed if its notice couldn't be put up.
