@@ -161,6 +161,17 @@ test "a report that nobody reads doesn't stop the update" with scenarios {
   })
 }
 
+test "the warden is told of a closed sign even if standard output fails" with scenarios {
+  with_tool(() => {
+    expect run_command("calm signs").exit_code == 0
+    set_free_bytes(0)
+    process = start_command("storm signs")
+    process.close_output()
+    expect process.wait_for_exit(1m) == 4
+    expect process.stderr().contains("closed    2027-03-01-walkers.txt")
+  })
+}
+
 // Any output could block, with unsafe times still up.
 test "nothing is printed until the update is over, however long it waits" with scenarios {
   with_tool(() => {
