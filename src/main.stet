@@ -90,6 +90,11 @@ fn run(options: Options) -> u8 {
       or (any publisher.update(_, _, _, progress) failed _ { text == report.lines(progress).bytes })
   }
 
+  // If standard output won't take it, all of it goes to standard error.
+  claim after io.write_stdout(text) failed _ {
+    any io.print_error(again) returned _ { again.bytes == text.trim_end() }
+  }
+
   var progress = publisher.Progress {}
   failure = update_in_turn(options, edit progress)
   lines = report.lines(progress)
