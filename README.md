@@ -57,7 +57,7 @@ A sign reads `DAY-walkers.txt` or `DAY-vehicles.txt`, and **has to show "closed"
 | 1 | Acknowledged, but some writes failed. Run it again when there's room |
 | 2 | Not acknowledged: the input was wrong, and the old tables are all still up |
 | 3 | Not acknowledged: **unsafe times may be up** |
-| 4 | No unsafe times are up, but the report couldn't be printed |
+| 4 | No unsafe times are up, but standard output failed, so the report went to standard error |
 
 ## What's proved
 **From the warden's file to a table**

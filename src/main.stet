@@ -23,7 +23,7 @@ const all_published: u8 = 0
 const some_writes_failed: u8 = 1
 const not_started: u8 = 2
 const maybe_unsafe: u8 = 3
-const report_lost: u8 = 4
+const report_diverted: u8 = 4
 
 // This stands in for `forever`, with which the library logs that it's waiting, and so may block.
 const lock_wait = 24h * 365 * 100
@@ -99,13 +99,13 @@ fn run(options: Options) -> u8 {
   failure = update_in_turn(options, edit progress)
   lines = report.lines(progress)
   if failure is some(cause) {
-    io.write_stdout(lines) catch e { Log.line("causeway: the report was lost: {e}") }
+    print_report(lines) catch e { Log.line("causeway: the report is above: {e}") }
     return complain(maybe_unsafe, "NOT ACKNOWLEDGED, unsafe times may be up: {cause.unquoted()}")
   }
 
   failed_writes = progress.writes.count(write => write.outcome is :failed(_, _))
-  io.write_stdout(lines + report.acknowledgement(failed_writes)) catch e {
-    return complain(report_lost, "the update is over, but its report was lost: {e.unquoted()}")
+  print_report(lines + report.acknowledgement(failed_writes)) catch e {
+    return complain(report_diverted, "the update is over, and its report is above: {e.unquoted()}")
   }
 
   if failed_writes == 0 { all_published } else { some_writes_failed }
@@ -158,6 +158,14 @@ fn update_in_turn(options: Options, edit progress: publisher.Progress) -> io.Err
   forecast = forecast_file.parse(contents.utf8_lossy())
   publisher.update(signs, forecast, time.date(Clock.now()), edit progress) catch e { return e }
   none
+}
+
+// Standard output may be a log on the very disk that's full.
+fn print_report(text: Str) {
+  io.write_stdout(text) catch e {
+    io.print_error(text.trim_end())
+    fail e
+  }
 }
 
 fn complain(exit_code: u8, message: Str) -> u8 {

@@ -43,6 +43,7 @@ test "$(stat -c %i $second)" = "$notice"
 # A report that can't be written has its own exit code, and doesn't stop the update.
 "$PROGRAM" calm signs > /dev/full 2> errors || echo "exit $?" >> errors
 expect_text errors 'exit 4'
+expect_text errors 'published 2999-03-01-walkers.txt'
 expect_text $first 'Set out 10:00 to 11:59'
 
 # A link or a pipe in a table's place is replaced, and is neither followed nor waited on.
