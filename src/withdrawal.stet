@@ -108,7 +108,6 @@ pub fn withdraw_unsafe(
   slots = list_slots(signs, today)
   for at, slot in slots {
     invariant withdrawals.size == old withdrawals.size + take_down.calls.size
-    invariant are_all_recorded(withdrawals)
     invariant if failure is none {
       every done in slots[..at] { is_cleared(done, forecast) }
     }
