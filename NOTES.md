@@ -3,6 +3,21 @@
 ## Open questions
 SPEC.md is silent on these. Each has the answer that the program gives today.
 
+- **Which of two waiting forecasts is the newer?** The program can't tell, and waiting runs go in no
+  set order. If they're piped in or in different files, an older calm forecast can go last, and put
+  back times that a storm's has just withdrawn. Runs that name one file are safe, as it's read after
+  the wait. The cure would be a time of issue in each forecast, and a record of the latest.
+- **Should a forecast that's refused close the signs?** It changes nothing, so one typo in a storm's
+  forecast leaves the calm tables up until the warden sees exit code 2. The other choice closes every
+  sign for any typo.
+- **Is a surge that touches no tide height a mistake?** It's accepted, and has no effect, so one with
+  the wrong year is lost without a word. Refusing it would also refuse a leftover from yesterday.
+- **How long may an update wait for its turn?** For ever. Anything that can read the folder can hold
+  its lock, as can a run that's been stopped, and unsafe times stay up meanwhile. It could give up
+  with an error instead, but they'd still be up.
+- **May everyone read a closure notice?** It has the permissions that its table had at the last
+  update. If the table has been opened up to a sign since then, a withdrawal undoes that. Notices
+  that everyone may read would prevent it, but would override the umask.
 - **What does a sign do when it has no file?** It has to show the causeway as closed, and not keep
   what it last read. That's so for any day that was never forecast. The publisher also relies on it
   in one emergency: if an unsafe table's closure notice is lost or can't be renamed, the table is
@@ -35,6 +50,7 @@ SPEC.md is silent on these. Each has the answer that the program gives today.
 - A file with a table's name is unsafe if it can't be read in three tries, was edited out of the
   table's exact form, is over 64 KiB, or is a link or a pipe. Files with other names are left alone.
 - If an unsafe table can't be taken down, the others still are, but nothing is written.
+- If the folder can't be listed or synced at the first try, the update fails, and nothing is written.
 - One failed write doesn't stop the later ones. If its file then can't be confirmed as safe, the
   update isn't acknowledged.
 - A table that's already right isn't written again, but its notice is if that's lost or damaged.

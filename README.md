@@ -41,6 +41,10 @@ Closer ones give wider windows. Surges go in order too, and can't overlap. A for
 heights closes everything.
 
 A sign reads `DAY-walkers.txt` or `DAY-vehicles.txt`, and **has to show "closed" if that's missing.**
+If you change who may read the tables, change the hidden `.*.notice` files too.
+
+If updates can overlap, **always name the same forecast file.** Runs that wait for each other go in
+no set order, so an older forecast that was piped in can replace a newer one.
 
 | A report line begins | It means |
 |-|-|
@@ -55,14 +59,16 @@ A sign reads `DAY-walkers.txt` or `DAY-vehicles.txt`, and **has to show "closed"
 |-|-|
 | 0 | Acknowledged, and every table is up |
 | 1 | Acknowledged, but some writes failed. Run it again when there's room |
-| 2 | Not acknowledged: the input was wrong, and the old tables are all still up |
+| 2 | Not acknowledged: the forecast or the folder couldn't be used, and **the old tables are all still up** |
 | 3 | Not acknowledged: **unsafe times may be up** |
 | 4 | No unsafe times are up, but standard output failed, so the report went to standard error |
+| Any other | It was killed or it crashed: **unsafe times may be up** |
 
 ## What's proved
 **From the warden's file to a table**
 - A forecast that's accepted has every crossing, tide height and surge that its text gives, and no
   others, and the text has an `end` line. What one time or height means is left to Stet's library.
+  Here a line ends at a line feed. That a comment can't hide another line is only tested.
 - A run makes at most one update. It's for the whole of the forecast that was named, in the folder
   that was named, after taking its lock, and with the clock's date as today.
 - A new table offers exactly the departures for which the forecast water stays below the limit for
@@ -80,11 +86,14 @@ A sign reads `DAY-walkers.txt` or `DAY-vehicles.txt`, and **has to show "closed"
 **Writing and reporting**
 - All that's saved is closure notices and new tables, each by a save that's atomic and synced. No
   table is saved until its notice has been saved or read back.
+- The only other changes after the withdrawal are to copy permissions, and to remove something other
+  than a regular file from a notice's place.
 - After the withdrawal, both tables of every day that has a tide height are tried: today's, those of
   the days ahead, and then those of past days, latest first. A failed write doesn't stop the rest.
 - After a failed write, the update is only acknowledged if that file then passes or is missing.
-- The report has a line for each of those tables, whose first word says what became of it, and one
-  for each withdrawal.
+- The report has a line for each of those tables and for each withdrawal, whose first word says what
+  became of it. An older table is only called `kept` if it offers a time.
+- If standard output refuses the report, all of it is sent to standard error.
 - Exit codes 0, 1 and 4 are only given after an update that succeeded, 0 only if no write failed,
   2 only if no update began, and 3 whenever one failed. `--help` also exits with 0.
 
@@ -99,9 +108,11 @@ memory.
 - That a well-formed forecast is accepted, and what's said of a wrong one.
 - That a table which the program wrote reads back, and isn't too large to read. If it didn't, a safe
   table would be closed.
-- That the lock is held for the whole update, and released before the report is printed.
+- That the lock is held for the whole update, and released before the report is printed, and that a
+  long wait for it prints nothing.
+- That a closure has the permissions that its table had at the last update: its mode, owner and group.
 - That tables come down nearest day first, that one which is stuck doesn't keep the others up, and
-  the wording of the report, apart from how a write's line begins.
+  the wording of the report, apart from how a line begins.
 - What's on the disk after a kill, a power cut, a disk error or a lack of space, including that a
   safe table stays up and that no file is torn, and two updates at once. Those run on a simulated
   disk, as do runs of generated forecasts whose tables and reports are compared with a plain model's.
@@ -110,3 +121,5 @@ memory.
 
 All of it assumes that nothing else changes the folder during an update, and that the file system
 can rename over an existing name when it's full, which a copy-on-write one such as Btrfs may not.
+It also has to be able to sync a folder. Where it can't, no error says so, and a power cut may undo a
+withdrawal.
