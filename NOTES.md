@@ -7,27 +7,8 @@ SPEC.md is silent on these. Each has the answer that the program gives today.
   set order. If they're piped in or in different files, an older calm forecast can go last, and put
   back times that a storm's has just withdrawn. Runs that name one file are safe, as it's read after
   the wait. The cure would be a time of issue in each forecast, and a record of the latest.
-- **Should a forecast that's refused close the signs?** It changes nothing, so one typo in a storm's
-  forecast leaves the calm tables up until the warden sees exit code 2. The other choice closes every
-  sign for any typo.
 - **Is a surge that touches no tide height a mistake?** It's accepted, and has no effect, so one with
   the wrong year is lost without a word. Refusing it would also refuse a leftover from yesterday.
-- **How long may an update wait for its turn?** For ever. Anything that can read the folder can hold
-  its lock, as can a run that's been stopped, and unsafe times stay up meanwhile. It could give up
-  with an error instead, but they'd still be up.
-- **May everyone read a closure notice?** It has the permissions that its table had at the last
-  update. If the table has been opened up to a sign since then, a withdrawal undoes that. Notices
-  that everyone may read would prevent it, but would override the umask.
-- **What does a sign do when it has no file?** It has to show the causeway as closed, and not keep
-  what it last read. That's so for any day that was never forecast. The publisher also relies on it
-  in one emergency: if an unsafe table's closure notice is lost or can't be renamed, the table is
-  removed. That departs from "renames alone", but the other choice is to leave it up.
-- **Which clock do the signs show?** Days and times in the tables are UTC, and each table says so.
-  A sign that shows local time has to convert them.
-- **How high is the water between two tide heights?** As high as the higher of the two, so the
-  warden has to include every high water. If they're over an hour apart, it's unknown, and unsafe.
-- **Does a forecast add to the last one?** No, it replaces it. A table that offers a departure which
-  the new forecast doesn't cover is withdrawn, even if that time has passed.
 
 ## Rules that must always hold
 1. If I set out at any time that a new table offers, the water stays below my limit until I'm across.
@@ -40,6 +21,11 @@ SPEC.md is silent on these. Each has the answer that the program gives today.
 7. Tables are written nearest day first, and I'm told of each one that couldn't be.
 
 ## Other rules
+- A forecast replaces the last one. A table that offers a departure which the new forecast doesn't
+  cover is withdrawn, even if that time has passed.
+- Days and times in the tables are UTC, and each table says so.
+- Between two tide heights, the higher one counts. If they're over an hour apart, the water is
+  unknown, and unsafe.
 - Water that's exactly at the limit is unsafe. A window includes the whole of its last minute.
 - A crossing may end on the next day, if the forecast reaches that far.
 - Each day that has a tide height gets both tables, even if they only say not to cross.
@@ -47,6 +33,9 @@ SPEC.md is silent on these. Each has the answer that the program gives today.
 - A forecast with any wrong line, or with no `end`, is refused whole. A comment is wrong if it may
   hide another line: if it has a zero byte, or a line break with no line feed, such as a lone carriage
   return or U+2028. White space at its end is fine.
+- A forecast that's refused changes nothing, so the old tables stay up even if it was a storm's.
+- A sign shows closed if its file is missing or unreadable. An unsafe table is removed only as the
+  last resort, when its closure notice is lost or can't be renamed.
 - A file with a table's name is unsafe if it can't be read in three tries, was edited out of the
   table's exact form, is over 64 KiB, or is a link or a pipe. Files with other names are left alone.
 - If an unsafe table can't be taken down, the others still are, but nothing is written.
@@ -54,10 +43,13 @@ SPEC.md is silent on these. Each has the answer that the program gives today.
 - One failed write doesn't stop the later ones. If its file then can't be confirmed as safe, the
   update isn't acknowledged.
 - A table that's already right isn't written again, but its notice is if that's lost or damaged.
+- A notice has its table's permissions, as they were at the last update. So if a table has been
+  opened up to a sign since then, a withdrawal undoes that.
 - Each update gives the notices of its days their tables' mode, group and ACL, and owner if it may.
   If it can't, that table's write fails. A day's first table has the permissions that the umask gives.
 - A link, a pipe or an empty folder in a notice's place is replaced. A folder with anything in it is
   never removed: in a notice's place it fails that table's write, and in a table's it's stuck.
 - Closure notices for old days are never cleared away. They may be deleted by hand.
 - The signs' folder is never created. A forecast that's named has to be a regular file.
-- Updates of one folder take turns, by an flock on it, and wait in silence as long as that takes.
+- Updates of one folder take turns, by an flock on it, and wait in silence as long as that takes,
+  since giving up could lose a storm's.
