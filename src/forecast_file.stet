@@ -5,14 +5,16 @@ import zone
 import ./tides { Crossing, Forecast, Metres, Minute, Reading, Surge, Traveller, Water }
 
 pub table Problem | message: Str {
-  unknown_line    | "expected walkers, vehicles, tide, surge or end"
+  unknown_line    | "expected walkers, vehicles, issued, tide, surge or end"
   crossing_form   | "expected minutes and a limit, as in: walkers minutes 90 limit 1.8"
+  issued_form     | "expected one time, as in: issued 2027-01-08T05:00Z"
   tide_form       | "expected a time and a height, as in: tide 2027-01-08T06:00Z 1.25"
   surge_form      | "expected two times and a correction, as in: surge FROM UNTIL +0.4"
   bad_minutes     | "a crossing takes a whole number of minutes, and at least 1"
   bad_height      | "expected metres, with at most three decimal places"
   bad_time        | "expected a whole minute and its offset, as in 2027-01-08T06:00Z"
   repeated        | "this crossing was already given"
+  reissued        | "the time of issue was already given"
   tide_order      | "each tide height has to be later than the one before"
   empty_surge     | "a surge has to end after it begins"
   surge_order     | "a surge can't begin until the one before has ended"
@@ -24,7 +26,7 @@ pub table Problem | message: Str {
 
 pub data BadLine { number: Int, problem: Problem }
 
-type Draft { crossings: Map<Traveller, Crossing>, water: Water }
+type Draft { crossings: Map<Traveller, Crossing>, water: Water, issued: Minute? = none }
 
 // A forecast that was saved on a full disk may have lost its surges, and would then look safer than
 // it is. So it only counts if it has its `end` line.
@@ -74,6 +76,10 @@ fn Draft.add(edit self, words: [Str]) {
   match words[0] {
     "tide" => if not @water.add_reading(parse_reading(words)) { fail Problem.tide_order }
     "surge" => if not @water.add_surge(parse_surge(words)) { fail Problem.surge_order }
+    "issued" => {
+      if @issued is not none { fail Problem.reissued }
+      @issued = parse_issue(words)
+    }
     else => {
       traveller = Traveller.from_name(words[0]) else fail Problem.unknown_line
       if @crossings.has(traveller) { fail Problem.repeated }
@@ -87,6 +93,7 @@ fn Draft.finish(self) -> Forecast {
     walkers: @crossings.get(:walkers) else fail Problem.lacks_crossing,
     vehicles: @crossings.get(:vehicles) else fail Problem.lacks_crossing,
     water: @water,
+    issued: @issued,
   }
 }
 
@@ -97,6 +104,13 @@ fn parse_crossing(words: [Str]) -> Crossing {
   minutes = digits.to_int() else fail Problem.bad_minutes
   if minutes < 1 { fail Problem.bad_minutes }
   Crossing { minutes, limit: parse_metres(limit) }
+}
+
+fn parse_issue(words: [Str]) -> Minute {
+  claim if succeeds and words[0] == "issued" { gives_issue(words, result) }
+
+  [_, at] = words else fail Problem.issued_form
+  parse_minute(at)
 }
 
 fn parse_reading(words: [Str]) -> Reading {

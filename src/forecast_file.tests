@@ -64,6 +64,22 @@ test "a wrong line is refused, with its number" {
   expect parse("{sample}\nend") fails BadLine { number: 10, problem: :after_end }
 }
 
+test "a time of issue is optional, and may be on any line before the end" {
+  expect parse(sample).issued is none
+  var lines = sample.lines()
+  lines.insert(each(0..9), "issued 1970-01-01T05:00+01:00")
+  expect parse(lines.join("\n")) == Forecast { ..parse(sample), issued: 240 }
+}
+
+test "a second time of issue, or a malformed one, is a wrong line" {
+  issued = "issued 1970-01-01T05:00Z"
+  expect parse("{issued}\n{issued}\n{sample}") fails BadLine { number: 2, problem: :reissued }
+  expect parse("{sample}\n{issued}") fails BadLine { number: 10, problem: :after_end }
+  expect problem_with(each("issued", "issued 1970-01-01 05:00Z")) == :issued_form
+  expect problem_with("issued {each("today", "1970-01-01T05:00", "1970-01-01T05:00:30Z")}")
+    == :bad_time
+}
+
 test "a comment can't hide a surge" {
   gap = each("\r", "\u{2028}", "\u{0}\u{0}\u{0}")
   expect problem_with("# Gale{gap}surge 1970-01-01T08:00Z 1970-01-01T09:00Z 0.5") == :hidden_line

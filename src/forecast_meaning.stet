@@ -3,14 +3,24 @@
 part of forecast_file
 
 // What a forecast holds, or a draft of one.
-spec data Facts { walkers: Crossing?, vehicles: Crossing?, water: Water }
+spec data Facts { walkers: Crossing?, vehicles: Crossing?, water: Water, issued: Minute? }
 
 spec fn facts_in(forecast: Forecast) -> Facts {
-  Facts { walkers: forecast.walkers, vehicles: forecast.vehicles, water: forecast.water }
+  Facts {
+    walkers: forecast.walkers,
+    vehicles: forecast.vehicles,
+    water: forecast.water,
+    issued: forecast.issued,
+  }
 }
 
 spec fn Draft.facts(self) -> Facts {
-  Facts { walkers: @crossings.get(:walkers), vehicles: @crossings.get(:vehicles), water: @water }
+  Facts {
+    walkers: @crossings.get(:walkers),
+    vehicles: @crossings.get(:vehicles),
+    water: @water,
+    issued: @issued,
+  }
 }
 
 // Each line is blank, is the end, or gives one of these facts.
@@ -23,6 +33,7 @@ spec fn Facts.include(self, words: [[u8]]) -> Bool {
     or (any surge in @water.surges { gives_surge(words, surge) })
     or gives_crossing(words, "walkers", @walkers)
     or gives_crossing(words, "vehicles", @vehicles)
+    or gives_issue(words, @issued)
 }
 
 // Each of these facts is given by a line.
@@ -37,6 +48,7 @@ spec fn Facts.come_from(self, lines: [Str]) -> Bool {
       or any line in lines { gives_crossing(words_in(line), "walkers", @walkers) })
     and (@vehicles is none
       or any line in lines { gives_crossing(words_in(line), "vehicles", @vehicles) })
+    and (@issued is none or any line in lines { gives_issue(words_in(line), @issued) })
 }
 
 // Each of these facts was known before, or is given by the words.
@@ -49,6 +61,7 @@ spec fn Facts.add_only(self, words: [[u8]], before: Facts) -> Bool {
     })
     and (@walkers == before.walkers or gives_crossing(words, "walkers", @walkers))
     and (@vehicles == before.vehicles or gives_crossing(words, "vehicles", @vehicles))
+    and (@issued == before.issued or gives_issue(words, @issued))
 }
 
 spec fn has_end(lines: [Str]) -> Bool {
@@ -74,6 +87,10 @@ spec fn gives_crossing(words: [[u8]], traveller: Str, crossing: Crossing?) -> Bo
     and who == traveller.bytes
     and parsed_int(minutes) == given.minutes
     and gives_metres(limit, given.limit)
+}
+
+spec fn gives_issue(words: [[u8]], issued: Minute?) -> Bool {
+  issued is some(given) and words is ["issued", at] and gives_minute(at, given)
 }
 
 spec fn gives_minute(word: [u8], minute: Int) -> Bool {

@@ -28,7 +28,7 @@ pub type Water { pub readonly readings: List<Reading> = [], pub readonly surges:
     every i in 0..j { @surges[i].until <= @surges[j].from }
   }
 
-pub data Forecast { walkers: Crossing, vehicles: Crossing, water: Water }
+pub data Forecast { walkers: Crossing, vehicles: Crossing, water: Water, issued: Minute? = none }
 
 pub fn Forecast.crossing(self, traveller: Traveller) -> Crossing {
   match traveller {
