@@ -189,6 +189,23 @@ test "nothing is printed until the update is over, however long it waits" with s
   })
 }
 
+// A forecast for the 1st, issued at that time of its morning. A test's clock starts at 09:00.
+fn issued_at(clock: Str, surge: Str) -> Text {
+  "issued 2027-03-01T{clock}Z\n" + forecast_text([(1, surge)])
+}
+
+test "an older, calm forecast doesn't undo a storm's" with scenarios {
+  with_tool(() => {
+    expect run_command("- signs", input: issued_at("07:00", "0.5")).exit_code == 0
+    result = run_command("- signs", input: issued_at("06:59", "0"))
+    expect shown(walkers(1)) == table_until(walkers(1), "10:59")
+    expect result == CommandResult {
+      exit_code: 5,
+      stdout: "not published: the signs follow a forecast issued 2027-03-01T07:00Z\n",
+    }
+  })
+}
+
 const slots = [walkers(1), vehicles(1), walkers(2), vehicles(2), walkers(3), vehicles(3)]
 
 // Like `storm`, but it also adds a day.
