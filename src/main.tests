@@ -297,11 +297,34 @@ test "two updates at once act as if one ran after the other" with scenarios {
   })
 }
 
+test "in any order, and with or without room, the newest forecast has the last word"
+    with scenarios {
+  with_tool(() => {
+    expect run_command("- signs", input: issued_at("05:00", "0")).exit_code == 0
+    var waiting: List<(Str, Str)> = [("06:00", "0"), ("07:00", "0.5"), ("08:00", "1")]
+    var has_newest_run = false
+    while not waiting.is_empty() {
+      (clock, surge) = waiting.remove(each(0..waiting.size))
+      set_free_bytes(each(0, 1_000_000))
+      before = slots.map(shown)
+      _ = run_command("- signs", input: issued_at(clock, surge))
+      scenarios.power_loss()
+      if has_newest_run { expect slots.map(shown) == before }
+      if clock == "08:00" { has_newest_run = true }
+    }
+  })
+}
+
 test "a run of updates, some on a full disk, agrees with a plain model" (seed: u64) with scenarios {
   with_tool(() => {
     var rng = random.new(seed), files = Map<Text, Text>(), offers = Map<Text, List<Int>>()
+    var remembered: Int? = none
+    times: List<Int?> = if each(false, true) { [none, -1, 0, 1, 545, 560] } else { [none] }
     for _ in 0..4 {
-      weather = model.Weather(edit rng, midnight: [0, 0, 0, 1440][rng.below(4)])
+      issued = times[rng.below(times.size)]
+      weather = model.Weather(edit rng, midnight: [0, 0, 0, 1440][rng.below(4)], issued)
+      refusal = weather.refusal(remembered)
+      if refusal is none { remembered = issued }
       has_room = rng.below(2) == 0
       set_free_bytes(if has_room { 1_000_000 } else { rng.below(300) })
       result = run_command("- signs", input: weather.text)
@@ -314,7 +337,7 @@ test "a run of updates, some on a full disk, agrees with a plain model" (seed: u
           withdrawals.push("withdrew {name}")
         }
 
-        if weather.days.has(sign.day) {
+        if refusal is none and weather.days.has(sign.day) {
           // The model doesn't count bytes, so it takes the report's word for which writes fitted.
           if not has_room
               and result.stdout.lines()
@@ -332,13 +355,18 @@ test "a run of updates, some on a full disk, agrees with a plain model" (seed: u
       }
 
       headings = result.stdout.lines().map(line => line.words().list().first_items(2).join(" "))
-      expect headings[withdrawals.size..] == writes + ["acknowledged: no"]
+      if refusal is some(line) {
+        expect result.stdout.lines()[withdrawals.size..] == [line]
+        expect result.exit_code == 5
+      } else {
+        expect headings[withdrawals.size..] == writes + ["acknowledged: no"]
+        expect result.exit_code == if result.stdout.contains("the disk is full") { 1 } else { 0 }
+      }
 
       // Tables come down nearest day first too, but a day's two may do so in either order.
       expect headings[..withdrawals.size].sorted() == withdrawals.sorted()
       for i, line in withdrawals { expect headings[i].cut_last('-').0 == line.cut_last('-').0 }
 
-      expect result.exit_code == if result.stdout.contains("the disk is full") { 1 } else { 0 }
       scenarios.power_loss()
     }
   })

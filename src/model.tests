@@ -32,13 +32,15 @@ pub fn Sign.table_for(self, departures: [Int]) -> Text {
 pub type Weather {
   pub readonly text: Text = "",
   pub readonly days: Set<Int> = Set(),
+  pub readonly issued: Int?,
   chart: Map<Int, Int> = Map(),              // the water in each minute for which it's known
   crossings: Map<Text, (Int, Int)> = Map(),  // the minutes and the limit
 }
 
 // Makes up some hours of tides and surges around one of today's two midnights.
-pub fn Weather.new(edit rng: random.Rng, midnight: Int) -> Weather {
-  var weather = Weather {}, at = midnight - rng.below(300), previous: Int? = none
+pub fn Weather.new(edit rng: random.Rng, midnight: Int, issued: Int?) -> Weather {
+  var weather = Weather { issued }, at = midnight - rng.below(300), previous: Int? = none
+  if issued is some(minute) { weather.text.add("issued {stamp(edit rng, minute)}\n") }
   for traveller in ["walkers", "vehicles"] {
     (minutes, limit) = (1 + rng.below(40), 4 + rng.below(6))
     weather.crossings[traveller] = (minutes, limit)
@@ -71,6 +73,17 @@ pub fn Weather.new(edit rng: random.Rng, midnight: Int) -> Weather {
   weather
 }
 
+// The report's last line if the forecast is out of turn. The clock says 09:00, or a little later.
+pub fn Weather.refusal(self, remembered: Int?) -> Text? {
+  match (remembered, @issued) {
+    (some(latest), issued) if not (issued is some(minute) and minute >= latest) =>
+      "not published: the signs follow a forecast issued {utc(latest)}"
+    (_, some(minute)) if minute > 9 * 60 + 5 =>
+      "not published: the time of issue is ahead of the clock"
+    else => none
+  }
+}
+
 // Walks each crossing over the chart.
 pub fn Weather.safe_departures(self, sign: Sign) -> List<Int> {
   (minutes, limit) = @crossings.get(sign.traveller) else panic("both crossings are given")
@@ -84,6 +97,8 @@ pub fn Weather.safe_departures(self, sign: Sign) -> List<Int> {
 }
 
 fn moment(minute: Int) -> Moment { Moment.from_seconds(epoch_seconds + minute * 60) }
+
+fn utc(minute: Int) -> Text { "{"{moment(minute)}"[..16]}Z" }
 
 fn hour_and_minute(minute: Int) -> Text { "{moment(minute)}"[11..16] }
 
