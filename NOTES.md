@@ -3,10 +3,6 @@
 ## Open questions
 SPEC.md is silent on these. Each has the answer that the program gives today.
 
-- **Which of two waiting forecasts is the newer?** The program can't tell, and waiting runs go in no
-  set order. If they're piped in or in different files, an older calm forecast can go last, and put
-  back times that a storm's has just withdrawn. Runs that name one file are safe, as it's read after
-  the wait. The cure would be a time of issue in each forecast, and a record of the latest.
 - **Is a surge that touches no tide height a mistake?** It's accepted, and has no effect, so one with
   the wrong year is lost without a word. Refusing it would also refuse a leftover from yesterday.
 
@@ -19,6 +15,9 @@ SPEC.md is silent on these. Each has the answer that the program gives today.
 5. An old table that is still safe stays up if its replacement can't be written.
 6. A sign never reads half a file.
 7. Tables are written nearest day first, and I'm told of each one that couldn't be.
+8. Once a time of issue is remembered, no forecast issued earlier puts up a table, in whatever order
+   the runs go, and even if the disk was full for the newer one.
+9. No well-formed time of issue, and nothing that the folder remembers, keeps an unsafe table up.
 
 ## Other rules
 - A forecast replaces the last one. A table that offers a departure which the new forecast doesn't
@@ -29,7 +28,7 @@ SPEC.md is silent on these. Each has the answer that the program gives today.
 - Water that's exactly at the limit is unsafe. A window includes the whole of its last minute.
 - A crossing may end on the next day, if the forecast reaches that far.
 - Each day that has a tide height gets both tables, even if they only say not to cross.
-- The clock only sets the order: today, the days ahead, and then past days, latest first.
+- The clock sets the order of the tables: today, the days ahead, and then past days, latest first.
 - A forecast with any wrong line, or with no `end`, is refused whole. A comment is wrong if it may
   hide another line: if it has a zero byte, or a line break with no line feed, such as a lone carriage
   return or U+2028. White space at its end is fine.

@@ -6,7 +6,6 @@ import cli
 import file_details
 import io
 import system
-import time
 import ./forecast_file
 import ./publisher
 import ./report
@@ -24,6 +23,7 @@ const some_writes_failed: u8 = 1
 const not_started: u8 = 2
 const maybe_unsafe: u8 = 3
 const report_diverted: u8 = 4
+const out_of_turn: u8 = 5
 
 // This stands in for `forever`, with which the library logs that it's waiting, and so may block.
 const lock_wait = 24h * 365 * 100
@@ -31,36 +31,44 @@ const lock_wait = 24h * 365 * 100
 claim never uses files except [files.read, publisher.update, io.Folder.open_to_edit, io.Folder.lock]
 
 // **The right update.** There's at most one. It's given the folder that was locked, the forecast
-// that was parsed, and the date that the clock gave once the lock was held.
-claim before publisher.update(signs, forecast, today, _) {
+// that was parsed, and the time that the clock gave once the lock was held.
+claim before publisher.update(signs, forecast, now, _) {
   not publisher.update called
     and (any io.Folder.open_to_edit(_) returned opened { identical(opened, signs) })
     and (any io.Folder.lock(locked, _, shared) returned _ {
       identical(locked, signs) and not shared
     })
     and (last forecast_file.parse returned parsed and parsed == forecast)
-    and (last Clock.now returned now and today == time.date(now))
+    and (last Clock.now returned reading and reading == now)
 }
 
 claim before Clock.now() { io.Folder.lock returned _ }
 
-// **Acknowledgement.** It's only put in words once an update has succeeded, and with the number of
-// writes that failed.
+// **Acknowledgement.** It's only put in words once an update has succeeded in its turn, and with
+// the number of writes that failed.
 claim before report.acknowledgement(count) { has_succeeded_with(count) }
 
 spec fn has_succeeded_with(failed_writes: Int) -> Bool {
   any publisher.update(_, _, _, progress) returned _ {
-    failed_writes == progress.writes.count(write => write.outcome is :failed(_, _))
+    progress.out_of_turn is none
+      and failed_writes
+        == progress.writes.count(write => write.outcome is :failed(_, _))
+          + if progress.unsaved is none { 0 } else { 1 }
   }
+}
+
+spec fn was_out_of_turn() -> Bool {
+  any publisher.update(_, _, _, progress) returned _ { progress.out_of_turn is not none }
 }
 
 spec fn has_earned(exit_code: u8) -> Bool {
   match exit_code {
     0 => has_succeeded_with(0)
-    1 => publisher.update returned _ and not has_succeeded_with(0)
+    1 => publisher.update returned _ and not was_out_of_turn() and not has_succeeded_with(0)
     2 => publisher.update never called
     3 => publisher.update failed _
     4 => publisher.update returned _ and io.write_stdout failed _
+    5 => was_out_of_turn()
     else => false
   }
 }
@@ -96,26 +104,35 @@ fn run(options: Options) -> u8 {
   }
 
   var progress = publisher.Progress {}
-  failure = update_in_turn(options, edit progress)
+  failure = update_under_lock(options, edit progress)
   lines = report.lines(progress)
   if failure is some(cause) {
     print_report(lines) catch e { Log.line("causeway: the report is above: {e}") }
     return complain(maybe_unsafe, "NOT ACKNOWLEDGED, unsafe times may be up: {cause.unquoted()}")
   }
 
-  failed_writes = progress.writes.count(write => write.outcome is :failed(_, _))
-  print_report(lines + report.acknowledgement(failed_writes)) catch e {
+  (ending, exit_code) = if progress.out_of_turn is some(reason) {
+    (report.not_published(reason), out_of_turn)
+  } else {
+    failed_writes = progress.failed_writes()
+    (
+      report.acknowledgement(failed_writes),
+      if failed_writes == 0 { all_published } else { some_writes_failed },
+    )
+  }
+
+  print_report(lines + ending) catch e {
     return complain(report_diverted, "the update is over, and its report is above: {e.unquoted()}")
   }
 
-  if failed_writes == 0 { all_published } else { some_writes_failed }
+  exit_code
 }
 
 // Fails if the update can't start, and returns its failure if it does start. The lock is released
 // before anything is printed, so that a reader who has stopped reading can't hold up the next
 // update.
-fn update_in_turn(options: Options, edit progress: publisher.Progress) -> io.Error? {
-  proved require progress.writes.is_empty()
+fn update_under_lock(options: Options, edit progress: publisher.Progress) -> io.Error? {
+  proved require progress == publisher.Progress {}
 
   // The folder and the forecast are those that the warden named, and all of the forecast is parsed.
   claim before io.Folder.open_to_edit(path) { path == options.signs.path() }
@@ -156,7 +173,7 @@ fn update_in_turn(options: Options, edit progress: publisher.Progress) -> io.Err
   }
 
   forecast = forecast_file.parse(contents.utf8_lossy())
-  publisher.update(signs, forecast, time.date(Clock.now()), edit progress) catch e { return e }
+  publisher.update(signs, forecast, Clock.now(), edit progress) catch e { return e }
   none
 }
 

@@ -2,8 +2,10 @@
 import file_details
 import io
 import time
+import ./memory
 import ./tides { Forecast, Traveller }
 import ./timetable { Slot, Standing, closure_notice }
+import ./turn { OutOfTurn }
 import ./withdrawal { Withdrawal, inspect, is_notice_ready, withdraw_unsafe }
 
 // After a failure, `showing` is what the sign has now, or none if it has no file.
@@ -12,25 +14,61 @@ pub data Write { slot: Slot, outcome: Outcome }
 
 // What an update has done. It's printed at the end, so that a full or blocked output delays
 // nothing.
-pub data Progress { withdrawals: List<Withdrawal> = [], writes: List<Write> = [] }
+pub data Progress {
+  withdrawals: List<Withdrawal> = [],
+  out_of_turn: OutOfTurn? = none,
+  unsaved: io.Error? = none,  // why the time of issue couldn't be remembered
+  writes: List<Write> = [],
+}
+
+pub fn Progress.failed_writes(self) -> Int {
+  @writes.count(write => write.outcome is :failed(_, _)) + if @unsaved is none { 0 } else { 1 }
+}
 
 // Succeeds only if no unsafe table is up, though some tables may not have been written. The caller
 // holds the folder's lock.
-pub fn update(signs: io.Folder, forecast: Forecast, today: time.Date, edit progress: Progress) {
-  proved require progress.writes.is_empty()
+pub fn update(signs: io.Folder, forecast: Forecast, now: Moment, edit progress: Progress) {
+  proved require progress == Progress {}
 
   // **Withdraw first.** Nothing is written, and no update succeeds, until the withdrawal has.
   claim never uses files except [
     files.read,
     withdraw_unsafe,
+    memory.remember,
     io.Folder.save,
     clear_notice_name,
     match_permissions,
   ]
-  claim never uses files except [files.read, withdraw_unsafe, publish]
+  claim never uses files except [files.read, withdraw_unsafe, memory.remember, publish]
   claim before publish(_, _, _) { has_withdrawn(forecast) }
   claim before io.Folder.save(_, _, _, _, _) { has_withdrawn(forecast) }
   claim if succeeds { has_withdrawn(forecast) }
+
+  // **No time of issue keeps an unsafe table up.** Every forecast withdraws, before the folder's
+  // time is so much as looked at.
+  claim withdraw_unsafe called
+  claim before memory.recall(_) { has_withdrawn(forecast) }
+  claim if has_withdrawn(forecast) { memory.recall.calls.size == 1 }
+
+  // **Only a forecast that's in turn writes,** and it first tries to have its time remembered.
+  claim before memory.remember(_, remembered, issued) {
+    has_turn(forecast, now) and memory.recall returned remembered and forecast.issued == issued
+  }
+
+  claim before publish(_, _, _) {
+    has_turn(forecast, now) and (forecast.issued is none or memory.remember called)
+  }
+
+  claim if succeeds and forecast.issued is not none and progress.out_of_turn is none {
+    memory.remember called
+  }
+
+  claim (progress.unsaved is not none) == (memory.remember failed _)
+  claim if succeeds {
+    any memory.recall(_) returned remembered {
+      progress.out_of_turn == turn.objection(forecast.issued, remembered, now)
+    }
+  }
 
   // **Only safe advice is written.** It's a closure notice or a table from this forecast.
   claim before io.Folder.save(_, name, contents, _, _) {
@@ -46,20 +84,28 @@ pub fn update(signs: io.Folder, forecast: Forecast, today: time.Date, edit progr
   claim if succeeds { are_failed_writes_safe(forecast) }
 
   // No other failed write keeps an update from being acknowledged.
-  claim if has_withdrawn(forecast) { fails == has_doubt(progress.writes) }
+  claim if memory.recall returned _ { fails == has_doubt(progress.writes) }
 
   // **Every day, nearest first.** Each table is tried in its turn, whatever became of the last.
   claim before publish(_, slot, _) {
-    writing_order(forecast, today).get(publish.calls.size) == slot
+    writing_order(forecast, time.date(now)).get(publish.calls.size) == slot
   }
 
-  claim if has_withdrawn(forecast) {
-    progress.writes.map(write => write.slot) == writing_order(forecast, today)
+  claim if has_turn(forecast, now) {
+    progress.writes.map(write => write.slot) == writing_order(forecast, time.date(now))
   }
 
   claim every write in progress.writes { is_true_record(write, forecast) }
 
+  today = time.date(now)
   withdraw_unsafe(signs, forecast, today, edit progress.withdrawals)
+
+  remembered = memory.recall(signs)
+  progress.out_of_turn = turn.objection(forecast.issued, remembered, now)
+  if progress.out_of_turn is not none { return }
+  if forecast.issued is some(issued) {
+    memory.remember(signs, remembered, issued) catch e { progress.unsaved = e }
+  }
 
   var doubt: io.Error? = none
   slots = writing_order(forecast, today)
@@ -85,6 +131,10 @@ pub fn update(signs: io.Folder, forecast: Forecast, today: time.Date, edit progr
 
 spec fn has_withdrawn(forecast: Forecast) -> Bool {
   any withdraw_unsafe(_, against, _, _) returned _ { against == forecast }
+}
+
+spec fn has_turn(forecast: Forecast, now: Moment) -> Bool {
+  any memory.recall(_) returned remembered { turn.is_in_turn(forecast.issued, remembered, now) }
 }
 
 spec fn are_failed_writes_safe(forecast: Forecast) -> Bool {

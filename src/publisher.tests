@@ -8,7 +8,12 @@ fn contents_of(name: Str) -> Text? { Fs.files.get("signs/{name}")?.utf8_lossy() 
 
 fn update_for(days: [(Int, Str)], today: Int = 1) -> List<Write> {
   var progress = Progress {}
-  update(io.Folder.open_or_create("signs"), forecast_for(days), march(today), edit progress)
+  update(
+    io.Folder.open_or_create("signs"),
+    forecast_for(days),
+    march(today).start_of_day(),
+    edit progress,
+  )
   progress.writes
 }
 
@@ -106,10 +111,12 @@ test "a failed write whose file can't be checked fails the update, after the lat
   Fs.denied = ["signs/{walkers(1).file_name()}"]
   var progress = Progress {}
   signs = io.Folder.open_or_create("signs")
-  expect update(signs, forecast_for([(1, "0")]), march(1), edit progress) fails io.Error {
-    reason: :denied,
-    ..,
-  }
+  expect update(
+    signs,
+    forecast_for([(1, "0")]),
+    march(1).start_of_day(),
+    edit progress,
+  ) fails io.Error { reason: :denied, .. }
 
   expect progress.writes.map(write => write.outcome) is [:failed(_, some(:unsafe)), :written]
 }

@@ -1,14 +1,21 @@
 // Tells the warden what an update did, with a line for each file.
+import io
+import time
 import ./publisher { Progress, Write }
+import ./tides { Minute }
 import ./timetable { Slot }
+import ./turn { OutOfTurn }
 import ./withdrawal { Withdrawal }
 
 pub fn lines(progress: Progress) -> Text {
   // **Nothing goes untold.** Each withdrawal and each write has its line.
   claim every withdrawal in progress.withdrawals { result.contains(withdrawal_line(withdrawal)) }
   claim every write in progress.writes { result.contains(write_line(write)) }
+  claim if progress.unsaved is some(cause) { result.contains(unsaved_line(cause)) }
 
-  (progress.withdrawals.map(withdrawal_line) + progress.writes.map(write_line)).join("")
+  var all = progress.withdrawals.map(withdrawal_line)
+  if progress.unsaved is some(cause) { all.push(unsaved_line(cause)) }
+  (all + progress.writes.map(write_line)).join("")
 }
 
 pub fn acknowledgement(failed_writes: Int) -> Text {
@@ -18,6 +25,13 @@ pub fn acknowledgement(failed_writes: Int) -> Text {
     } else {
       ", but {failed_writes.with_noun("write", "writes")} failed\n"
     }
+}
+
+pub fn not_published(reason: OutOfTurn) -> Text {
+  match reason {
+    :superseded(by) => "not published: the signs follow a forecast issued {utc(by)}\n"
+    :ahead_of_clock => "not published: the time of issue is ahead of the clock\n"
+  }
 }
 
 // How the line for a withdrawal begins, as README.md gives it.
@@ -39,6 +53,10 @@ fn withdrawal_line(withdrawal: Withdrawal) -> Text {
     :removed => line("removed", withdrawal.slot, ", as its closure notice couldn't be used")
     :stuck(cause) => line("UNSAFE", withdrawal.slot, " couldn't be withdrawn: {cause.unquoted()}")
   }
+}
+
+fn unsaved_line(cause: io.Error) -> Text {
+  "unsaved   the time of issue, so an older forecast could replace this one: {cause.unquoted()}\n"
 }
 
 // How the line for a write begins, as README.md gives it.
@@ -77,4 +95,8 @@ fn write_line(write: Write) -> Text {
 
 fn line(verdict: Str, slot: Slot, detail: Str = "") -> Text {
   "{verdict.pad_end(9)} {slot.file_name()}{detail}\n"
+}
+
+fn utc(minute: Minute) -> Text {
+  "{time.format(Moment.from_seconds(minute * 60)).trim_suffix(":00.000Z")}Z"
 }

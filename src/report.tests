@@ -19,10 +19,11 @@ test "each outcome has its own line" {
     Write { slot: vehicles(8), outcome: :failed(cause, :empty) },
   ]
   why = "signs: the disk is full"
-  expect lines(Progress { withdrawals, writes }) == """
+  expect lines(Progress { withdrawals, unsaved: cause, writes }) == """
     withdrew  2027-03-01-walkers.txt
     removed   2027-03-02-walkers.txt, as its closure notice couldn't be used
     UNSAFE    2027-03-03-walkers.txt couldn't be withdrawn: {why}
+    unsaved   the time of issue, so an older forecast could replace this one: {why}
     published 2027-03-01-vehicles.txt
     unchanged 2027-03-02-vehicles.txt
     closed    2027-03-03-vehicles.txt has no file: {why}
@@ -38,4 +39,11 @@ test "each outcome has its own line" {
 test acknowledgement {
   0 => "acknowledged: no unsafe times are published\n"
   1 => "acknowledged: no unsafe times are published, but 1 write failed\n"
+}
+
+test utc {
+  0                    => "1970-01-01T00:00Z"
+  -1                   => "1969-12-31T23:59Z"
+  -719_528 * 1440      => "0000-01-01T00:00Z"
+  2_932_897 * 1440 - 1 => "9999-12-31T23:59Z"
 }
