@@ -206,6 +206,115 @@ test "an older, calm forecast doesn't undo a storm's" with scenarios {
   })
 }
 
+test "a forecast that's out of turn still withdraws, and that's all" with scenarios {
+  with_tool(() => {
+    expect run_command("- signs", input: issued_at("07:00", "0")).exit_code == 0
+    superseded = "the signs follow a forecast issued 2027-03-01T07:00Z"
+    (issue, reason) = each(
+      ("", superseded),
+      ("issued 0000-01-01T00:00Z\n", superseded),
+      ("issued 9999-12-31T23:59Z\n", "the time of issue is ahead of the clock"),
+    )
+    expect run_command("- signs", input: issue + long_storm()) == CommandResult {
+      exit_code: 5,
+      stdout: "withdrew  2027-03-01-walkers.txt\nnot published: {reason}\n",
+    }
+
+    scenarios.power_loss()
+    expect shown(walkers(1)) == closure_notice and shown(walkers(2)) is none
+    expect read_file("signs/{walkers(1).notice_name()}") is none
+
+    // It wasn't remembered, so the first forecast can be run again.
+    expect run_command("- signs", input: issued_at("07:00", "0")).exit_code == 0
+  })
+}
+
+test "exit codes 3 and 4 come before 5" with scenarios {
+  with_tool(() => {
+    expect run_command("- signs", input: issued_at("07:00", "0")).exit_code == 0
+    main_host().edit_disk((edit disk) => disk.failing_changes = [0, 0, 0, 0])
+    stuck = run_command("storm signs")
+    expect stuck.exit_code == 3 and not stuck.stdout.contains("not published")
+
+    process = start_command("storm signs")
+    process.close_output()
+    expect process.wait_for_exit(1m) == 4
+    expect process.stderr().starts_with("withdrew  2027-03-01-walkers.txt\nnot published: the")
+  })
+}
+
+test "a time that can't be remembered is a failed write, and the tables still go up"
+    with scenarios {
+  with_tool(() => {
+    expect run_command("calm signs").exit_code == 0
+    scenarios.write_file("signs/.issued", "in the way")
+    result = run_command("- signs", input: issued_at("07:00", "0.5"))
+    expect result.exit_code == 1
+    expect result.stdout.lines()[3..] == [
+      "unsaved   the time of issue, so an older forecast could replace this one: "
+        + "signs/.issued: it isn't a folder",
+      "published 2027-03-01-walkers.txt",
+      "unchanged 2027-03-01-vehicles.txt",
+      "acknowledged: no unsafe times are published, but 1 write failed",
+    ]
+  })
+}
+
+test "if the folder's time can't be read, unsafe tables come down and none goes up" with scenarios {
+  with_tool(() => {
+    expect run_command("- signs", input: issued_at("07:00", "0")).exit_code == 0
+    main_host().edit_disk((edit disk) => disk.denied = ["signs/.issued"])
+    expect run_command("- signs", input: issued_at("06:00", "0.5")) == CommandResult {
+      exit_code: 3,
+      stdout: "withdrew  2027-03-01-walkers.txt\n",
+      stderr: "causeway: NOT ACKNOWLEDGED, unsafe times may be up: signs/.issued: access is denied\n",
+    }
+
+    expect shown(walkers(1)) == closure_notice
+  })
+}
+
+test "no kill, power cut or failing disk makes the folder lose a time" with scenarios {
+  with_tool(() => {
+    is_first = each(false, true)
+    if not is_first {
+      expect run_command("- signs", input: issued_at("05:00", "0")).exit_code == 0
+    }
+
+    storm = simulate(() => run_command("- signs", input: issued_at("07:00", "0.5")))
+    scenarios.power_loss()
+    if not is_first {
+      expect run_command("- signs", input: issued_at("04:59", "0")).exit_code == 5
+    }
+
+    if storm.exit_code is 0 | 1 and not storm.stdout.contains("unsaved") {
+      expect run_command("- signs", input: issued_at("06:59", "0")).exit_code == 5
+    }
+
+    expect run_command("- signs", input: issued_at("07:00", "0.5")).exit_code == 0
+  })
+}
+
+test "of forecasts that wait for the folder together, the newest has the last word" with scenarios {
+  with_tool(() => {
+    forecasts = [issued_at("06:00", "0"), issued_at("07:00", "0.5"), issued_at("08:00", "1")]
+    first = each(0..3)
+    runs = main_host().run_function(() => {
+      _lock = io.lock("signs/") catch e { panic("{e}") }
+      waiting = List.filled_by(3, i => {
+        start_command("- signs", piped_input: forecasts[(first + i) % 3].bytes)
+      })
+
+      scenarios.wait(1s)
+      waiting
+    })
+
+    for process in runs { expect process.wait_for_exit(1m) is some(0 | 5) }
+    expect shown(walkers(1)) == table_until(walkers(1), "10:59")
+    expect shown(vehicles(1)) == table_until(vehicles(1), "11:44")
+  })
+}
+
 const slots = [walkers(1), vehicles(1), walkers(2), vehicles(2), walkers(3), vehicles(3)]
 
 // Like `storm`, but it also adds a day.
@@ -294,6 +403,15 @@ test "two updates at once act as if one ran after the other" with scenarios {
   with_tool(() => {
     expect run_command("calm signs").exit_code == 0
     scenarios.check_concurrent("storm signs", "calm signs")
+  })
+}
+
+test "two updates at once can't both move the time on from the same one" with scenarios {
+  set_time_limit(120s)
+  with_tool(() => {
+    expect run_command("- signs", input: issued_at("05:00", "0")).exit_code == 0
+    (older, newer) = (issued_at("06:00", "0"), issued_at("07:00", "0.5"))
+    scenarios.check_concurrent("- signs", "- signs", first_input: older, second_input: newer)
   })
 }
 

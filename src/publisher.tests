@@ -121,6 +121,35 @@ test "a failed write whose file can't be checked fails the update, after the lat
   expect progress.writes.map(write => write.outcome) is [:failed(_, some(:unsafe)), :written]
 }
 
+fn update_issued_at(minute: tides.Minute, surge: Str) {
+  var progress = Progress {}
+  forecast = Forecast { ..forecast_for([(1, surge)]), issued: minute }
+  update(io.Folder.open_or_create("signs"), forecast, march(1).start_of_day(), edit progress)
+}
+
+test "wherever the power is cut, a new table is only up if its time is remembered" {
+  update_issued_at(1, "0")
+  Disk.power_loss_after = each(0..20)
+  update_issued_at(2, "0.5") catch _ {}
+  Disk.restart(each(0..10))
+  if contents_of(walkers(1).file_name()) == table_until(walkers(1), "10:59") {
+    expect memory.recall(io.Folder.open_to_read("signs")) == 2
+  }
+}
+
+test "a time isn't remembered while an unsafe table is stuck" {
+  io.make_folders("signs/{walkers(2).file_name()}/in the way")
+  expect update_issued_at(1, "0") fails io.Error { .. }
+  expect memory.recall(io.Folder.open_to_read("signs")) is none
+}
+
+test "whatever has taken the remembered time's place, an unsafe table comes down" {
+  _ = update_for([(1, "0")])
+  each(Intruder.all).put_at("signs/.issued")
+  update_issued_at(1, "0.5")
+  expect contents_of(walkers(1).file_name()) == table_until(walkers(1), "10:59")
+}
+
 // The mode, the owner and the group of a slot's table.
 fn permissions_of(slot: Slot) -> (Int, Int, Int) {
   table = file_details.metadata_of(io.open("signs/{slot.file_name()}"))

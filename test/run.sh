@@ -109,3 +109,31 @@ sleep 12
 exec 9<&-
 wait $! || echo "exit $?" >> report
 expect_text report 'withdrew  2999-03-01-walkers.txt'
+
+# When the kernel refuses every write, a storm's time of issue still shuts out an older forecast.
+issued() { echo "issued 2000-01-01T$1Z"; cat "$2"; }
+issued 05:00 calm | "$PROGRAM" - signs > report
+(ulimit -f 0; issued 07:00 storm | "$PROGRAM" - signs || echo "exit $?") | cat > report
+expect_text report 'exit 1'
+issued 06:00 calm | "$PROGRAM" - signs > report || echo "exit $?" >> report
+expect_text report 'not published: the signs follow a forecast issued 2000-01-01T07:00Z'
+expect_text report 'exit 5'
+expect_text $first 'CAUSEWAY CLOSED'
+
+# The folder can be made to forget, as README.md says.
+rm -r signs/.issued
+"$PROGRAM" calm signs > report
+expect_text $first 'Set out 10:00 to 11:59'
+
+# However the kernel orders the runs that wait, the newest forecast has the last word.
+for hour in 10 11 12 13 14 15 16 17; do
+  exec 9< signs
+  flock 9
+  (exec 9<&-; issued $hour:00 calm | timeout 60 "$PROGRAM" - signs > /dev/null) &
+  (exec 9<&-; issued $hour:01 storm | timeout 60 "$PROGRAM" - signs > report) &
+  sleep 0.2
+  exec 9<&-
+  wait
+  expect_text report 'acknowledged'
+  expect_text $first 'Set out 10:00 to 10:59'
+done
