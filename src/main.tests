@@ -315,6 +315,23 @@ test "of forecasts that wait for the folder together, the newest has the last wo
   })
 }
 
+test "a surge in the wrong year is accepted, and reported" with scenarios {
+  with_tool(() => {
+    expect run_command("- signs", input: forecast_text([(1, "0")])).exit_code == 0
+    misdated = forecast_text([(1, "0.5")])
+      .replace("2027-03-01T12:00Z 2027-03-01T13:00Z", "2026-03-01T12:00Z 2026-03-01T13:00Z")
+    expect run_command("- signs", input: misdated) == CommandResult {
+      stdout: """
+        unchanged 2027-03-01-walkers.txt
+        unchanged 2027-03-01-vehicles.txt
+        unused    surge 2026-03-01T12:00Z 2026-03-01T13:00Z is outside the tide heights
+        acknowledged: no unsafe times are published
+
+        """,
+    }
+  })
+}
+
 const slots = [walkers(1), vehicles(1), walkers(2), vehicles(2), walkers(3), vehicles(3)]
 
 // Like `storm`, but it also adds a day.
