@@ -494,7 +494,9 @@ test "a run of updates, some on a full disk, agrees with a plain model" (seed: u
         expect result.stdout.lines()[withdrawals.size..] == [line]
         expect result.exit_code == 5
       } else {
-        expect headings[withdrawals.size..] == writes + ["acknowledged: no"]
+        unused = weather.unused.map(_ => copy "unused surge")
+        expect headings[withdrawals.size..] == writes + unused + ["acknowledged: no"]
+        expect result.stdout.contains("{weather.unused.map(line => line + "\n").join("")}ack")
         expect result.exit_code == if result.stdout.contains("the disk is full") { 1 } else { 0 }
       }
 

@@ -33,6 +33,7 @@ pub type Weather {
   pub readonly text: Text = "",
   pub readonly days: Set<Int> = Set(),
   pub readonly issued: Int?,
+  pub readonly unused: List<Text> = [],      // the report's lines for surges that meet no tide
   chart: Map<Int, Int> = Map(),              // the water in each minute for which it's known
   crossings: Map<Text, (Int, Int)> = Map(),  // the minutes and the limit
 }
@@ -47,6 +48,7 @@ pub fn Weather.new(edit rng: random.Rng, midnight: Int, issued: Int?) -> Weather
     weather.text.add("{traveller} minutes {minutes} limit {metres(limit)}\n")
   }
 
+  var tides = List<Int>()
   for _ in 0..rng.below(16) {
     (step, height) = (1 + rng.below(65), rng.below(9) - 2)
     if previous is some(before) and step <= 60 {
@@ -54,6 +56,7 @@ pub fn Weather.new(edit rng: random.Rng, midnight: Int, issued: Int?) -> Weather
     }
 
     (at, previous) = (at + step, height)
+    tides.push(at)
     weather.days.add(at.floor_div(1440))
     weather.text.add("tide {stamp(edit rng, at)} {metres(height)}\n")
   }
@@ -64,6 +67,10 @@ pub fn Weather.new(edit rng: random.Rng, midnight: Int, issued: Int?) -> Weather
     at = from + 1 + rng.below(40)
     for minute in from..at {
       if edit weather.chart.get(minute) is some(level) { level += correction }
+    }
+
+    if not (tides.any(tide => tide < at) and tides.any(tide => tide > from)) {
+      weather.unused.push("unused    surge {utc(from)} {utc(at)} is outside the tide heights")
     }
 
     weather.text.add("surge {stamp(edit rng, from)} {stamp(edit rng, at)} {metres(correction)}\n")
