@@ -1,10 +1,7 @@
 # Notes
 
 ## Open questions
-SPEC.md is silent on these. Each has the answer that the program gives today.
-
-- **Is a surge that touches no tide height a mistake?** It's accepted, and has no effect, so one with
-  the wrong year is lost without a word. Refusing it would also refuse a leftover from yesterday.
+None.
 
 ## Rules that must always hold
 1. If I set out at any time that a new table offers, the water stays below my limit until I'm across.

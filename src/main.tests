@@ -332,6 +332,16 @@ test "a surge in the wrong year is accepted, and reported" with scenarios {
   })
 }
 
+test "unused surges aren't reported without an acknowledgement" with scenarios {
+  with_tool(() => {
+    deny_first_table()
+    (issue, exit_code) = each(("", 3), ("issued 2099-01-01T00:00Z\n", 5))
+    leftover = "surge 2026-03-01T12:00Z 2026-03-01T13:00Z 1\n"
+    result = run_command("- signs", input: issue + leftover + forecast_text([(1, "0")]))
+    expect result.exit_code == exit_code and not result.stdout.contains("unused")
+  })
+}
+
 const slots = [walkers(1), vehicles(1), walkers(2), vehicles(2), walkers(3), vehicles(3)]
 
 // Like `storm`, but it also adds a day.

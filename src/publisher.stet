@@ -3,7 +3,7 @@ import file_details
 import io
 import time
 import ./memory
-import ./tides { Forecast, Traveller }
+import ./tides { Forecast, Surge, Traveller }
 import ./timetable { Slot, Standing, closure_notice }
 import ./turn { OutOfTurn }
 import ./withdrawal { Withdrawal, inspect, is_notice_ready, withdraw_unsafe }
@@ -19,6 +19,7 @@ pub data Progress {
   out_of_turn: OutOfTurn? = none,
   unsaved: io.Error? = none,  // why the time of issue couldn't be remembered
   writes: List<Write> = [],
+  unused_surges: List<Surge> = [],
 }
 
 pub fn Progress.failed_writes(self) -> Int {
@@ -97,6 +98,13 @@ pub fn update(signs: io.Folder, forecast: Forecast, now: Moment, edit progress: 
 
   claim every write in progress.writes { is_true_record(write, forecast) }
 
+  // Unused surges are reported with an acknowledgement, and only then.
+  claim if succeeds and progress.out_of_turn is none {
+    progress.unused_surges == forecast.water.unused_surges()
+  } else {
+    progress.unused_surges.is_empty()
+  }
+
   today = time.date(now)
   withdraw_unsafe(signs, forecast, today, edit progress.withdrawals)
 
@@ -127,6 +135,7 @@ pub fn update(signs: io.Folder, forecast: Forecast, now: Moment, edit progress: 
   }
 
   if doubt is some(e) { fail e }
+  progress.unused_surges = forecast.water.unused_surges()
 }
 
 spec fn has_withdrawn(forecast: Forecast) -> Bool {

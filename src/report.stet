@@ -2,20 +2,21 @@
 import io
 import time
 import ./publisher { Progress, Write }
-import ./tides { Minute }
+import ./tides { Minute, Surge }
 import ./timetable { Slot }
 import ./turn { OutOfTurn }
 import ./withdrawal { Withdrawal }
 
 pub fn lines(progress: Progress) -> Text {
-  // **Nothing goes untold.** Each withdrawal and each write has its line.
+  // **Nothing goes untold.** Each withdrawal, each write and each unused surge has its line.
   claim every withdrawal in progress.withdrawals { result.contains(withdrawal_line(withdrawal)) }
   claim every write in progress.writes { result.contains(write_line(write)) }
   claim if progress.unsaved is some(cause) { result.contains(unsaved_line(cause)) }
+  claim every surge in progress.unused_surges { result.contains(unused_line(surge)) }
 
   var all = progress.withdrawals.map(withdrawal_line)
   if progress.unsaved is some(cause) { all.push(unsaved_line(cause)) }
-  (all + progress.writes.map(write_line)).join("")
+  (all + progress.writes.map(write_line) + progress.unused_surges.map(unused_line)).join("")
 }
 
 pub fn acknowledgement(failed_writes: Int) -> Text {
@@ -91,6 +92,10 @@ fn write_line(write: Write) -> Text {
       line(verdict, write.slot, " {state}: {cause.unquoted()}")
     }
   }
+}
+
+fn unused_line(surge: Surge) -> Text {
+  "unused    surge {utc(surge.from)} {utc(surge.until)} is outside the tide heights\n"
 }
 
 fn line(verdict: Str, slot: Slot, detail: Str = "") -> Text {

@@ -77,6 +77,28 @@ pub fn Water.days(self) -> List<time.Date> {
   numbers.map(number => time.Date.from_day_number(number))
 }
 
+// The surges that lie outside the tide heights, in order.
+pub fn Water.unused_surges(self) -> List<Surge> {
+  claim every surge: Surge {
+    result.has(surge) == (@surges.has(surge) and not @meets_tide(surge))
+  }
+
+  // No surge is called unused if it changes the water in a minute when someone could be crossing.
+  claim every surge in result {
+    every minute in surge.from..surge.until {
+      every limit: Metres { not is_dry(self, minute, limit) }
+    }
+  }
+
+  (some(first), some(last)) = (@readings.first(), @readings.last()) else return @surges
+  @surges.filter(surge => surge.until <= first.at or surge.from >= last.at)
+}
+
+spec fn Water.meets_tide(self, surge: Surge) -> Bool {
+  (any reading in @readings { reading.at < surge.until })
+    and any reading in @readings { reading.at > surge.from }
+}
+
 // This height of tide is below the limit, once it's corrected by any surge in that minute.
 pub spec fn stays_below(water: Water, tide: Metres, minute: Int, limit: Metres) -> Bool {
   if any surge in water.surges { surge.from <= minute < surge.until } {

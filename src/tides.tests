@@ -47,6 +47,19 @@ test "readings and surges that are out of order are refused" {
   expect not water.add_surge(Surge { from: 4, until: 9, correction: 0.1 })
 }
 
+test "a surge is unused if it ends by the first reading, or begins at the last or later" {
+  surges = [(0, 10), (10, 11), (19, 20), (20, 30)].map(((from, until)) => Surge {
+    from,
+    until,
+    correction: 0.1,
+  })
+
+  expect water_with([(10, 1.0), (20, 1.0)], surges).unused_surges() == [surges[0], surges[3]]
+  expect water_with([(9, 1.0), (21, 1.0)], surges).unused_surges().is_empty()
+  expect water_with([(5, 1.0)], surges).unused_surges() == surges[1..]
+  expect water_with([], surges).unused_surges() == surges
+}
+
 test "only days with a reading are forecast" {
   water = water_with([(-1, 1.0), (0, 1.0), (1439, 1.0), (3 * 1440, 1.0)])
   expect water.days().map(day => "{day}") == ["1969-12-31", "1970-01-01", "1970-01-04"]
