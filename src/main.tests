@@ -342,6 +342,60 @@ test "unused surges aren't reported without an acknowledgement" with scenarios {
   })
 }
 
+// Pipes in a tide of 1 m from 09:00 to 12:00 on 8 January, between these other lines.
+fn run_january(before: Str, after: Str = "") -> CommandResult {
+  var text = "walkers minutes 90 limit 1.8\nvehicles minutes 15 limit 2.1\n{before}\n"
+  for hour in 9..=12 { text.add("tide 2027-01-08T{hour.zero_pad(2)}:00Z 1.0\n") }
+  run_command("- signs", input: "{text}{after}\nend\n")
+}
+
+test "a morning's forecasts, in and out of turn" with scenarios {
+  with_tool(() => {
+    scenarios.write_file("signs/about", "The signs read this folder.\n")
+    (on_foot, by_road) = ("2027-01-08-walkers.txt\n", "2027-01-08-vehicles.txt\n")
+    acknowledged = "acknowledged: no unsafe times are published\n"
+    superseded = "not published: the signs follow a forecast issued 2027-01-08T07:00Z\n"
+    surge = "surge 2027-01-08T09:00Z 2027-01-08T18:00Z"
+
+    expect run_january("issued 2027-01-08T05:00Z")
+      == CommandResult { stdout: "published {on_foot}published {by_road}{acknowledged}" }
+    expect run_january("issued 2027-01-08T08:00+01:00", "{surge} +1.0") == CommandResult {
+      stdout: "withdrew  {on_foot}published {on_foot}unchanged {by_road}{acknowledged}",
+    }
+
+    expect run_january("issued 2027-01-08T06:59Z")
+      == CommandResult { exit_code: 5, stdout: superseded }
+    expect run_january("issued 2027-01-08T07:00Z", "{surge} +1.0")
+      == CommandResult { stdout: "unchanged {on_foot}unchanged {by_road}{acknowledged}" }
+    expect run_january("", "{surge} +1.2")
+      == CommandResult { exit_code: 5, stdout: "withdrew  {by_road}{superseded}" }
+    expect run_january("issued 2099-01-08T07:30Z") == CommandResult {
+      exit_code: 5,
+      stdout: "not published: the time of issue is ahead of the clock\n",
+    }
+
+    surges = """
+      surge 2026-01-08T09:00Z 2026-01-08T18:00Z +1.0
+      surge 2027-01-08T08:00Z 2027-01-08T09:00Z +1.0
+      surge 2027-01-08T11:59Z 2027-01-08T12:00Z +0.1
+      surge 2027-01-08T13:00+01:00 2027-01-08T18:00Z +1.0
+      """
+    expect run_january("issued 2027-01-08T07:30Z", surges) == CommandResult {
+      stdout: """
+        published 2027-01-08-walkers.txt
+        published 2027-01-08-vehicles.txt
+        unused    surge 2026-01-08T09:00Z 2026-01-08T18:00Z is outside the tide heights
+        unused    surge 2027-01-08T08:00Z 2027-01-08T09:00Z is outside the tide heights
+        unused    surge 2027-01-08T12:00Z 2027-01-08T18:00Z is outside the tide heights
+        {acknowledged}
+        """,
+    }
+
+    twice = run_january("issued 2027-01-08T08:00Z\nissued 2027-01-08T08:00Z")
+    expect twice.exit_code == 2 and twice.stdout == "" and twice.stderr.contains("line 4")
+  })
+}
+
 const slots = [walkers(1), vehicles(1), walkers(2), vehicles(2), walkers(3), vehicles(3)]
 
 // Like `storm`, but it also adds a day.
