@@ -1,7 +1,13 @@
 # Notes
 
 ## Open questions
-None.
+SPEC.md is silent on these. Each has the answer that the program gives today.
+
+- **What if the remembered time can't be read?** Unsafe tables still come down, but nothing is
+  written, and the exit code is 3. To carry on could let an older forecast through.
+- **Should a storm's forecast that wasn't remembered hold back older ones?** It doesn't. If it was out
+  of turn, or a table was stuck, or its time was `unsaved`, then a calm forecast that's in turn can
+  put back what it withdrew. In each case the warden has had an exit code other than 0.
 
 ## Rules that must always hold
 1. If I set out at any time that a new table offers, the water stays below my limit until I'm across.
@@ -35,6 +41,13 @@ None.
 - A file with a table's name is unsafe if it can't be read in three tries, was edited out of the
   table's exact form, is over 64 KiB, or is a link or a pipe. Files with other names are left alone.
 - If an unsafe table can't be taken down, the others still are, but nothing is written.
+- A time of issue has the form of any other time, so one with seconds other than `:00`, or outside
+  the years 0 to 9999 in UTC, is a wrong line.
+- With exit code 3 there's no `not published` line. Unused surges are only reported with an
+  acknowledgement. An `unsaved` line comes between the withdrawals and the tables.
+- A folder's first time of issue needs room for the hidden folder `.issued`. That gets the mode of the
+  signs' folder, and its group and owner if it may. If something other than a folder has that name,
+  it's left alone, nothing is remembered, and each time of issue is `unsaved`.
 - If the folder can't be listed or synced at the first try, the update fails, and nothing is written.
 - One failed write doesn't stop the later ones. If its file then can't be confirmed as safe, the
   update isn't acknowledged.

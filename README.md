@@ -5,13 +5,15 @@ times before it writes anything, so a full disk can close a sign but can't leave
 
 Each table has a hidden closure notice beside it, which was written before the table went up. An
 update renames that notice over every table that the new forecast makes unsafe, and syncs the
-folder. Only then does it write new notices and tables, nearest day first.
+folder. Only then does it remember the forecast's time of issue, and write new notices and tables,
+nearest day first.
 
 ## Running it
 Build it with `stet build`, which writes tmp/main. It takes a forecast, or `-` for standard input,
 and the folder that the signs read.
 
     cat > forecast <<END
+    issued 2027-01-08T18:00Z        # optional, but it keeps an older forecast from undoing this one
     walkers  minutes 90 limit 1.8   # how long a crossing takes, and the height to stay below
     vehicles minutes 15 limit 2.1
     tide 2027-01-09T09:00Z 2.0
@@ -40,11 +42,22 @@ Heights are in metres above one datum, to the millimetre. Times need `Z` or an o
 Closer ones give wider windows. Surges go in order too, and can't overlap. A forecast with no tide
 heights closes everything.
 
-A sign reads `DAY-walkers.txt` or `DAY-vehicles.txt`, and **has to show "closed" if that's missing.**
-If you change who may read the tables, change the hidden `.*.notice` files too.
+A surge that ends at or before the first tide height, or begins at or after the last, is reported as
+`unused`. **No other misdating is noticed,** such as a surge on the wrong one of the forecast's days.
 
-If updates can overlap, **always name the same forecast file.** Runs that wait for each other go in
-no set order, so an older forecast that was piped in can replace a newer one.
+A sign reads `DAY-walkers.txt` or `DAY-vehicles.txt`, and **has to show "closed" if that's missing.**
+If you change who may read the tables, change the hidden `.*.notice` files too. If you change
+who may update the folder, change the hidden folder `.issued` too.
+
+Runs that wait for each other go in no set order, so **give each forecast a time of issue,** as in
+`date -u +'issued %FT%RZ'`. The folder remembers the latest. A forecast is *out of turn* if the folder
+remembers a time and it has an earlier one or none, or if its time is more than five minutes ahead of
+the clock. It then still withdraws the tables that it makes unsafe, but writes nothing and isn't
+remembered. To reopen those signs, run a forecast that's in turn.
+
+An equal time is in turn, so a forecast can be run again. But **forecasts with equal times have no
+order:** whichever runs last wins, as it does in a folder that has never had a time. To make a folder
+forget its time, run `rm -r signs/.issued` while no update is running.
 
 | A report line begins | It means |
 |-|-|
@@ -54,6 +67,9 @@ no set order, so an older forecast that was piped in can replace a newer one.
 | `closed` | A write failed, and the sign has its notice, no file, or an older table with no times |
 | `kept` | A write failed, and the sign shows the right table, or an older one with some safe times |
 | `UNSAFE` | The file couldn't be withdrawn or checked |
+| `unsaved` | The time of issue couldn't be remembered, which counts as a failed write |
+| `unused` | The surge is outside the tide heights, and had no effect |
+| `not published` | The forecast is out of turn. This takes the place of the acknowledgement |
 
 | Exit code | It means |
 |-|-|
@@ -62,15 +78,17 @@ no set order, so an older forecast that was piped in can replace a newer one.
 | 2 | Not acknowledged: the forecast or the folder couldn't be used, and **the old tables are all still up** |
 | 3 | Not acknowledged: **unsafe times may be up** |
 | 4 | No unsafe times are up, but standard output failed, so the report went to standard error |
+| 5 | Not acknowledged: the forecast is out of turn. What it makes unsafe is down, and nothing was written |
 | Any other | It was killed or it crashed: **unsafe times may be up** |
 
 ## What's proved
 **From the warden's file to a table**
-- A forecast that's accepted has every crossing, tide height and surge that its text gives, and no
-  others, and the text has an `end` line. What one time or height means is left to Stet's library.
-  Here a line ends at a line feed. That a comment can't hide another line is only tested.
+- A forecast that's accepted has every crossing, tide height, surge and time of issue that its text
+  gives, and no others, and the text has an `end` line. What one time or height means is left to
+  Stet's library. Here a line ends at a line feed. That a comment can't hide another line is only
+  tested.
 - A run makes at most one update. It's for the whole of the forecast that was named, in the folder
-  that was named, after taking its lock, and with the clock's date as today.
+  that was named, after taking its lock, and with the time that the clock then gave.
 - A new table offers exactly the departures for which the forecast water stays below the limit for
   the whole crossing, and its text gives just those times.
 
@@ -83,19 +101,32 @@ no set order, so an older forecast that was piped in can replace a newer one.
 - Nothing is written, and no update is acknowledged, until every table in the folder's listing has
   passed, been found missing or been taken down, and the folder has then been synced.
 
+**Taking turns**
+- Every update runs the withdrawal, whatever its time of issue, and only looks at the folder's time
+  once that has succeeded. The folder's time is the latest that's named in the listing of `.issued`.
+- A forecast is out of turn in just the two cases above, and the first is given if both apply. After
+  its withdrawal, such a forecast changes nothing. Nor does any if the folder's time can't be read.
+- No notice or table is written for a forecast with a time of issue until remembering it has been
+  tried. That never moves the time back. Moving it on is one rename and a sync, and creates nothing.
+- A time that's in turn can't shut out a forecast that's issued and run five minutes later or more.
+
 **Writing and reporting**
 - All that's saved is closure notices and new tables, each by a save that's atomic and synced. No
   table is saved until its notice has been saved or read back.
-- The only other changes after the withdrawal are to copy permissions, and to remove something other
-  than a regular file from a notice's place.
-- After the withdrawal, both tables of every day that has a tide height are tried: today's, those of
-  the days ahead, and then those of past days, latest first. A failed write doesn't stop the rest.
-- After a failed write, the update is only acknowledged if that file then passes or is missing.
+- The only other changes after the withdrawal are to remember the time of issue, to copy permissions,
+  and to remove something other than a regular file from a notice's place.
+- For a forecast that's in turn, both tables of every day that has a tide height are tried: today's,
+  those of the days ahead, and then those of past days, latest first. A failed write doesn't stop the
+  rest.
+- After a table's write has failed, the update is only acknowledged if that file then passes or is missing.
 - The report has a line for each of those tables and for each withdrawal, whose first word says what
   became of it. An older table is only called `kept` if it offers a time.
+- It also has a line for a time that couldn't be remembered and, if it's acknowledged, for each surge
+  that's outside the tide heights. No surge is called unused if it covers a minute that's safe.
 - If standard output refuses the report, all of it is sent to standard error.
-- Exit codes 0, 1 and 4 are only given after an update that succeeded, 0 only if no write failed,
-  2 only if no update began, and 3 whenever one failed. `--help` also exits with 0.
+- Exit codes 0, 1, 4 and 5 are only given after an update that succeeded: 0 and 1 only if it was in
+  turn, 0 only if no write failed, and 5 only if it was out of turn. 2 is only given if no update
+  began, and 3 whenever one failed. `--help` also exits with 0.
 
 The proofs stop at the calls that read, save, rename, remove and sync. They say which are made, and
 in what order, but not what the disk then holds. Nor do they rule out a crash, as from a lack of
@@ -112,7 +143,9 @@ memory.
   long wait for it prints nothing.
 - That a closure has the permissions that its table had at the last update: its mode, owner and group.
 - That tables come down nearest day first, that one which is stuck doesn't keep the others up, and
-  the wording of the report, apart from how a line begins.
+  the wording and order of the report, apart from how a table's line begins.
+- That the next run finds the time that the last one remembered, so that no older forecast puts up a
+  table: in any order, on a full disk, and after a kill or a power cut.
 - What's on the disk after a kill, a power cut, a disk error or a lack of space, including that a
   safe table stays up and that no file is torn, and two updates at once. Those run on a simulated
   disk, as do runs of generated forecasts whose tables and reports are compared with a plain model's.
@@ -120,6 +153,6 @@ memory.
   folder, and against a year of tide curves and surges.
 
 All of it assumes that nothing else changes the folder during an update, and that the file system
-can rename over an existing name when it's full, which a copy-on-write one such as Btrfs may not.
-It also has to be able to sync a folder. Where it can't, no error says so, and a power cut may undo a
-withdrawal.
+can rename when it's full, both over an existing name and within a folder that has one file. A
+copy-on-write one such as Btrfs may not. It also has to be able to sync a folder. Where it can't, no
+error says so, and a power cut may undo a withdrawal, or bring back an earlier time of issue.
