@@ -1,16 +1,14 @@
 # Notes
 
 ## Open questions
-SPEC.md is silent on these. Each has the answer that the program gives today.
+SPEC.md is silent on this. It has the answer that the program gives today.
 
-- **What if the remembered time can't be read?** Unsafe tables still come down, but nothing is
-  written, and the exit code is 3. To carry on could let an older forecast through.
-- **Should a storm's forecast that wasn't remembered hold back older ones?** It doesn't. If it was out
-  of turn, or a table was stuck, or its time was `unsaved`, then a calm forecast that's in turn can
-  put back what it withdrew. In each case the warden has had an exit code other than 0.
+- **Are two names for the same clock one zone?** They aren't. Going from `GB` to `Europe/London`
+  rewrites the tables and is reported as `rezoned`, and `Etc/UTC` is held to the years 1980 to 9998.
 
 ## Rules that must always hold
-1. If I set out at any time that a new table offers, the water stays below my limit until I'm across.
+1. Whenever the local clock shows a date and time that a new table offers, I can set out and be
+   across before the water reaches my limit, on the nights when the clocks change too.
 2. An update is acknowledged only when no file offers a departure that the new forecast doesn't
    allow, and a power cut afterward can't bring one back.
 3. Every unsafe table is down before anything is written, and taking it down needs no free space.
@@ -21,17 +19,32 @@ SPEC.md is silent on these. Each has the answer that the program gives today.
 8. Once a time of issue is remembered, no forecast issued earlier puts up a table, in whatever order
    the runs go, and even if the disk was full for the newer one.
 9. No well-formed time of issue, and nothing that the folder remembers, keeps an unsafe table up.
+10. A change of zone never leaves up a table that's unsafe by either clock, and taking it down needs
+    no free space.
 
 ## Other rules
 - A forecast replaces the last one. A table that offers a departure which the new forecast doesn't
   cover is withdrawn, even if that time has passed.
-- Days and times in the tables are UTC, and each table says so.
+- Days and times in the tables are those of the forecast's zone, which each title names. With no
+  `zone` line that's `UTC`, whatever the last forecast had. Times in the report are always UTC.
+- A second `zone` line is wrong, and so is a name that isn't IANA's, spelt exactly. Unless the zone
+  is `UTC`, a tide height outside the UTC years 1980 to 9998 has the forecast refused, at its `end`.
+- A crossing's duration, and the hour allowed between tide heights, are real minutes.
+- A time that the clocks skip is never offered. One that happens twice on a date is offered only if
+  it's safe both times. Every other safe minute is offered, in windows that are in clock order, never
+  overlap, and are as long as they can be.
+- A table in another zone is safe only if each of its times would be offered for that date both in
+  its title's zone and in the forecast's. A forecast that's out of turn goes by that too.
+- An acknowledged report has a `rezoned` line for each other zone that a table of the forecast's days
+  had when the update began. They're in byte order, after the tables and before any `unused` line.
+- A file whose title has an unknown zone isn't a table, and is unsafe. Neither it nor any other file
+  that doesn't read as a table gives a `rezoned` line.
 - Between two tide heights, the higher one counts. If they're over an hour apart, the water is
   unknown, and unsafe.
 - Water that's exactly at the limit is unsafe. A window includes the whole of its last minute.
 - A crossing may end on the next day, if the forecast reaches that far.
-- Each day that has a tide height gets both tables, even if they only say not to cross.
-- The clock sets the order of the tables: today, the days ahead, and then past days, latest first.
+- Each local day that has a tide height gets both tables, even if they only say not to cross.
+- The local date sets the order of the tables: today, the days ahead, and then past days, latest first.
 - A forecast with any wrong line, or with no `end`, is refused whole. A comment is wrong if it may
   hide another line: if it has a zero byte, or a line break with no line feed, such as a lone carriage
   return or U+2028. White space at its end is fine.
@@ -43,6 +56,10 @@ SPEC.md is silent on these. Each has the answer that the program gives today.
 - If an unsafe table can't be taken down, the others still are, but nothing is written.
 - A time of issue has the form of any other time, so one with seconds other than `:00`, or outside
   the years 0 to 9999 in UTC, is a wrong line.
+- If the remembered time can't be read, unsafe tables still come down, but nothing is written, and
+  the exit code is 3.
+- A storm's forecast that wasn't remembered holds back no other. If it was out of turn, or a table
+  was stuck, or its time was `unsaved`, a calm forecast that's in turn can put back what it withdrew.
 - With exit code 3 there's no `not published` line. Unused surges are only reported with an
   acknowledgement. An `unsaved` line comes between the withdrawals and the tables.
 - A folder's first time of issue needs room for the hidden folder `.issued`. That gets the mode of the
