@@ -3,6 +3,9 @@ import time
 import ./forecast_file
 import ./tides
 import ./timetable { Slot }
+import ./zones { Zone }
+
+pub fn zone_named(name: Str) -> Zone { Zone.named(name) else panic("IANA has this zone") }
 
 // A day in March 2027. A test's clock starts on the 1st.
 pub fn march(day: Int) -> time.Date { time.Date.of(2027, 3, day) else panic("March has 31 days") }

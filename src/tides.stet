@@ -1,5 +1,6 @@
 // The warden's forecast, and what it says about the water on the causeway.
 import time
+import ./zones { Zone }
 
 pub const minutes_per_day = 24 * 60
 
@@ -28,7 +29,13 @@ pub type Water { pub readonly readings: List<Reading> = [], pub readonly surges:
     every i in 0..j { @surges[i].until <= @surges[j].from }
   }
 
-pub data Forecast { walkers: Crossing, vehicles: Crossing, water: Water, issued: Minute? = none }
+pub data Forecast {
+  walkers: Crossing,
+  vehicles: Crossing,
+  water: Water,
+  issued: Minute? = none,
+  zone: Zone = Zone.utc(),  // whose days and times the tables give
+}
 
 pub fn Forecast.crossing(self, traveller: Traveller) -> Crossing {
   match traveller {

@@ -2,6 +2,7 @@
 import time
 import ./tides { Forecast, Traveller, minutes_per_day }
 import ./windows { MinuteOfDay, Window }
+import ./zones { Zone }
 
 // A notice on the disk only counts if it has exactly this text. So after a change to it, the
 // notices that were prepared earlier are lost until an update has had room to write them again.
@@ -59,10 +60,10 @@ pub fn nearest_first(slots: [Slot], today: time.Date) -> List<Slot> {
 
 pub fn Slot.safe_windows(self, forecast: Forecast) -> List<Window> {
   claim every minute in 0..minutes_per_day {
-    windows.offers(result, minute) == allows_departure(forecast, self, minute)
+    windows.offers(result, minute) == allows_departure(forecast, self, forecast.zone, minute)
   }
 
-  windows.safe_windows(forecast.water, forecast.crossing(@traveller), @day)
+  windows.safe_windows(forecast.water, forecast.crossing(@traveller), forecast.zone, @day)
 }
 
 // What a sign says: whose table it is, a line for each window, and a warning.
@@ -129,18 +130,20 @@ fn read_clock(word: Str) -> MinuteOfDay? {
 // times, and an `empty` one none of them.
 pub type Standing = closed | current | outdated | empty | unsafe
 
-pub spec fn allows_departure(forecast: Forecast, slot: Slot, minute: Int) -> Bool {
-  windows.is_safe_departure(
+pub spec fn allows_departure(forecast: Forecast, slot: Slot, zone: Zone, minute: Int) -> Bool {
+  windows.is_safe_time(
     forecast.water,
     if slot.traveller is :walkers { forecast.walkers } else { forecast.vehicles },
-    windows.midnight(slot.day) + minute,
+    zone,
+    slot.day,
+    minute,
   )
 }
 
 // The forecast allows every departure that these windows offer.
 pub spec fn allows(forecast: Forecast, slot: Slot, shown: [Window]) -> Bool {
   every minute in 0..minutes_per_day {
-    if windows.offers(shown, minute) { allows_departure(forecast, slot, minute) }
+    if windows.offers(shown, minute) { allows_departure(forecast, slot, forecast.zone, minute) }
   }
 }
 

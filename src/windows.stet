@@ -1,6 +1,7 @@
 // Works out when it's safe to set out.
 import time
 import ./tides { Crossing, Water, minutes_per_day }
+import ./zones { Second, Span, Zone }
 
 pub type MinuteOfDay = Int where 0 <= it < minutes_per_day
 
@@ -11,6 +12,11 @@ pub spec fn offers(windows: [Window], minute: Int) -> Bool {
   any window in windows { window.first <= minute <= window.last }
 }
 
+// Each window ends before the next begins, and no two could be joined.
+pub spec fn are_ordered_and_apart(windows: [Window]) -> Bool {
+  every i in 1..windows.size { windows[i - 1].last + 1 < windows[i].first }
+}
+
 // Whoever sets out during this minute is across before the water reaches the limit. The minute of
 // arrival is included, since they may leave at the very end of the minute of departure.
 pub spec fn is_safe_departure(water: Water, crossing: Crossing, departure: Int) -> Bool {
@@ -19,43 +25,93 @@ pub spec fn is_safe_departure(water: Water, crossing: Crossing, departure: Int) 
   }
 }
 
-pub spec fn midnight(day: time.Date) -> Int { day.day_number() * 24 * 60 }
-
-// Returns a day's departure windows, in order. A crossing may end on a later day.
-pub fn safe_windows(water: Water, crossing: Crossing, day: time.Date) -> List<Window> {
-  // **Whole crossing.** The windows offer every safe departure of the day, and no other.
-  claim every minute in 0..minutes_per_day {
-    offers(result, minute) == is_safe_departure(water, crossing, midnight(day) + minute)
-  }
-
-  runs_of(safe_minutes(water, crossing, day.day_number() * minutes_per_day))
+// During this second, the zone's clocks show this date and this minute of it.
+pub spec fn shows(zone: Zone, second: Second, day: time.Date, minute: Int) -> Bool {
+  0 <= zone.face(second) - (day.day_number() * 24 * 60 + minute) * 60 < 60
 }
 
-// Nobody who follows a window is on the causeway when a reading, with its surge, is at the limit.
+// The clocks show this date and time at least once, and it's safe to set out whenever they do.
+pub spec fn is_safe_time(
+  water: Water,
+  crossing: Crossing,
+  zone: Zone,
+  day: time.Date,
+  minute: Int,
+) -> Bool {
+  (any second: Second { shows(zone, second, day, minute) }) and every second: Second {
+    if shows(zone, second, day, minute) { is_safe_departure(water, crossing, second.floor_div(60)) }
+  }
+}
+
+// Returns a local day's departure windows, in clock order. A crossing may end on a later day.
+pub fn safe_windows(water: Water, crossing: Crossing, zone: Zone, day: time.Date) -> List<Window> {
+  // **Whole crossing.** The windows offer every safe time of the day, and no other.
+  claim every minute in 0..minutes_per_day {
+    offers(result, minute) == is_safe_time(water, crossing, zone, day, minute)
+  }
+
+  claim are_ordered_and_apart(result)
+
+  var verdicts = List.filled(minutes_per_day, Verdict.skipped)
+  for span in zone.spans_of(day) {
+    in_span = verdicts_in(span, water, crossing, day)
+    for minute, edit verdict in verdicts {
+      if verdict is :skipped or in_span[minute] is :unsafe { verdict = in_span[minute] }
+    }
+  }
+
+  runs_of(verdicts.map(verdict => verdict is :safe))
+}
+
+// Nobody who sets out while the clocks show an offered time is on the causeway when a reading, with
+// its surge, is at the limit.
 pub proof fn nobody_meets_a_high_reading(
   water: Water,
   crossing: Crossing,
+  zone: Zone,
   day: time.Date,
   minute: MinuteOfDay,
+  departure: Second,
   reading: tides.Reading,
 ) {
-  require water.readings.has(reading)
-  require 0 <= reading.at - (midnight(day) + minute) <= crossing.minutes
+  require water.readings.has(reading) and shows(zone, departure, day, minute)
+  require 0 <= reading.at - departure.floor_div(60) <= crossing.minutes
 
-  claim if offers(safe_windows(water, crossing, day), minute) {
+  claim if offers(safe_windows(water, crossing, zone, day), minute) {
     tides.stays_below(water, reading.height, reading.at, crossing.limit)
   }
 }
 
-// Returns whether each minute of the day that begins at `start` is a safe departure.
-fn safe_minutes(water: Water, crossing: Crossing, start: tides.Minute) -> List<Bool> {
-  claim result.size == minutes_per_day
-  claim every minute in 0..minutes_per_day {
+// What's known of setting out at one time on the clock.
+type Verdict = skipped | safe | unsafe
+
+// Judges each minute of the day's clock by this span alone.
+fn verdicts_in(span: Span, water: Water, crossing: Crossing, day: time.Date) -> List<Verdict> {
+  start = span.from.floor_div(60)
+  is_safe = safe_minutes(water, crossing, start, span.until.ceil_div(60) - start)
+  midnight = day.day_number() * minutes_per_day * 60 - span.offset
+  List.filled_by(minutes_per_day, minute => {
+    // Before 1980 some offsets had seconds, so a minute on the clock may lie across two real ones.
+    first = max(midnight + minute * 60, span.from)
+    last = min(midnight + minute * 60 + 60, span.until) - 1
+    if first > last { return Verdict.skipped }
+    if is_safe[first.floor_div(60) - start] and is_safe[last.floor_div(60) - start] {
+      :safe
+    } else {
+      :unsafe
+    }
+  })
+}
+
+// Returns whether each of `count` real minutes from `start` is a safe departure.
+fn safe_minutes(water: Water, crossing: Crossing, start: Int, count: Size) -> List<Bool> {
+  claim result.size == count
+  claim every minute in 0..count {
     result[minute] == is_safe_departure(water, crossing, start + minute)
   }
 
-  var is_safe = List<Bool>(), dry_until: Int = start
-  for minute in 0..minutes_per_day {
+  var is_safe = List<Bool>(), dry_until = start
+  for minute in 0..count {
     // What was found dry for the last departure needn't be looked at again.
     invariant every at in start + minute..dry_until { tides.is_dry(water, at, crossing.limit) }
 
@@ -77,6 +133,7 @@ fn safe_minutes(water: Water, crossing: Crossing, start: tides.Minute) -> List<B
 fn runs_of(is_safe: [Bool]) -> List<Window> {
   require is_safe.size == minutes_per_day
   claim every minute in 0..minutes_per_day { offers(result, minute) == is_safe[minute] }
+  claim are_ordered_and_apart(result)
 
   var windows = List<Window>(), first = 0
   for minute in 0..minutes_per_day {

@@ -1,8 +1,8 @@
-fn named(name: Str) -> Zone { Zone.named(name) else panic("IANA has this zone") }
+import ./helpers { zone_named }
 
 test "a zone's name is spelt exactly" {
   name = each("UTC", "Europe/London", "GB", "Etc/GMT-14", "America/Argentina/Buenos_Aires")
-  expect named(name).name == name
+  expect zone_named(name).name == name
 }
 
 test "other names are unknown" {
@@ -14,14 +14,14 @@ test "other names are unknown" {
 
 test "a date is listed once, even if the clocks go back to it" {
   midnight = 1_289_097_000  // A minute later, the clocks went back an hour.
-  dates = named("America/St_Johns").dates_at([midnight, midnight + 60, midnight + 3600])
+  dates = zone_named("America/St_Johns").dates_at([midnight, midnight + 60, midnight + 3600])
   expect dates.map(day => "{day}") == ["2010-11-06", "2010-11-07"]
 }
 
 // Each span's start in UTC, and its length.
 fn spans_on(name: Str, date: Str) -> Text {
   day = time.Date.parse(date) else panic("the date is well formed")
-  spans = named(name).spans_of(day).map(span => {
+  spans = zone_named(name).spans_of(day).map(span => {
     "{zone.format("%dT%R", Moment.from_seconds(span.from))} {(span.until - span.from) / 60}m"
   })
 
