@@ -2,7 +2,8 @@
 import time
 import ./forecast_file
 import ./tides
-import ./timetable { Slot }
+import ./timetable { Slot, Table }
+import ./windows { Window }
 import ./zones { Zone }
 
 pub fn zone_named(name: Str) -> Zone { Zone.named(name) else panic("IANA has this zone") }
@@ -30,6 +31,8 @@ pub fn forecast_text(days: [(Int, Str)]) -> Text {
 pub fn forecast_for(days: [(Int, Str)]) -> tides.Forecast {
   forecast_file.parse(forecast_text(days)) catch _ { panic("the sample is well formed") }
 }
+
+pub fn in_utc(offered: [Window]) -> Table { Table { zone: Zone.utc(), offered } }
 
 // The table whose one window runs from 10:00 to `last`.
 pub fn table_until(slot: Slot, last: Str) -> Text {

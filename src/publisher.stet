@@ -74,7 +74,7 @@ pub fn update(signs: io.Folder, forecast: Forecast, now: Moment, edit progress: 
   // **Only safe advice is written.** It's a closure notice or a table from this forecast.
   claim before io.Folder.save(_, name, contents, _, _) {
     contents == closure_notice.bytes or any slot: Slot {
-      name == slot.file_name() and contents == slot.table_text(slot.safe_windows(forecast)).bytes
+      name == slot.file_name() and contents == slot.table_text(slot.new_table(forecast)).bytes
     }
   }
 
@@ -191,7 +191,7 @@ fn publish(signs: io.Folder, slot: Slot, forecast: Forecast) -> Outcome {
   claim if succeeds {
     match result {
       :written => any io.Folder.save(_, name, contents, _, _) returned _ {
-        name == slot.file_name() and contents == slot.table_text(slot.safe_windows(forecast)).bytes
+        name == slot.file_name() and contents == slot.table_text(slot.new_table(forecast)).bytes
       }
       :unchanged => any inspect(_, inspected, against) returned standing {
         inspected == slot and against == forecast and standing == :current
@@ -258,5 +258,5 @@ fn permissions(file: io.File) -> (Int, Int, Int) {
 fn save_table(signs: io.Folder, slot: Slot, forecast: Forecast) {
   claim before io.Folder.save(_, name, _, _, _) { name == slot.file_name() }
 
-  signs.save(slot.file_name(), slot.table_text(slot.safe_windows(forecast)))
+  signs.save(slot.file_name(), slot.table_text(slot.new_table(forecast)))
 }

@@ -58,24 +58,37 @@ pub fn nearest_first(slots: [Slot], today: time.Date) -> List<Slot> {
   })
 }
 
-pub fn Slot.safe_windows(self, forecast: Forecast) -> List<Window> {
+// What a table says: the zone in its title, and the times that it offers.
+pub data Table { zone: Zone, offered: List<Window> }
+
+pub fn Slot.new_table(self, forecast: Forecast) -> Table {
+  claim result.zone == forecast.zone and windows.are_ordered_and_apart(result.offered)
   claim every minute in 0..minutes_per_day {
-    windows.offers(result, minute) == allows_departure(forecast, self, forecast.zone, minute)
+    windows.offers(result.offered, minute)
+      == allows_departure(forecast, self, forecast.zone, minute)
   }
 
-  windows.safe_windows(forecast.water, forecast.crossing(@traveller), forecast.zone, @day)
+  Table { zone: forecast.zone, offered: @safe_windows(forecast, forecast.zone) }
+}
+
+fn Slot.safe_windows(self, forecast: Forecast, zone: Zone) -> List<Window> {
+  claim every minute in 0..minutes_per_day {
+    windows.offers(result, minute) == allows_departure(forecast, self, zone, minute)
+  }
+
+  windows.safe_windows(forecast.water, forecast.crossing(@traveller), zone, @day)
 }
 
 // What a sign says: whose table it is, a line for each window, and a warning.
-pub spec fn wording(slot: Slot, offered: [Window]) -> [u8] {
-  title = "Causeway crossing times for {slot.traveller.name} on {slot.day} (UTC)\n"
-  warning = if offered.is_empty() {
+pub spec fn wording(slot: Slot, table: Table) -> [u8] {
+  title = "Causeway crossing times for {slot.traveller.name} on {slot.day} ({table.zone.name})\n"
+  warning = if table.offered.is_empty() {
     "Do not cross.\n"
   } else {
     "Do not set out at any other time.\n"
   }
 
-  title.bytes + offered.flat_map(window => advice(window)) + warning.bytes
+  title.bytes + table.offered.flat_map(window => advice(window)) + warning.bytes
 }
 
 spec fn advice(window: Window) -> [u8] {
@@ -89,15 +102,20 @@ spec fn dial(minute: MinuteOfDay) -> [u8] {
 }
 
 // The crossing's duration is left out, so that the windows are the only advice that can go stale.
-pub fn Slot.table_text(self, offered: [Window]) -> Text {
-  claim result == wording(self, offered)
+pub fn Slot.table_text(self, table: Table) -> Text {
+  claim result == wording(self, table)
 
-  var text = "Causeway crossing times for {@traveller.name} on {@day} (UTC)\n"
-  for window in offered {
+  var text = "Causeway crossing times for {@traveller.name} on {@day} ({table.zone.name})\n"
+  for window in table.offered {
     text.add("Set out {clock(window.first)} to {clock(window.last)}\n")
   }
 
-  text + if offered.is_empty() { "Do not cross.\n" } else { "Do not set out at any other time.\n" }
+  text
+    + if table.offered.is_empty() {
+      "Do not cross.\n"
+    } else {
+      "Do not set out at any other time.\n"
+    }
 }
 
 fn clock(minute: MinuteOfDay) -> Text {
@@ -106,13 +124,20 @@ fn clock(minute: MinuteOfDay) -> Text {
   "{(minute / 60).zero_pad(2)}:{(minute % 60).zero_pad(2)}"
 }
 
-// Returns none unless every byte is what would be written for these windows in this slot, since
+// Returns none unless every byte is what would be written for this table in this slot, since
 // there's no telling what a sign would make of anything else.
-pub fn Slot.read_table(self, contents: [u8]) -> List<Window>? {
+pub fn Slot.read_table(self, contents: [u8]) -> Table? {
   claim if result is some(shown) { contents == @table_text(shown).bytes }
 
-  shown = (try contents.utf8()).lines().filter_map(line => read_window(line))
+  lines = (try contents.utf8()).lines()
+  zone = try read_zone(try lines.first())
+  shown = Table { zone, offered: lines.filter_map(line => read_window(line)) }
   if contents == @table_text(shown).bytes { shown } else { none }
+}
+
+fn read_zone(title: Str) -> Zone? {
+  (_, name) = (try title.strip_suffix(")")).cut_last('(')
+  Zone.named(try name)
 }
 
 fn read_window(line: Str) -> Window? {
@@ -127,7 +152,7 @@ fn read_clock(word: Str) -> MinuteOfDay? {
 }
 
 // What a file amounts to under a new forecast. An `outdated` table offers only some of the safe
-// times, and an `empty` one none of them.
+// times, or is in another zone. An `empty` one would be outdated, but offers no time at all.
 pub type Standing = closed | current | outdated | empty | unsafe
 
 pub spec fn allows_departure(forecast: Forecast, slot: Slot, zone: Zone, minute: Int) -> Bool {
@@ -140,37 +165,48 @@ pub spec fn allows_departure(forecast: Forecast, slot: Slot, zone: Zone, minute:
   )
 }
 
-// The forecast allows every departure that these windows offer.
-pub spec fn allows(forecast: Forecast, slot: Slot, shown: [Window]) -> Bool {
+// The forecast allows every time that the table offers, both for those who heed the zone in its
+// title, and for those whose watches keep the forecast's.
+pub spec fn allows(forecast: Forecast, slot: Slot, shown: Table) -> Bool {
   every minute in 0..minutes_per_day {
-    if windows.offers(shown, minute) { allows_departure(forecast, slot, forecast.zone, minute) }
+    if windows.offers(shown.offered, minute) {
+      allows_departure(forecast, slot, shown.zone, minute)
+        and allows_departure(forecast, slot, forecast.zone, minute)
+    }
   }
 }
 
 pub fn Slot.judge(self, contents: [u8], forecast: Forecast) -> Standing {
   // **Unsafe tables.** A file passes if, and only if, it's the closure notice, or a table whose
-  // every departure allows the whole crossing.
+  // every departure allows the whole crossing by both clocks.
   claim (result is not :unsafe)
     == (contents == closure_notice.bytes
       or (@read_table(contents) is some(shown) and allows(forecast, self, shown)))
 
   // What the report says of a file is true.
   claim (result is :closed) == (contents == closure_notice.bytes)
-  claim if result is :outdated | :empty { @read_table(contents) != @safe_windows(forecast) }
+  claim if result is :outdated | :empty { @read_table(contents) != @new_table(forecast) }
   claim if result is :outdated {
     @read_table(contents) is some(shown)
-      and any minute in 0..minutes_per_day { windows.offers(shown, minute) }
+      and any minute in 0..minutes_per_day { windows.offers(shown.offered, minute) }
   }
 
-  claim if result is :empty { contents == @table_text([]).bytes }
-  claim if result is :current { contents == @table_text(@safe_windows(forecast)).bytes }
+  claim if result is :empty {
+    @read_table(contents) is some(shown) and shown.offered.is_empty()
+  }
+
+  claim if result is :current { contents == @table_text(@new_table(forecast)).bytes }
 
   if contents == closure_notice.bytes { return :closed }
   shown = @read_table(contents) else return :unsafe
-  safe = @safe_windows(forecast)
-  if windows.exceeds(shown, safe) { return :unsafe }
+  wanted = @new_table(forecast)
+  if windows.exceeds(shown.offered, wanted.offered) { return :unsafe }
+  if shown.zone != wanted.zone
+      and windows.exceeds(shown.offered, @safe_windows(forecast, shown.zone)) {
+    return :unsafe
+  }
 
   // A table with a window offers that window's first minute.
-  prove if not shown.is_empty() { windows.offers(shown, shown[0].first) }
-  if shown == safe { :current } else if shown.is_empty() { :empty } else { :outdated }
+  prove if not shown.offered.is_empty() { windows.offers(shown.offered, shown.offered[0].first) }
+  if shown == wanted { :current } else if shown.offered.is_empty() { :empty } else { :outdated }
 }

@@ -1,27 +1,37 @@
-import ./helpers { forecast_for, table_until, vehicles, walkers }
+import tzdata
+import ./helpers { forecast_for, in_utc, table_until, vehicles, walkers, zone_named }
 
 test "a table lists its windows, or says not to cross" {
-  expect walkers(1).table_text([Window { first: 0, last: 65 }, Window { first: 600, last: 1439 }])
-    == """
-      Causeway crossing times for walkers on 2027-03-01 (UTC)
-      Set out 00:00 to 01:05
-      Set out 10:00 to 23:59
-      Do not set out at any other time.
+  offered = [Window { first: 0, last: 65 }, Window { first: 600, last: 1439 }]
+  expect walkers(1).table_text(in_utc(offered)) == """
+    Causeway crossing times for walkers on 2027-03-01 (UTC)
+    Set out 00:00 to 01:05
+    Set out 10:00 to 23:59
+    Do not set out at any other time.
 
-      """
-  expect vehicles(2).table_text([])
+    """
+  expect vehicles(2).table_text(in_utc([]))
     == "Causeway crossing times for vehicles on 2027-03-02 (UTC)\nDo not cross.\n"
 }
 
 test "a table and its name read back" (slot: Slot, offered: List<Window>) {
-  expect slot.read_table(slot.table_text(offered)) == offered
+  expect slot.read_table(slot.table_text(in_utc(offered))) == in_utc(offered)
   expect Slot.from_file_name(slot.file_name()) == slot
   expect Slot.from_file_name(slot.notice_name()) is none
 }
 
 test "every minute of the day reads back" {
   offered = List.filled_by(minutes_per_day, minute => Window { first: minute, last: minute })
-  expect walkers(1).read_table(walkers(1).table_text(offered)) == offered
+  expect walkers(1).read_table(walkers(1).table_text(in_utc(offered))) == in_utc(offered)
+}
+
+test "every zone's name is in its title, and reads back" {
+  for name in tzdata.names() {
+    table = Table { zone: zone_named(name), offered: [] }
+    text = walkers(1).table_text(table)
+    expect text == "Causeway crossing times for walkers on 2027-03-01 ({name})\nDo not cross.\n"
+    expect walkers(1).read_table(text) == table
+  }
 }
 
 // A change to either would lose every notice that an earlier version has left ready.
@@ -40,14 +50,44 @@ test "a file is judged by what it offers" {
   expect slot.judge(table_until(slot, "11:58"), forecast) == :outdated
   expect slot.judge(table_until(slot, "11:59"), forecast) == :current
   expect slot.judge(table_until(slot, "12:00"), forecast) == :unsafe
-  expect slot.judge(slot.table_text([]), forecast) == :empty
+  expect slot.judge(slot.table_text(in_utc([])), forecast) == :empty
   expect slot.judge(closure_notice, forecast) == :closed
+}
+
+// Walkers may set out from 10:00 to 11:59 in UTC, which is 11:00 to 12:59 in Paris.
+test "a table in another zone has to be safe by both clocks" {
+  (titled, forecast_in) = each(("UTC", "Europe/Paris"), ("Europe/Paris", "UTC"))
+  (first, last, standing) =
+    each((660, 719, Standing.outdated), (659, 719, Standing.unsafe), (660, 720, Standing.unsafe))
+  forecast = Forecast { ..forecast_for([(1, "0")]), zone: zone_named(forecast_in) }
+  table = Table { zone: zone_named(titled), offered: [Window { first, last }] }
+  expect walkers(1).judge(walkers(1).table_text(table), forecast) == standing
+}
+
+test "a table with the right times in another zone isn't current" {
+  forecast = Forecast { ..forecast_for([(1, "0")]), zone: zone_named("Europe/London") }
+  expect walkers(1).judge(table_until(walkers(1), "11:59"), forecast) == :outdated
+  expect walkers(2).judge(walkers(2).table_text(in_utc([])), forecast) == :empty
+}
+
+test "a title with an unknown zone is unsafe, even if no time is offered" {
+  name = each("Europe/Atlantis", "utc", "", "UTC) (UTC")
+  text = walkers(1).table_text(in_utc([])).replace("UTC", name)
+  expect walkers(1).judge(text, forecast_for([(1, "0")])) == :unsafe
+}
+
+test "a table at either end of the calendar is judged, in any zone" {
+  slot = Slot.from_file_name("{each("0000-01-01", "9999-12-31")}-walkers.txt") else panic("a slot")
+  for name in tzdata.names() {
+    table = Table { zone: zone_named(name), offered: [Window { first: 0, last: 1439 }] }
+    expect slot.judge(slot.table_text(table), forecast_for([(1, "0")])) == :unsafe
+  }
 }
 
 test "a day that's no longer forecast may offer nothing" {
   (slot, forecast) = (walkers(2), forecast_for([(1, "0")]))
   expect slot.judge(table_until(slot, "10:00"), forecast) == :unsafe
-  expect slot.judge(slot.table_text([]), forecast) == :current
+  expect slot.judge(slot.table_text(in_utc([])), forecast) == :current
 }
 
 test "a file that's damaged, added to or in the wrong slot is unsafe" {

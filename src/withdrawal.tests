@@ -1,5 +1,5 @@
 import system { FakeDisk }
-import ./helpers { forecast_for, march, table_until, vehicles, walkers }
+import ./helpers { forecast_for, in_utc, march, table_until, vehicles, walkers }
 import ./tides { Crossing, Reading, Water }
 import ./windows { Window }
 
@@ -113,7 +113,7 @@ test "the longest table isn't too large to read" {
   crossing = Crossing { minutes: 1, limit: 1.0 }
   offered = List.filled_by(720, i => Window { first: 2 * i, last: 2 * i })
   signs = io.Folder.open_or_create("signs")
-  signs.save(vehicles(1).file_name(), vehicles(1).table_text(offered))
+  signs.save(vehicles(1).file_name(), vehicles(1).table_text(in_utc(offered)))
   expect inspect(signs, vehicles(1), Forecast { walkers: crossing, vehicles: crossing, water })
     == :outdated
 }
