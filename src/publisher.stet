@@ -89,11 +89,11 @@ pub fn update(signs: io.Folder, forecast: Forecast, now: Moment, edit progress: 
 
   // **Every day, nearest first.** Each table is tried in its turn, whatever became of the last.
   claim before publish(_, slot, _) {
-    writing_order(forecast, time.date(now)).get(publish.calls.size) == slot
+    writing_order(forecast, forecast.zone.date_at(now)).get(publish.calls.size) == slot
   }
 
   claim if has_turn(forecast, now) {
-    progress.writes.map(write => write.slot) == writing_order(forecast, time.date(now))
+    progress.writes.map(write => write.slot) == writing_order(forecast, forecast.zone.date_at(now))
   }
 
   claim every write in progress.writes { is_true_record(write, forecast) }
@@ -105,7 +105,7 @@ pub fn update(signs: io.Folder, forecast: Forecast, now: Moment, edit progress: 
     progress.unused_surges.is_empty()
   }
 
-  today = time.date(now)
+  today = forecast.zone.date_at(now)
   withdraw_unsafe(signs, forecast, today, edit progress.withdrawals)
 
   remembered = memory.recall(signs)
@@ -173,10 +173,13 @@ spec fn is_true_record(write: Write, forecast: Forecast) -> Bool {
 }
 
 fn writing_order(forecast: Forecast, today: time.Date) -> List<Slot> {
-  claim every slot: Slot { result.has(slot) == forecast.water.has_reading_on(slot.day) }
+  claim every slot: Slot {
+    result.has(slot) == forecast.water.has_reading_on(forecast.zone, slot.day)
+  }
+
   claim timetable.is_nearest_first(result, today)
 
-  days = forecast.water.days()
+  days = forecast.water.days(forecast.zone)
   slots = days.flat_map(day => Traveller.all.map(traveller => Slot { day, traveller }))
   prove every slot: Slot { slots.has(slot) == days.has(slot.day) }
   timetable.nearest_first(slots, today)

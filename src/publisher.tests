@@ -1,6 +1,6 @@
 import file_details
 import system { FakeDisk }
-import ./helpers { forecast_for, march, table_until, vehicles, walkers }
+import ./helpers { forecast_for, march, table_until, vehicles, walkers, zone_named }
 
 with Fs, Disk, FileInfo, FileControl = FakeDisk.new()
 
@@ -29,6 +29,18 @@ test "each table goes up with a notice beside it, nearest day first" {
   expect writes.all(write => contents_of(write.slot.notice_name()) == closure_notice)
   expect contents_of(walkers(2).file_name()) == table_until(walkers(2), "11:59")
   expect contents_of(vehicles(3).file_name()) == table_until(vehicles(3), "11:44")
+}
+
+// Kiritimati is 14 hours ahead, so its 3rd begins at 10:00 on the 2nd in UTC, as does a day's tide.
+test "the days, and which of them is today, go by the zone" {
+  zone = zone_named("Pacific/Kiritimati")
+  forecast = Forecast { ..forecast_for([(1, "0"), (2, "0"), (3, "0")]), zone }
+  (utc_time, days) = each((9h + 59m, [2, 3, 4]), (10h, [3, 4, 2]))
+  var progress = Progress {}
+  now = march(2).start_of_day() + utc_time
+  update(io.Folder.open_or_create("signs"), forecast, now, edit progress)
+  expect progress.writes.map(write => write.slot)
+    == days.flat_map(day => [walkers(day), vehicles(day)])
 }
 
 test "the same forecast again needs no room" {

@@ -68,20 +68,18 @@ pub fn Water.add_surge(edit self, surge: Surge) -> Bool {
   true
 }
 
-pub spec fn Water.has_reading_on(self, day: time.Date) -> Bool {
-  any reading in @readings { 0 <= reading.at - day.day_number() * 24 * 60 < 24 * 60 }
+pub spec fn Water.has_reading_on(self, zone: Zone, day: time.Date) -> Bool {
+  any reading in @readings { zone.shows_day(reading.at * 60, day) }
 }
 
-// The days that have a reading, in order.
-pub fn Water.days(self) -> List<time.Date> {
-  claim every day: time.Date { result.has(day) == @has_reading_on(day) }
+// The local days that have a reading, in order.
+pub fn Water.days(self, zone: Zone) -> List<time.Date> {
+  claim every day: time.Date { result.has(day) == @has_reading_on(zone, day) }
   claim every j in 0..result.size {
     every i in 0..j { result[i].day_number() < result[j].day_number() }
   }
 
-  var numbers = @readings.map(reading => Int(reading.at).floor_div(minutes_per_day))
-  numbers.dedup()
-  numbers.map(number => time.Date.from_day_number(number))
+  zone.dates_at(@readings.map(reading => reading.at * 60))
 }
 
 // The surges that lie outside the tide heights, in order.

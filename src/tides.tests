@@ -62,7 +62,9 @@ test "a surge is unused if it ends by the first reading, or begins at the last o
 
 test "only days with a reading are forecast" {
   water = water_with([(-1, 1.0), (0, 1.0), (1439, 1.0), (3 * 1440, 1.0)])
-  expect water.days().map(day => "{day}") == ["1969-12-31", "1970-01-01", "1970-01-04"]
+  expect water.days(Zone.utc()).map(day => "{day}") == ["1969-12-31", "1970-01-01", "1970-01-04"]
 }
 
-test "every minute has a date" (at: Minute) { expect water_with([(at, 1.0)]).days().size == 1 }
+test "every minute has a date" (at: Minute) {
+  expect water_with([(at, 1.0)]).days(Zone.utc()).size == 1
+}
