@@ -1,24 +1,30 @@
 // Reads the file in which the warden gives the forecast. README.md describes its lines.
 part forecast_meaning
 
+import time
 import zone
 import ./tides { Crossing, Forecast, Metres, Minute, Reading, Surge, Traveller, Water }
+import ./zones { Zone }
 
 pub table Problem | message: Str {
-  unknown_line    | "expected walkers, vehicles, issued, tide, surge or end"
+  unknown_line    | "expected walkers, vehicles, issued, zone, tide, surge or end"
   crossing_form   | "expected minutes and a limit, as in: walkers minutes 90 limit 1.8"
   issued_form     | "expected one time, as in: issued 2027-01-08T05:00Z"
+  zone_form       | "expected one name, as in: zone Europe/London"
   tide_form       | "expected a time and a height, as in: tide 2027-01-08T06:00Z 1.25"
   surge_form      | "expected two times and a correction, as in: surge FROM UNTIL +0.4"
   bad_minutes     | "a crossing takes a whole number of minutes, and at least 1"
   bad_height      | "expected metres, with at most three decimal places"
   bad_time        | "expected a whole minute and its offset, as in 2027-01-08T06:00Z"
+  unknown_zone    | "expected an IANA zone's name, spelt exactly, as in Europe/London"
   repeated        | "this crossing was already given"
   reissued        | "the time of issue was already given"
+  second_zone     | "the zone was already given"
   tide_order      | "each tide height has to be later than the one before"
   empty_surge     | "a surge has to end after it begins"
   surge_order     | "a surge can't begin until the one before has ended"
   lacks_crossing  | "both walkers and vehicles need a line before the end"
+  outside_years   | "unless the zone is UTC, tide heights have to be in the UTC years 1980 to 9998"
   hidden_line     | "this comment may hide a line: it has a zero byte, or a break with no line feed"
   after_end       | "nothing may follow the end"
   cut_short       | "there's no end line, so the forecast may have been cut short"
@@ -26,7 +32,12 @@ pub table Problem | message: Str {
 
 pub data BadLine { number: Int, problem: Problem }
 
-type Draft { crossings: Map<Traveller, Crossing>, water: Water, issued: Minute? = none }
+type Draft {
+  crossings: Map<Traveller, Crossing>,
+  water: Water,
+  issued: Minute? = none,
+  zone: Zone? = none,
+}
 
 // A forecast that was saved on a full disk may have lost its surges, and would then look safer than
 // it is. So it only counts if it has its `end` line.
@@ -35,12 +46,13 @@ pub fn parse(text: Str) -> Forecast {
   claim if succeeds { facts_in(result).heed(text.lines()) }
   claim if succeeds { facts_in(result).come_from(text.lines()) }
   claim if succeeds { has_end(text.lines()) }
+  claim if succeeds { keeps_to_its_years(result) }
 
   var draft = Draft { crossings: Map(), water: Water.new() }, forecast: Forecast? = none
   lines = text.lines()
   for index, line in lines {
     invariant draft.facts().heed(lines[..index]) and draft.facts().come_from(lines)
-    invariant if forecast is some(ended) { facts_in(ended) == draft.facts() and has_end(lines) }
+    invariant if forecast is some(ended) { draft.ends_as(ended) and has_end(lines) }
 
     (statement, comment) = line.cut('#')
     words = statement.words().list()
@@ -80,6 +92,10 @@ fn Draft.add(edit self, words: [Str]) {
       if @issued is not none { fail Problem.reissued }
       @issued = parse_issue(words)
     }
+    "zone" => {
+      if @zone is not none { fail Problem.second_zone }
+      @zone = parse_zone(words)
+    }
     else => {
       traveller = Traveller.from_name(words[0]) else fail Problem.unknown_line
       if @crossings.has(traveller) { fail Problem.repeated }
@@ -89,12 +105,24 @@ fn Draft.add(edit self, words: [Str]) {
 }
 
 fn Draft.finish(self) -> Forecast {
+  claim if succeeds { @ends_as(result) }
+
+  local = @zone else Zone.utc()
+  if local != Zone.utc() and not @water.readings.all(is_in_zoned_years) {
+    fail Problem.outside_years
+  }
+
   Forecast {
     walkers: @crossings.get(:walkers) else fail Problem.lacks_crossing,
     vehicles: @crossings.get(:vehicles) else fail Problem.lacks_crossing,
     water: @water,
     issued: @issued,
+    zone: local,
   }
+}
+
+fn is_in_zoned_years(reading: Reading) -> Bool {
+  1980 <= time.date(Moment.from_seconds(reading.at * 60)).year <= 9998
 }
 
 fn parse_crossing(words: [Str]) -> Crossing {
@@ -111,6 +139,13 @@ fn parse_issue(words: [Str]) -> Minute {
 
   [_, at] = words else fail Problem.issued_form
   parse_minute(at)
+}
+
+fn parse_zone(words: [Str]) -> Zone {
+  claim if succeeds and words[0] == "zone" { gives_zone(words, result) }
+
+  [_, name] = words else fail Problem.zone_form
+  Zone.named(name) else fail Problem.unknown_zone
 }
 
 fn parse_reading(words: [Str]) -> Reading {

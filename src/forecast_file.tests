@@ -1,3 +1,5 @@
+import ./helpers { zone_named }
+
 const sample = """
   # Issued by the warden.
   walkers  minutes 90 limit 1.8
@@ -78,6 +80,47 @@ test "a second time of issue, or a malformed one, is a wrong line" {
   expect problem_with(each("issued", "issued 1970-01-01 05:00Z")) == :issued_form
   expect problem_with("issued {each("today", "1970-01-01T05:00", "1970-01-01T05:00:30Z")}")
     == :bad_time
+}
+
+test "a zone is optional, and may be on any line before the end" {
+  expect parse(sample).zone.name == "UTC"
+  name = each("UTC", "Europe/London")
+  recent = sample.replace("1970", "2026")
+  var lines = recent.lines()
+  line = "zone {name}  # for the signs"
+  lines.insert(each(0..9), line)
+  expect parse(lines.join("\n")) == Forecast { ..parse(recent), zone: zone_named(name) }
+}
+
+test "a second zone, or an unknown one, is a wrong line" {
+  expect parse("zone UTC\nzone UTC\n{sample}") fails BadLine { number: 2, problem: :second_zone }
+  expect parse("{sample}\nzone UTC") fails BadLine { number: 10, problem: :after_end }
+  expect problem_with(each("zone", "zone Europe London")) == :zone_form
+  expect problem_with("zone {each("Europe/Londn", "europe/london", "utc")}") == :unknown_zone
+}
+
+test "unless the zone is UTC, tide heights have to be in the UTC years 1980 to 9998" {
+  (first, last, is_within) = each(
+    ("1979-12-31T23:00-01:00", "9999-01-01T00:59+01:00", true),
+    ("1980-01-01T00:59+01:00", "2026-01-01T00:00Z", false),
+    ("2026-01-01T00:00Z", "9998-12-31T23:00-01:00", false),
+  )
+  name = each("UTC", "Etc/UTC", "Europe/London")
+  rest = "walkers minutes 5 limit 1\nvehicles minutes 5 limit 1\ntide {first} 1\ntide {last} 1\n"
+    + "issued 1970-01-01T00:00Z\nsurge 1970-01-01T00:00Z 9999-06-01T00:00Z 0\n"
+  text = each("zone {name}\n{rest}end", "{rest}zone {name}\nend")
+  if is_within or name == "UTC" {
+    expect parse(text).water.readings.size == 2
+  } else {
+    expect parse(text) fails BadLine { number: 8, problem: :outside_years }
+  }
+}
+
+test "a time still needs an offset when there's a zone" {
+  expect parse("zone Europe/London\ntide 2026-07-01T08:00 1") fails BadLine {
+    number: 2,
+    problem: :bad_time,
+  }
 }
 
 test "a comment can't hide a surge" {

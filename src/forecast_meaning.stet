@@ -3,7 +3,13 @@
 part of forecast_file
 
 // What a forecast holds, or a draft of one.
-spec data Facts { walkers: Crossing?, vehicles: Crossing?, water: Water, issued: Minute? }
+spec data Facts {
+  walkers: Crossing?,
+  vehicles: Crossing?,
+  water: Water,
+  issued: Minute?,
+  zone: Zone?,
+}
 
 spec fn facts_in(forecast: Forecast) -> Facts {
   Facts {
@@ -11,6 +17,7 @@ spec fn facts_in(forecast: Forecast) -> Facts {
     vehicles: forecast.vehicles,
     water: forecast.water,
     issued: forecast.issued,
+    zone: forecast.zone,
   }
 }
 
@@ -20,6 +27,18 @@ spec fn Draft.facts(self) -> Facts {
     vehicles: @crossings.get(:vehicles),
     water: @water,
     issued: @issued,
+    zone: @zone,
+  }
+}
+
+spec fn Draft.ends_as(self, forecast: Forecast) -> Bool {
+  facts_in(forecast) == Facts { ..@facts(), zone: @zone else Zone.utc() }
+    and keeps_to_its_years(forecast)
+}
+
+spec fn keeps_to_its_years(forecast: Forecast) -> Bool {
+  forecast.zone.name == "UTC" or every reading in forecast.water.readings {
+    1980 <= time.date(Moment.from_seconds(reading.at * 60)).year <= 9998
   }
 }
 
@@ -34,9 +53,10 @@ spec fn Facts.include(self, words: [[u8]]) -> Bool {
     or gives_crossing(words, "walkers", @walkers)
     or gives_crossing(words, "vehicles", @vehicles)
     or gives_issue(words, @issued)
+    or gives_zone(words, @zone)
 }
 
-// Each of these facts is given by a line.
+// Each of these facts is given by a line, except that UTC needs none.
 spec fn Facts.come_from(self, lines: [Str]) -> Bool {
   (every reading in @water.readings {
     any line in lines { gives_reading(words_in(line), reading) }
@@ -49,6 +69,9 @@ spec fn Facts.come_from(self, lines: [Str]) -> Bool {
     and (@vehicles is none
       or any line in lines { gives_crossing(words_in(line), "vehicles", @vehicles) })
     and (@issued is none or any line in lines { gives_issue(words_in(line), @issued) })
+    and (@zone is none
+      or @zone?.name == "UTC"
+      or any line in lines { gives_zone(words_in(line), @zone) })
 }
 
 // Each of these facts was known before, or is given by the words.
@@ -62,6 +85,7 @@ spec fn Facts.add_only(self, words: [[u8]], before: Facts) -> Bool {
     and (@walkers == before.walkers or gives_crossing(words, "walkers", @walkers))
     and (@vehicles == before.vehicles or gives_crossing(words, "vehicles", @vehicles))
     and (@issued == before.issued or gives_issue(words, @issued))
+    and (@zone == before.zone or gives_zone(words, @zone))
 }
 
 spec fn has_end(lines: [Str]) -> Bool {
@@ -91,6 +115,10 @@ spec fn gives_crossing(words: [[u8]], traveller: Str, crossing: Crossing?) -> Bo
 
 spec fn gives_issue(words: [[u8]], issued: Minute?) -> Bool {
   issued is some(given) and words is ["issued", at] and gives_minute(at, given)
+}
+
+spec fn gives_zone(words: [[u8]], local: Zone?) -> Bool {
+  local is some(given) and words is ["zone", name] and name == given.name.bytes
 }
 
 spec fn gives_minute(word: [u8], minute: Int) -> Bool {

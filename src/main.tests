@@ -1,6 +1,7 @@
 // These tests run the real main on a simulated machine.
 import random
 import sim
+import time
 import server/scenarios { CommandResult, main_host, read_file, run_command, start_command }
 import ./helpers { forecast_text, table_until, vehicles, walkers }
 import ./model
@@ -393,6 +394,85 @@ test "a morning's forecasts, in and out of turn" with scenarios {
 
     twice = run_january("issued 2027-01-08T08:00Z\nissued 2027-01-08T08:00Z")
     expect twice.exit_code == 2 and twice.stdout == "" and twice.stderr.contains("line 4")
+  })
+}
+
+// Pipes in these lines, and a tide of 1 m at `start` and in each of the `hours` after it.
+fn run_low_tide(lines: Str, start: Str, hours: Int = 3) -> CommandResult {
+  var text = "walkers minutes 90 limit 1.800\nvehicles minutes 15 limit 2.100\n{lines}\n"
+  first = time.parse("{start}:00Z") else panic("the time is well formed")
+  for hour in 0..=hours { text.add("tide {first + 1h * hour} 1.000\n") }
+  run_command("- signs", input: "{text}end\n")
+}
+
+// Puts up a table by hand, with its notice.
+fn put_up(day: Str, traveller: Str, zone: Str, windows: [Str]) {
+  scenarios.write_file("signs/.{day}-{traveller}.notice", closure_notice)
+  scenarios.write_file(
+    "signs/{day}-{traveller}.txt",
+    "Causeway crossing times for {traveller} on {day} ({zone})\n"
+      + windows.map(window => "Set out {window}\n").join("")
+      + "Do not set out at any other time.\n",
+  )
+}
+
+fn acknowledged_after(lines: [Str]) -> CommandResult {
+  CommandResult { stdout: "{lines.join("\n")}\nacknowledged: no unsafe times are published\n" }
+}
+
+const london: Str = "Europe/London"
+
+test "a summer evening's tide reaches into the next local day" with scenarios {
+  with_tool(() => {
+    put_up("2026-07-01", "walkers", london, ["21:30 to 22:59"])
+    put_up("2026-07-01", "vehicles", london, ["21:30 to 23:59"])
+    put_up("2026-07-02", "vehicles", london, ["00:00 to 00:14"])
+    expect run_low_tide("zone {london}", "2026-07-01T20:30") == acknowledged_after([
+      "published 2026-07-02-walkers.txt",
+      "unchanged 2026-07-02-vehicles.txt",
+      "unchanged 2026-07-01-walkers.txt",
+      "unchanged 2026-07-01-vehicles.txt",
+    ])
+  })
+}
+
+test "the tables for the night when the clocks go forward" with scenarios {
+  with_tool(() => {
+    put_up("2026-03-29", "walkers", london, ["00:00 to 00:59", "02:00 to 02:29"])
+    put_up("2026-03-29", "vehicles", london, ["00:00 to 00:59", "02:00 to 03:44"])
+    expect run_low_tide("zone {london}", "2026-03-29T00:00") == acknowledged_after([
+      "unchanged 2026-03-29-walkers.txt",
+      "unchanged 2026-03-29-vehicles.txt",
+    ])
+  })
+}
+
+test "the tables for the night when the clocks go back" with scenarios {
+  with_tool(() => {
+    put_up("2026-10-25", "walkers", london, ["01:21 to 01:29"])
+    put_up("2026-10-25", "vehicles", london, ["00:00 to 01:04", "01:21 to 02:44"])
+    surge = "surge 2026-10-25T00:20Z 2026-10-25T00:21Z 2.000"
+    expect run_low_tide("zone {london}\n{surge}", "2026-10-24T23:00", 4) == acknowledged_after([
+      "unchanged 2026-10-25-walkers.txt",
+      "unchanged 2026-10-25-vehicles.txt",
+    ])
+  })
+}
+
+test "an unknown zone makes a file unsafe, and a forecast wrong" with scenarios {
+  with_tool(() => {
+    put_up("2026-07-01", "walkers", "UTC", ["09:00 to 10:29"])
+    put_up("2026-07-01", "vehicles", "Europe/Atlantis", ["10:00 to 10:30"])
+    expect run_low_tide("zone UTC", "2026-07-01T09:00") == acknowledged_after([
+      "withdrew  2026-07-01-vehicles.txt",
+      "unchanged 2026-07-01-walkers.txt",
+      "published 2026-07-01-vehicles.txt",
+    ])
+    expect run_low_tide("zone Europe/Londn", "2026-07-01T09:00") == CommandResult {
+      exit_code: 2,
+      stderr: "causeway: not acknowledged, and nothing was changed: line 3 of the forecast: "
+        + "expected an IANA zone's name, spelt exactly, as in Europe/London\n",
+    }
   })
 }
 
