@@ -476,6 +476,100 @@ test "an unknown zone makes a file unsafe, and a forecast wrong" with scenarios 
   })
 }
 
+test "safe tables in other zones are replaced, and each zone is reported" with scenarios {
+  with_tool(() => {
+    put_up("2026-12-01", "walkers", "UTC", ["09:00 to 10:29"])
+    put_up("2026-12-01", "vehicles", "Europe/Lisbon", ["09:00 to 11:44"])
+    expect run_low_tide("zone {london}", "2026-12-01T09:00") == acknowledged_after([
+      "published 2026-12-01-walkers.txt",
+      "published 2026-12-01-vehicles.txt",
+      "rezoned   from Europe/Lisbon to Europe/London",
+      "rezoned   from UTC to Europe/London",
+    ])
+  })
+}
+
+// With a low tide from 09:00 in UTC, only the vehicles' is safe if it's read as summer time.
+fn put_up_july_in_utc() {
+  put_up("2026-07-01", "walkers", "UTC", ["09:00 to 10:29"])
+  put_up("2026-07-01", "vehicles", "UTC", ["10:00 to 11:44"])
+}
+
+test "a change to summer time, and then a forecast that leaves the zone out" with scenarios {
+  with_tool(() => {
+    put_up_july_in_utc()
+    tables: List<Str> = [
+      "withdrew  2026-07-01-walkers.txt",
+      "published 2026-07-01-walkers.txt",
+      "published 2026-07-01-vehicles.txt",
+    ]
+    expect run_low_tide("zone {london}", "2026-07-01T09:00")
+      == acknowledged_after(tables + ["rezoned   from UTC to Europe/London"])
+
+    lines = "tide 2026-07-01T09:00Z 2.000\nsurge 2025-07-01T09:00Z 2025-07-01T18:00Z 0.300"
+    expect run_low_tide(lines, "2026-07-01T10:00", 4) == acknowledged_after(
+      tables + [
+        "rezoned   from Europe/London to UTC",
+        "unused    surge 2025-07-01T09:00Z 2025-07-01T18:00Z is outside the tide heights",
+      ]
+    )
+  })
+}
+
+test "on a full disk, a change of zone only leaves up what's safe by both clocks" with scenarios {
+  with_tool(() => {
+    put_up_july_in_utc()
+    safe_table = read_file("signs/2026-07-01-vehicles.txt")
+    set_free_bytes(0)
+    result = run_low_tide("zone {london}", "2026-07-01T09:00")
+    expect result.exit_code == 1
+    expect result.stdout.lines().map(line => line.cut(':').0) == [
+      "withdrew  2026-07-01-walkers.txt",
+      "closed    2026-07-01-walkers.txt shows its closure notice",
+      "kept      2026-07-01-vehicles.txt shows an older table that is still safe",
+      "rezoned   from UTC to Europe/London",
+      "acknowledged",
+    ]
+    scenarios.power_loss()
+    expect read_file("signs/2026-07-01-walkers.txt") == closure_notice
+    expect read_file("signs/2026-07-01-vehicles.txt") == safe_table
+  })
+}
+
+test "a forecast that's out of turn withdraws by both clocks, and reports no zone" with scenarios {
+  with_tool(() => {
+    put_up_july_in_utc()
+    result = run_low_tide("zone {london}\nissued 2099-01-01T00:00Z", "2026-07-01T09:00")
+    expect result.exit_code == 5
+    expect result.stdout.lines() == [
+      "withdrew  2026-07-01-walkers.txt",
+      "not published: the time of issue is ahead of the clock",
+    ]
+  })
+}
+
+test "a change of zone isn't reported if the update fails" with scenarios {
+  with_tool(() => {
+    put_up("2027-03-01", "vehicles", "UTC", ["10:00 to 10:30"])
+    deny_first_table()
+    result = run_low_tide("zone {london}", "2027-03-01T09:00")
+    expect result.exit_code == 3 and not result.stdout.contains("rezoned")
+  })
+}
+
+test "no zone is reported for a day that isn't forecast, or a damaged table" with scenarios {
+  with_tool(() => {
+    put_up("2026-07-01", "walkers", "UTC", ["23:00 to 23:10"])
+    put_up("2026-07-02", "walkers", "Europe/Paris", ["at dawn"])
+    expect run_low_tide("zone {london}", "2026-07-01T23:00") == acknowledged_after([
+      "withdrew  2026-07-02-walkers.txt",
+      "withdrew  2026-07-01-walkers.txt",
+      "published 2026-07-02-walkers.txt",
+      "published 2026-07-02-vehicles.txt",
+    ])
+  })
+}
+
 const slots = [walkers(1), vehicles(1), walkers(2), vehicles(2), walkers(3), vehicles(3)]
 
 // Like `storm`, but it also adds a day.

@@ -6,11 +6,13 @@ import ./memory
 import ./tides { Forecast, Surge, Traveller }
 import ./timetable { Slot, Standing, closure_notice }
 import ./turn { OutOfTurn }
-import ./withdrawal { Withdrawal, inspect, is_notice_ready, withdraw_unsafe }
+import ./withdrawal { ForeignTable, Withdrawal, inspect, is_notice_ready, withdraw_unsafe }
+import ./zones { Zone }
 
 // After a failure, `showing` is what the sign has now, or none if it has no file.
 pub type Outcome = written | unchanged | failed(cause: io.Error, showing: Standing?)
 pub data Write { slot: Slot, outcome: Outcome }
+pub data Rezoning { from: Zone, to: Zone }
 
 // What an update has done. It's printed at the end, so that a full or blocked output delays
 // nothing.
@@ -19,6 +21,7 @@ pub data Progress {
   out_of_turn: OutOfTurn? = none,
   unsaved: io.Error? = none,  // why the time of issue couldn't be remembered
   writes: List<Write> = [],
+  rezonings: List<Rezoning> = [],
   unused_surges: List<Surge> = [],
 }
 
@@ -98,15 +101,18 @@ pub fn update(signs: io.Folder, forecast: Forecast, now: Moment, edit progress: 
 
   claim every write in progress.writes { is_true_record(write, forecast) }
 
-  // Unused surges are reported with an acknowledgement, and only then.
+  // Changes of zone and unused surges are reported with an acknowledgement, and only then.
   claim if succeeds and progress.out_of_turn is none {
     progress.unused_surges == forecast.water.unused_surges()
+      and any withdraw_unsafe(_, _, _, _) returned foreign {
+        progress.rezonings == rezonings(foreign, forecast)
+      }
   } else {
-    progress.unused_surges.is_empty()
+    progress.unused_surges.is_empty() and progress.rezonings.is_empty()
   }
 
   today = forecast.zone.date_at(now)
-  withdraw_unsafe(signs, forecast, today, edit progress.withdrawals)
+  foreign = withdraw_unsafe(signs, forecast, today, edit progress.withdrawals)
 
   remembered = memory.recall(signs)
   progress.out_of_turn = turn.objection(forecast.issued, remembered, now)
@@ -126,7 +132,7 @@ pub fn update(signs: io.Folder, forecast: Forecast, now: Moment, edit progress: 
 
     outcome = publish(signs, slot, forecast) catch e {
       // A save can fail after its file is in place, so look at what's there.
-      showing = inspect(signs, slot, forecast)
+      showing = inspect(signs, slot, forecast)?.standing
       if showing == :unsafe { doubt = e }
       :failed(e, showing)
     }
@@ -135,6 +141,7 @@ pub fn update(signs: io.Folder, forecast: Forecast, now: Moment, edit progress: 
   }
 
   if doubt is some(e) { fail e }
+  progress.rezonings = rezonings(foreign, forecast)
   progress.unused_surges = forecast.water.unused_surges()
 }
 
@@ -148,8 +155,8 @@ spec fn has_turn(forecast: Forecast, now: Moment) -> Bool {
 
 spec fn are_failed_writes_safe(forecast: Forecast) -> Bool {
   after publish(_, slot, _) failed _ {
-    any inspect(_, inspected, against) returned showing {
-      inspected == slot and against == forecast and showing != :unsafe
+    any inspect(_, inspected, against) returned found {
+      inspected == slot and against == forecast and found?.standing != :unsafe
     }
   }
 }
@@ -163,7 +170,7 @@ spec fn is_true_record(write: Write, forecast: Forecast) -> Bool {
   if write.outcome is :failed(_, showing) {
     (any publish(_, slot, _) failed _ { slot == write.slot })
       and any inspect(_, slot, against) returned found {
-        slot == write.slot and against == forecast and found == showing
+        slot == write.slot and against == forecast and found?.standing == showing
       }
   } else {
     any publish(_, slot, against) returned outcome {
@@ -185,6 +192,27 @@ fn writing_order(forecast: Forecast, today: time.Date) -> List<Slot> {
   timetable.nearest_first(slots, today)
 }
 
+// Each zone that one of the forecast's days had among these tables, in byte order.
+fn rezonings(foreign: [ForeignTable], forecast: Forecast) -> List<Rezoning> {
+  claim every change: Rezoning {
+    result.has(change)
+      == (change.to == forecast.zone and any table in foreign {
+        table.zone == change.from and forecast.water.has_reading_on(forecast.zone, table.slot.day)
+      })
+  }
+
+  if foreign.is_empty() { return [] }
+  days = Set.of(forecast.water.days(forecast.zone))
+  var changes = List<Rezoning>()
+  for table in foreign {
+    if days.has(table.slot.day) {
+      changes.push_unique(Rezoning { from: table.zone, to: forecast.zone })
+    }
+  }
+
+  changes.sorted_by(change => change.from.name[..])
+}
+
 fn publish(signs: io.Folder, slot: Slot, forecast: Forecast) -> Outcome {
   // **A notice for every table.** No table is saved until its notice is ready.
   claim before save_table(_, saved, _) { prepare_notice(_, saved) returned _ }
@@ -196,8 +224,8 @@ fn publish(signs: io.Folder, slot: Slot, forecast: Forecast) -> Outcome {
       :written => any io.Folder.save(_, name, contents, _, _) returned _ {
         name == slot.file_name() and contents == slot.table_text(slot.new_table(forecast)).bytes
       }
-      :unchanged => any inspect(_, inspected, against) returned standing {
-        inspected == slot and against == forecast and standing == :current
+      :unchanged => any inspect(_, inspected, against) returned found {
+        inspected == slot and against == forecast and found?.standing == :current
       }
       :failed(_, _) => false
     }
@@ -205,7 +233,7 @@ fn publish(signs: io.Folder, slot: Slot, forecast: Forecast) -> Outcome {
 
   prepare_notice(signs, slot)
   match_permissions(signs, slot)
-  if inspect(signs, slot, forecast) == :current { return :unchanged }
+  if inspect(signs, slot, forecast)?.standing == :current { return :unchanged }
   save_table(signs, slot, forecast)
   match_permissions(signs, slot)  // There may have been no table to match until now.
   :written

@@ -1,22 +1,24 @@
 // Tells the warden what an update did, with a line for each file.
 import io
 import time
-import ./publisher { Progress, Write }
+import ./publisher { Progress, Rezoning, Write }
 import ./tides { Minute, Surge }
 import ./timetable { Slot }
 import ./turn { OutOfTurn }
 import ./withdrawal { Withdrawal }
 
 pub fn lines(progress: Progress) -> Text {
-  // **Nothing goes untold.** Each withdrawal, each write and each unused surge has its line.
+  // **Nothing goes untold.** Each withdrawal, write, change of zone and unused surge has its line.
   claim every withdrawal in progress.withdrawals { result.contains(withdrawal_line(withdrawal)) }
   claim every write in progress.writes { result.contains(write_line(write)) }
   claim if progress.unsaved is some(cause) { result.contains(unsaved_line(cause)) }
+  claim every change in progress.rezonings { result.contains(rezoned_line(change)) }
   claim every surge in progress.unused_surges { result.contains(unused_line(surge)) }
 
   var all = progress.withdrawals.map(withdrawal_line)
   if progress.unsaved is some(cause) { all.push(unsaved_line(cause)) }
-  (all + progress.writes.map(write_line) + progress.unused_surges.map(unused_line)).join("")
+  all += progress.writes.map(write_line) + progress.rezonings.map(rezoned_line)
+  (all + progress.unused_surges.map(unused_line)).join("")
 }
 
 pub fn acknowledgement(failed_writes: Int) -> Text {
@@ -92,6 +94,10 @@ fn write_line(write: Write) -> Text {
       line(verdict, write.slot, " {state}: {cause.unquoted()}")
     }
   }
+}
+
+fn rezoned_line(change: Rezoning) -> Text {
+  "rezoned   from {change.from.name} to {change.to.name}\n"
 }
 
 fn unused_line(surge: Surge) -> Text {

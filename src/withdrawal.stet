@@ -3,6 +3,7 @@ import io
 import time
 import ./tides { Forecast }
 import ./timetable { Slot, Standing, closure_notice }
+import ./zones { Zone }
 
 // One passing disk error shouldn't cost a sign its safe table or its notice. There's no pause
 // between attempts, since other signs may still be waiting to be closed.
@@ -16,11 +17,17 @@ const max_file_bytes = 64 * 1024
 pub type Outcome = closed | removed | stuck(io.Error)
 pub data Withdrawal { slot: Slot, outcome: Outcome }
 
+// What a slot's file amounts to. It has a zone if it reads as a table.
+pub data Finding { standing: Standing, zone: Zone? = none }
+
+// A table that was found in a zone other than the forecast's.
+pub data ForeignTable { slot: Slot, zone: Zone }
+
 // Returns none if the slot has no file. One that can't be read might say anything, so it's unsafe.
-pub fn inspect(signs: io.Folder, slot: Slot, forecast: Forecast) -> Standing? {
-  claim if result is some(standing) and standing is not :unsafe {
+pub fn inspect(signs: io.Folder, slot: Slot, forecast: Forecast) -> Finding? {
+  claim if result is some(found) and (found.standing is not :unsafe or found.zone is not none) {
     any io.Folder.read(_, name, _) returned contents {
-      name == slot.file_name() and standing == slot.judge(contents, forecast)
+      name == slot.file_name() and found.describes(contents, slot, forecast)
     }
   }
 
@@ -28,8 +35,13 @@ pub fn inspect(signs: io.Folder, slot: Slot, forecast: Forecast) -> Standing? {
   claim before io.Folder.read(_, name, _) { name == slot.file_name() }
 
   // A safe table is only given up on if it couldn't be read in three tries.
-  claim every io.Folder.read(_, _, _) returned contents { result == slot.judge(contents, forecast) }
-  claim if result == :unsafe { io.Folder.read returned _ or io.Folder.read.calls.size == 3 }
+  claim every io.Folder.read(_, _, _) returned contents {
+    result is some(found) and found.describes(contents, slot, forecast)
+  }
+
+  claim if result?.standing == :unsafe {
+    io.Folder.read returned _ or io.Folder.read.calls.size == 3
+  }
 
   for _ in 0..attempts {
     contents = signs.read(slot.file_name(), max_file_bytes) catch e {
@@ -37,10 +49,15 @@ pub fn inspect(signs: io.Folder, slot: Slot, forecast: Forecast) -> Standing? {
       continue
     }
 
-    return slot.judge(contents, forecast)
+    standing = slot.judge(contents, forecast)
+    return Finding { standing, zone: slot.read_table(contents)?.zone }
   }
 
-  :unsafe
+  Finding { standing: :unsafe }
+}
+
+spec fn Finding.describes(self, contents: [u8], slot: Slot, forecast: Forecast) -> Bool {
+  @standing == slot.judge(contents, forecast) and @zone == slot.read_table(contents)?.zone
 }
 
 // A notice is read before it's relied on, since it goes straight onto a sign.
@@ -68,23 +85,23 @@ pub fn is_notice_ready(signs: io.Folder, slot: Slot) -> Bool {
 }
 
 // Takes down every unsafe table that it can, and adds each to `withdrawals`. It fails unless all
-// are down for good.
+// are down for good. Returns the tables that were in another zone, whether or not they came down.
 pub fn withdraw_unsafe(
   signs: io.Folder,
   forecast: Forecast,
   today: time.Date,
   edit withdrawals: List<Withdrawal>,
-) {
+) -> List<ForeignTable> {
   // **Nothing is written.** Withdrawing only reads, renames, removes and syncs.
   claim never uses files except [files.read, io.Folder.rename, io.Folder.remove, io.Folder.sync]
   claim never uses files except [files.read, take_down, io.Folder.sync]
 
   // **Only unsafe tables come down.**
   claim before take_down(_, slot) {
-    last inspect(_, inspected, against) returned standing
+    last inspect(_, inspected, against) returned found
       and inspected == slot
       and against == forecast
-      and standing == :unsafe
+      and found?.standing == :unsafe
   }
 
   // **All of them come down,** and the folder is synced afterward.
@@ -104,7 +121,9 @@ pub fn withdraw_unsafe(
   claim withdrawals.size == old withdrawals.size + take_down.calls.size
   claim are_all_recorded(withdrawals)
 
-  var failure: io.Error? = none
+  claim if succeeds { are_the_foreign_tables(result, forecast) }
+
+  var failure: io.Error? = none, foreign = List<ForeignTable>()
   slots = list_slots(signs, today)
   for at, slot in slots {
     invariant withdrawals.size == old withdrawals.size + take_down.calls.size
@@ -112,7 +131,12 @@ pub fn withdraw_unsafe(
       every done in slots[..at] { is_cleared(done, forecast) }
     }
 
-    if inspect(signs, slot, forecast) != :unsafe { continue }
+    found = inspect(signs, slot, forecast) else continue
+    if found.zone is some(zone) and zone != forecast.zone {
+      foreign.push(ForeignTable { slot, zone })
+    }
+
+    if found.standing != :unsafe { continue }
     outcome = take_down(signs, slot) catch e {
       failure = e
       :stuck(e)
@@ -125,12 +149,22 @@ pub fn withdraw_unsafe(
   // notices that look fine, and that a power cut would turn back into unsafe tables.
   signs.sync()
   if failure is some(e) { fail e }
+  foreign
+}
+
+spec fn are_the_foreign_tables(tables: [ForeignTable], forecast: Forecast) -> Bool {
+  every table: ForeignTable {
+    tables.has(table)
+      == (table.zone != forecast.zone and any inspect(_, slot, _) returned found {
+        slot == table.slot and found?.zone == table.zone
+      })
+  }
 }
 
 // The slot was found to be safe under this forecast, or its file was taken down.
 spec fn is_cleared(slot: Slot, forecast: Forecast) -> Bool {
-  (any inspect(_, inspected, against) returned standing {
-    inspected == slot and against == forecast and standing != :unsafe
+  (any inspect(_, inspected, against) returned found {
+    inspected == slot and against == forecast and found?.standing != :unsafe
   }) or (any take_down(_, taken) returned _ { taken == slot })
 }
 

@@ -16,7 +16,7 @@ fn shown(slot: Slot) -> Text? { Fs.files.get("signs/{slot.file_name()}")?.utf8_l
 // Withdraws what a surge on the 1st and 2nd makes unsafe for walkers.
 fn withdraw_for_surge(edit withdrawals: List<Withdrawal>) {
   forecast = forecast_for([(1, "0.5"), (2, "0.5")])
-  withdraw_unsafe(io.Folder.open_to_edit("signs"), forecast, march(1), edit withdrawals)
+  _ = withdraw_unsafe(io.Folder.open_to_edit("signs"), forecast, march(1), edit withdrawals)
 }
 
 fn outcomes_of_surge() -> List<(Slot, Outcome)> {
@@ -114,6 +114,6 @@ test "the longest table isn't too large to read" {
   offered = List.filled_by(720, i => Window { first: 2 * i, last: 2 * i })
   signs = io.Folder.open_or_create("signs")
   signs.save(vehicles(1).file_name(), vehicles(1).table_text(in_utc(offered)))
-  expect inspect(signs, vehicles(1), Forecast { walkers: crossing, vehicles: crossing, water })
-    == :outdated
+  forecast = Forecast { walkers: crossing, vehicles: crossing, water }
+  expect inspect(signs, vehicles(1), forecast)?.standing == :outdated
 }
