@@ -688,26 +688,36 @@ test "in any order, and with or without room, the newest forecast has the last w
   })
 }
 
+fn heading(line: Str) -> Text { line.words().list().first_items(2).join(" ") }
+
 test "a run of updates, some on a full disk, agrees with a plain model" (seed: u64) with scenarios {
   with_tool(() => {
     var rng = random.new(seed), files = Map<Text, Text>(), offers = Map<Text, List<Int>>()
-    var remembered: Int? = none
+    var remembered: Int? = none, titles = Map<Text, model.Place>()
+    places = model.places[..each(1, model.places.size)]
     times: List<Int?> = if each(false, true) { [none, -1, 0, 1, 545, 560] } else { [none] }
     for _ in 0..4 {
       issued = times[rng.below(times.size)]
-      weather = model.Weather(edit rng, midnight: [0, 0, 0, 1440][rng.below(4)], issued)
+      place = places[rng.below(places.size)]
+      weather = model.Weather(edit rng, midnight: [0, 0, 0, 1440][rng.below(4)], issued, place)
       refusal = weather.refusal(remembered)
       if refusal is none { remembered = issued }
       has_room = rng.below(2) == 0
       set_free_bytes(if has_room { 1_000_000 } else { rng.below(300) })
       result = run_command("- signs", input: weather.text)
 
-      var withdrawals = List<Text>(), writes = List<Text>()
+      var withdrawals = List<Text>(), writes = List<Text>(), rezoned = Set<Text>()
       for sign in model.all_signs() {
-        (name, safe) = (sign.name(), weather.safe_departures(sign))
-        if offers.get(name) is some(offered) and offered.any(minute => not safe.has(minute)) {
-          (files[name], offers[name]) = (closure_notice, [])
-          withdrawals.push("withdrew {name}")
+        (name, safe) = (sign.name(), weather.safe_departures(sign, place))
+        if titles.get(name) is some(titled) and files.get(name) != closure_notice {
+          if titled != place and weather.days.has(sign.day) {
+            rezoned.add("rezoned   from {titled.zone} to {place.zone}")
+          }
+
+          if offers.get(name) is some(offered) and weather.forbids(sign, titled, offered) {
+            (files[name], offers[name]) = (closure_notice, [])
+            withdrawals.push("withdrew {name}")
+          }
         }
 
         if refusal is none and weather.days.has(sign.day) {
@@ -718,23 +728,24 @@ test "a run of updates, some on a full disk, agrees with a plain model" (seed: u
             is_closed = (offers.get(name) else []).is_empty()
             writes.push("{if is_closed { "closed" } else { "kept" }} {name}")
           } else {
-            is_same = files.get(name) == sign.table_for(safe)
+            is_same = files.get(name) == sign.table_for(place, safe)
             writes.push("{if is_same { "unchanged" } else { "published" }} {name}")
-            (files[name], offers[name]) = (sign.table_for(safe), safe)
+            (files[name], offers[name], titles[name]) = (sign.table_for(place, safe), safe, place)
           }
         }
 
         expect read_file("signs/{name}") == files.get(name)
       }
 
-      headings = result.stdout.lines().map(line => line.words().list().first_items(2).join(" "))
+      headings = result.stdout.lines().map(line => heading(line))
       if refusal is some(line) {
         expect result.stdout.lines()[withdrawals.size..] == [line]
         expect result.exit_code == 5
       } else {
-        unused = weather.unused.map(_ => copy "unused surge")
-        expect headings[withdrawals.size..] == writes + unused + ["acknowledged: no"]
-        expect result.stdout.contains("{weather.unused.map(line => line + "\n").join("")}ack")
+        remarks = rezoned.keys().sorted() + weather.unused
+        expect headings[withdrawals.size..]
+          == writes + remarks.map(line => heading(line)) + ["acknowledged: no"]
+        expect result.stdout.contains("{remarks.map(line => line + "\n").join("")}ack")
         expect result.exit_code == if result.stdout.contains("the disk is full") { 1 } else { 0 }
       }
 

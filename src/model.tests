@@ -6,6 +6,17 @@ import time
 // Minutes are counted from the start of the day on which a test's clock starts, 2027-03-01.
 const epoch_seconds = 1_803_859_200
 
+// How many minutes these zones are ahead of UTC in that week. test/clock_changes.py has the nights
+// when the clocks change.
+pub data Place { zone: Text, ahead: Int }
+
+pub const places = [
+  Place { zone: "UTC", ahead: 0 },
+  Place { zone: "Europe/London", ahead: 0 },
+  Place { zone: "Europe/Paris", ahead: 60 },
+  Place { zone: "America/St_Johns", ahead: -210 },
+]
+
 pub data Sign { day: Int, traveller: Text }
 
 // The signs that a forecast can reach, in the order that they have to be written.
@@ -17,8 +28,8 @@ fn Sign.date(self) -> time.Date { time.date(moment(@day * 1440)) }
 
 pub fn Sign.name(self) -> Text { "{@date()}-{@traveller}.txt" }
 
-pub fn Sign.table_for(self, departures: [Int]) -> Text {
-  var text = "Causeway crossing times for {@traveller} on {@date()} (UTC)\n"
+pub fn Sign.table_for(self, place: Place, departures: [Int]) -> Text {
+  var text = "Causeway crossing times for {@traveller} on {@date()} ({place.zone})\n"
   for i, minute in departures {
     if departures.get(i - 1) != minute - 1 { text.add("Set out {hour_and_minute(minute)}") }
     if departures.get(i + 1) != minute + 1 { text.add(" to {hour_and_minute(minute)}\n") }
@@ -33,15 +44,17 @@ pub type Weather {
   pub readonly text: Text = "",
   pub readonly days: Set<Int> = Set(),
   pub readonly issued: Int?,
+  pub readonly place: Place,
   pub readonly unused: List<Text> = [],      // the report's lines for surges that meet no tide
   chart: Map<Int, Int> = Map(),              // the water in each minute for which it's known
   crossings: Map<Text, (Int, Int)> = Map(),  // the minutes and the limit
 }
 
 // Makes up some hours of tides and surges around one of today's two midnights.
-pub fn Weather.new(edit rng: random.Rng, midnight: Int, issued: Int?) -> Weather {
-  var weather = Weather { issued }, at = midnight - rng.below(300), previous: Int? = none
+pub fn Weather.new(edit rng: random.Rng, midnight: Int, issued: Int?, place: Place) -> Weather {
+  var weather = Weather { issued, place }, at = midnight - rng.below(300), previous: Int? = none
   if issued is some(minute) { weather.text.add("issued {stamp(edit rng, minute)}\n") }
+  if place.zone != "UTC" { weather.text.add("zone {place.zone}\n") }
   for traveller in ["walkers", "vehicles"] {
     (minutes, limit) = (1 + rng.below(40), 4 + rng.below(6))
     weather.crossings[traveller] = (minutes, limit)
@@ -57,7 +70,7 @@ pub fn Weather.new(edit rng: random.Rng, midnight: Int, issued: Int?) -> Weather
 
     (at, previous) = (at + step, height)
     tides.push(at)
-    weather.days.add(at.floor_div(1440))
+    weather.days.add((at + place.ahead).floor_div(1440))
     weather.text.add("tide {stamp(edit rng, at)} {metres(height)}\n")
   }
 
@@ -91,15 +104,24 @@ pub fn Weather.refusal(self, remembered: Int?) -> Text? {
   }
 }
 
-// Walks each crossing over the chart.
-pub fn Weather.safe_departures(self, sign: Sign) -> List<Int> {
+// Walks each crossing over the chart, and returns the safe ones' times by the place's clocks.
+pub fn Weather.safe_departures(self, sign: Sign, place: Place) -> List<Int> {
   (minutes, limit) = @crossings.get(sign.traveller) else panic("both crossings are given")
-  @chart.keys().filter(departure => {
+  safe = @chart.keys().filter(departure => {
     for minute in departure..=departure + minutes {
       if not (@chart.get(minute) is some(level) and level < limit) { return false }
     }
 
-    departure.floor_div(1440) == sign.day
+    (departure + place.ahead).floor_div(1440) == sign.day
+  })
+
+  safe.map(departure => departure + place.ahead)
+}
+
+pub fn Weather.forbids(self, sign: Sign, titled: Place, offered: [Int]) -> Bool {
+  [titled, @place].any(place => {
+    safe = @safe_departures(sign, place)
+    offered.any(minute => not safe.has(minute))
   })
 }
 
