@@ -201,16 +201,22 @@ fn rezonings(foreign: [ForeignTable], forecast: Forecast) -> List<Rezoning> {
       })
   }
 
+  claim every i in 1..result.size { result[i - 1].from.name < result[i].from.name }
+
   if foreign.is_empty() { return [] }
   days = Set.of(forecast.water.days(forecast.zone))
-  var changes = List<Rezoning>()
-  for table in foreign {
-    if days.has(table.slot.day) {
-      changes.push_unique(Rezoning { from: table.zone, to: forecast.zone })
-    }
+  var changes = foreign
+    .filter(table => days.has(table.slot.day))
+    .map(table => Rezoning { from: table.zone, to: forecast.zone })
+  prove every change in changes {
+    any table in foreign { table.zone == change.from and days.has(table.slot.day) }
   }
 
-  changes.sorted_by(change => change.from.name[..])
+  spec unsorted = changes
+  changes.sort_by(change => change.from.name[..])
+  changes.dedup()
+  prove every change: Rezoning { changes.has(change) == unsorted.has(change) }
+  changes
 }
 
 fn publish(signs: io.Folder, slot: Slot, forecast: Forecast) -> Outcome {

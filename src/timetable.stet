@@ -106,7 +106,10 @@ pub fn Slot.table_text(self, table: Table) -> Text {
   claim result == wording(self, table)
 
   var text = "Causeway crossing times for {@traveller.name} on {@day} ({table.zone.name})\n"
-  for window in table.offered {
+  spec title = text
+  for at, window in table.offered {
+    invariant text == title.bytes + table.offered[..at].flat_map(each => advice(each))
+
     text.add("Set out {clock(window.first)} to {clock(window.last)}\n")
   }
 

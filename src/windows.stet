@@ -1,4 +1,6 @@
 // Works out when it's safe to set out.
+part windows_by_span
+
 import time
 import ./tides { Crossing, Water, minutes_per_day }
 import ./zones { Second, Span, Zone }
@@ -52,15 +54,15 @@ pub fn safe_windows(water: Water, crossing: Crossing, zone: Zone, day: time.Date
 
   claim are_ordered_and_apart(result)
 
-  var verdicts = List.filled(minutes_per_day, Verdict.skipped)
-  for span in zone.spans_of(day) {
-    in_span = verdicts_in(span, water, crossing, day)
-    for minute, edit verdict in verdicts {
-      if verdict is :skipped or in_span[minute] is :unsafe { verdict = in_span[minute] }
-    }
+  spans = zone.spans_of(day)
+  prove every minute in 0..minutes_per_day {
+    is_safe_in(spans, water, crossing, day, minute)
+      == is_safe_time(water, crossing, zone, day, minute)
+  } by {
+    spans_agree_with_clocks(spans, water, crossing, zone, day, minute)
   }
 
-  runs_of(verdicts.map(verdict => verdict is :safe))
+  runs_of(safe_times(spans, water, crossing, day))
 }
 
 // Nobody who sets out while the clocks show an offered time is on the causeway when a reading, with
@@ -82,25 +84,68 @@ pub proof fn nobody_meets_a_high_reading(
   }
 }
 
+// Returns whether each time of the day is shown in some span, and is safe in all that show it.
+fn safe_times(spans: [Span], water: Water, crossing: Crossing, day: time.Date) -> List<Bool> {
+  claim result.size == minutes_per_day
+  claim every minute in 0..minutes_per_day {
+    result[minute] == is_safe_in(spans, water, crossing, day, minute)
+  }
+
+  by_span = spans.map(span => verdicts_in(span, water, crossing, day))
+  prove every i, span in spans {
+    by_span[i].size == minutes_per_day and every minute in 0..minutes_per_day {
+      by_span[i][minute] == verdict_in(span, water, crossing, day, minute)
+    }
+  }
+
+  List.filled_by(minutes_per_day, minute => {
+    by_span.any(verdicts => verdicts[minute] is not :skipped)
+      and by_span.all(verdicts => verdicts[minute] is not :unsafe)
+  })
+}
+
 // What's known of setting out at one time on the clock.
 type Verdict = skipped | safe | unsafe
 
 // Judges each minute of the day's clock by this span alone.
 fn verdicts_in(span: Span, water: Water, crossing: Crossing, day: time.Date) -> List<Verdict> {
+  claim result.size == minutes_per_day
+  claim every minute in 0..minutes_per_day {
+    result[minute] == verdict_in(span, water, crossing, day, minute)
+  }
+
   start = span.from.floor_div(60)
   is_safe = safe_minutes(water, crossing, start, span.until.ceil_div(60) - start)
-  midnight = day.day_number() * minutes_per_day * 60 - span.offset
   List.filled_by(minutes_per_day, minute => {
-    // Before 1980 some offsets had seconds, so a minute on the clock may lie across two real ones.
-    first = max(midnight + minute * 60, span.from)
-    last = min(midnight + minute * 60 + 60, span.until) - 1
-    if first > last { return Verdict.skipped }
-    if is_safe[first.floor_div(60) - start] and is_safe[last.floor_div(60) - start] {
-      :safe
-    } else {
-      :unsafe
-    }
+    (first, last) = real_minutes(span, day, minute) else return Verdict.skipped
+    if is_safe[first - start] and is_safe[last - start] { :safe } else { :unsafe }
   })
+}
+
+// Returns the first and the last real minute in which the span's clocks show this time. They only
+// differ if the offset has seconds, as some did before 1980.
+fn real_minutes(span: Span, day: time.Date, minute: MinuteOfDay) -> (Int, Int)? {
+  claim every second: Second {
+    if span_shows(span, second, day, minute) {
+      result is some((first, last))
+        and (second.floor_div(60) == first or second.floor_div(60) == last)
+    }
+  }
+
+  claim if result is some((first, last)) {
+    (any second: Second {
+      span_shows(span, second, day, minute) and second.floor_div(60) == first
+    })
+      and any second: Second {
+        span_shows(span, second, day, minute) and second.floor_div(60) == last
+      }
+  }
+
+  begins = (day.day_number() * minutes_per_day + minute) * 60 - span.offset
+  (from, until) = (max(begins, span.from), min(begins + 60, span.until))
+  if from >= until { return none }
+  prove span_shows(span, from, day, minute) and span_shows(span, until - 1, day, minute)
+  (from.floor_div(60), (until - 1).floor_div(60))
 }
 
 // Returns whether each of `count` real minutes from `start` is a safe departure.

@@ -43,7 +43,13 @@ pub spec fn Zone.shows_day(self, second: Second, day: time.Date) -> Bool {
   0 <= @face(second) - day.day_number() * 86_400 < 86_400
 }
 
-pub fn Zone.date_at(self, moment: Moment) -> time.Date { @rules().to_local(moment).date }
+pub fn Zone.date_at(self, moment: Moment) -> time.Date {
+  claim if 0 < time.date(moment).year < 9999 {
+    result == time.date(moment + 1s * @rules().offset_at(moment).seconds)
+  }
+
+  @rules().to_local(moment).date
+}
 
 // Returns each date that the clocks show at any of these seconds, in order.
 pub fn Zone.dates_at(self, seconds: [Second]) -> List<time.Date> {
@@ -60,24 +66,37 @@ pub fn Zone.dates_at(self, seconds: [Second]) -> List<time.Date> {
     (second + rules.offset_at(Moment.from_seconds(second)).seconds).floor_div(seconds_per_day)
   })
 
+  prove every i, second in seconds { numbers[i] == @face(second).floor_div(86_400) }
+  spec unsorted = numbers
+  prove every day: time.Date {
+    unsorted.has(day.day_number()) == any second in seconds { @shows_day(second, day) }
+  }
+
   numbers.sort()  // Clocks may go back across midnight.
   numbers.dedup()
-  numbers.map(number => time.Date.from_day_number(number))
+  prove every number: Int { numbers.has(number) == unsorted.has(number) }
+  dates = numbers.map(number => time.Date.from_day_number(number))
+  prove every day: time.Date { dates.has(day) == numbers.has(day.day_number()) }
+  dates
 }
 
 // Seconds in which the clocks don't change, starting at `from` and ending just before `until`.
 pub data Span { from: Second, until: Second, offset: OffsetSeconds } where from < until
 
+// The spans cover just the seconds in which the clocks show this date, and have the right offsets.
+pub spec fn Zone.has_spans(self, day: time.Date, spans: [Span]) -> Bool {
+  (every second: Second {
+    @shows_day(second, day) == any span in spans { span.from <= second < span.until }
+  })
+    and every span in spans {
+      every second in span.from..span.until { @face(second) == second + span.offset }
+    }
+}
+
 // Returns the time for which the clocks show this date, in order. A date that they skip has none,
 // and there's a gap in it if they leave the date and then go back to it.
 pub fn Zone.spans_of(self, day: time.Date) -> List<Span> {
-  claim every second: Second {
-    @shows_day(second, day) == any span in result { span.from <= second < span.until }
-  }
-
-  claim every span in result {
-    every second in span.from..span.until { @face(second) == second + span.offset }
-  }
+  claim @has_spans(day, result)
 
   rules = @rules()
   midnight = day.day_number() * seconds_per_day
