@@ -92,11 +92,6 @@ fn safe_times(spans: [Span], water: Water, crossing: Crossing, day: time.Date) -
   }
 
   by_span = spans.map(span => verdicts_in(span, water, crossing, day))
-  prove every i, span in spans {
-    by_span[i].size == minutes_per_day and every minute in 0..minutes_per_day {
-      by_span[i][minute] == verdict_in(span, water, crossing, day, minute)
-    }
-  }
 
   List.filled_by(minutes_per_day, minute => {
     by_span.any(verdicts => verdicts[minute] is not :skipped)

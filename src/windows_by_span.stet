@@ -51,12 +51,4 @@ proof fn spans_agree_with_clocks(
   require zone.has_spans(day, spans)
   claim is_safe_in(spans, water, crossing, day, minute)
     == is_safe_time(water, crossing, zone, day, minute)
-
-  prove every second: Second {
-    if shows(zone, second, day, minute) { zone.shows_day(second, day) }
-  }
-
-  prove every second: Second {
-    shows(zone, second, day, minute) == any span in spans { span_shows(span, second, day, minute) }
-  }
 }

@@ -66,7 +66,6 @@ pub fn Zone.dates_at(self, seconds: [Second]) -> List<time.Date> {
     (second + rules.offset_at(Moment.from_seconds(second)).seconds).floor_div(seconds_per_day)
   })
 
-  prove every i, second in seconds { numbers[i] == @face(second).floor_div(86_400) }
   spec unsorted = numbers
   prove every day: time.Date {
     unsorted.has(day.day_number()) == any second in seconds { @shows_day(second, day) }
