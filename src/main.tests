@@ -536,6 +536,27 @@ test "on a full disk, a change of zone only leaves up what's safe by both clocks
   })
 }
 
+test "whatever fails in a change of zone, the withdrawal comes first" with scenarios {
+  with_tool(() => {
+    put_up_july_in_utc()
+    on_foot = read_file("signs/2026-07-01-walkers.txt")
+    result = simulate(() => run_low_tide("zone {london}", "2026-07-01T09:00"))
+    scenarios.power_loss()
+    by_road = read_file("signs/2026-07-01-vehicles.txt")
+    if result.exit_code is 0 | 1 or by_road?.contains(london) == true {
+      expect read_file("signs/2026-07-01-walkers.txt") != on_foot
+    }
+
+    // Even the safe table comes down if it can't be read in three tries, with its zone unknown.
+    came_down = ["withdrew ", "removed  "].any(
+      verdict => result.stdout.contains("{verdict} 2026-07-01-vehicles.txt")
+    )
+    if result.exit_code is 0 | 1 and not came_down {
+      expect by_road?.contains("Set out 10:00") == true and result.stdout.count("rezoned") == 1
+    }
+  })
+}
+
 test "a forecast that's out of turn withdraws by both clocks, and reports no zone" with scenarios {
   with_tool(() => {
     put_up_july_in_utc()

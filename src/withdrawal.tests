@@ -104,6 +104,21 @@ test "a table that can't be read at all is closed" {
   expect outcomes_of_surge() == [(walkers(2), :closed)]
 }
 
+test "a table's zone is found by any of the tries to read it, and otherwise isn't known" {
+  put_up(walkers(1), "10:30")
+  errors = each(0..=attempts)
+  for _ in 0..errors { Fs.read.answer_next(:failed(:other)) }
+  forecast = Forecast { ..forecast_for([(1, "0")]), zone: helpers.zone_named("Europe/London") }
+  var withdrawals = List<Withdrawal>()
+  foreign = withdraw_unsafe(io.Folder.open_to_edit("signs"), forecast, march(1), edit withdrawals)
+  if errors < attempts {
+    expect withdrawals.is_empty()
+    expect foreign == [ForeignTable { slot: walkers(1), zone: Zone.utc() }]
+  } else {
+    expect shown(walkers(1)) == closure_notice and foreign.is_empty()
+  }
+}
+
 test "the longest table isn't too large to read" {
   var water = Water.new()
   for hour in 0..=25 {
