@@ -37,8 +37,8 @@ SPEC.md is silent on this. It has the answer that the program gives today.
   its title's zone and in the forecast's. A forecast that's out of turn goes by that too.
 - An acknowledged report has a `rezoned` line for each other zone that a table of the forecast's days
   had when the update began. They're in byte order, after the tables and before any `unused` line.
-- A file whose title has an unknown zone isn't a table, and is unsafe. Neither it nor any other file
-  that doesn't read as a table gives a `rezoned` line.
+- A file whose title has an unknown zone isn't a table, and is unsafe. It gives no `rezoned` line,
+  and nor does a table that's damaged, or can't be read in three tries.
 - Between two tide heights, the higher one counts. If they're over an hour apart, the water is
   unknown, and unsafe.
 - Water that's exactly at the limit is unsafe. A window includes the whole of its last minute.

@@ -14,6 +14,7 @@ and the folder that the signs read.
 
     cat > forecast <<END
     issued 2027-01-08T18:00Z        # optional, but it keeps an older forecast from undoing this one
+    zone Europe/London              # whose clocks the tables follow. Without it, they're in UTC
     walkers  minutes 90 limit 1.8   # how long a crossing takes, and the height to stay below
     vehicles minutes 15 limit 2.1
     tide 2027-01-09T09:00Z 2.0
@@ -33,7 +34,7 @@ That prints a report, and then the table:
     published 2027-01-09-walkers.txt
     published 2027-01-09-vehicles.txt
     acknowledged: no unsafe times are published
-    Causeway crossing times for walkers on 2027-01-09 (UTC)
+    Causeway crossing times for walkers on 2027-01-09 (Europe/London)
     Set out 10:00 to 10:59
     Do not set out at any other time.
 
@@ -46,6 +47,7 @@ A surge that ends at or before the first tide height, or begins at or after the 
 `unused`. **No other misdating is noticed,** such as a surge on the wrong one of the forecast's days.
 
 A sign reads `DAY-walkers.txt` or `DAY-vehicles.txt`, and **has to show "closed" if that's missing.**
+**It has to choose its file by the local date,** which is the date in the forecast's zone.
 If you change who may read the tables, change the hidden `.*.notice` files too. If you change
 who may update the folder, change the hidden folder `.issued` too.
 
@@ -59,6 +61,10 @@ An equal time is in turn, so a forecast can be run again. But **forecasts with e
 order:** whichever runs last wins, as it does in a folder that has never had a time. To make a folder
 forget its time, run `rm -r signs/.issued` while no update is running.
 
+**A storm's forecast that wasn't remembered holds back no other,** so a calm one that's in turn can
+put back what it withdrew. That happens if it was out of turn, if a table was stuck, or if its time
+was `unsaved`. Put that right, by mending its time of issue or the folder, and run it again.
+
 | A report line begins | It means |
 |-|-|
 | `withdrew` | The table was unsafe, and its closure notice replaced it |
@@ -68,6 +74,7 @@ forget its time, run `rm -r signs/.issued` while no update is running.
 | `kept` | A write failed, and the sign shows the right table, or an older one with some safe times |
 | `UNSAFE` | The file couldn't be withdrawn or checked |
 | `unsaved` | The time of issue couldn't be remembered, which counts as a failed write |
+| `rezoned` | One of the forecast's days had a table in another zone. Check that you meant to change it |
 | `unused` | The surge is outside the tide heights, and had no effect |
 | `not published` | The forecast is out of turn. This takes the place of the acknowledgement |
 
@@ -76,26 +83,54 @@ forget its time, run `rm -r signs/.issued` while no update is running.
 | 0 | Acknowledged, and every table is up |
 | 1 | Acknowledged, but some writes failed. Run it again when there's room |
 | 2 | Not acknowledged: the forecast or the folder couldn't be used, and **the old tables are all still up** |
-| 3 | Not acknowledged: **unsafe times may be up** |
+| 3 | Not acknowledged: **unsafe times may be up,** or the remembered time couldn't be read |
 | 4 | No unsafe times are up, but standard output failed, so the report went to standard error |
 | 5 | Not acknowledged: the forecast is out of turn. What it makes unsafe is down, and nothing was written |
 | Any other | It was killed or it crashed: **unsafe times may be up** |
 
+## Local time
+A table's day and times are those of the zone in its title. **Give the `zone` line in every
+forecast,** with IANA's name for it, spelt exactly: one without it goes back to UTC. Times in a
+forecast still need their offset, and the report stays in UTC. Unless the zone is `UTC`, the tide
+heights have to be in the UTC years 1980 to 9998.
+
+A time that the clocks skip is never offered, and one that happens twice is offered only if it's safe
+both times. When the zone changes, an old table is withdrawn unless each of its times would be
+offered both in its own zone and in the new one.
+
+**The clock rules are built into the program,** from the copy of IANA's tz database that comes with
+Stet. `stet doc tzdata.version` says which release that is. The machine's own zone files and `TZ`
+aren't used, so updating them changes nothing here, and no error says that the rules are stale.
+
+**When a country changes its rules,** do this before the change takes effect:
+1. Build the program again, with a Stet whose copy has the change. `stet doc tzdata` also says how to
+   make a newer copy yourself.
+2. Run the latest forecast again. That withdraws the tables that the new rules make unsafe, and
+   writes new ones.
+3. See that the signs have the new rules too, since they choose their files by the local date.
+
+If you can't rebuild in time, close the signs when the clocks change, or from then on name a zone
+that has the right offset. `Etc/GMT-1` is always an hour *ahead* of UTC.
+
 ## What's proved
 **From the warden's file to a table**
-- A forecast that's accepted has every crossing, tide height, surge and time of issue that its text
-  gives, and no others, and the text has an `end` line. What one time or height means is left to
-  Stet's library. Here a line ends at a line feed. That a comment can't hide another line is only
-  tested.
+- A forecast that's accepted has every crossing, tide height, surge, time of issue and zone that its
+  text gives, and no others, apart from UTC if it gives no zone. The text has an `end` line. What one
+  time or height means is left to Stet's library. Here a line ends at a line feed. That a comment
+  can't hide another line is only tested.
+- Unless its zone is UTC, its tide heights are all in the years 1980 to 9998.
 - A run makes at most one update. It's for the whole of the forecast that was named, in the folder
   that was named, after taking its lock, and with the time that the clock then gave.
-- A new table offers exactly the departures for which the forecast water stays below the limit for
-  the whole crossing, and its text gives just those times.
+- A new table offers a time exactly when the zone's clocks show it on that date and, whenever they
+  do, the forecast water stays below the limit for the whole crossing. That holds however the clocks
+  change. What a zone's offset is at each moment is left to Stet's library, except that UTC's is 0.
+- Its windows are in clock order, and no two overlap or could be joined. Its text gives just those
+  times, and the forecast's zone.
 
 **Withdrawing**
-- A file passes as safe exactly when it's the closure notice, or reads as a table that offers no
-  other departures. Every table's name is recognised, and no notice has the name of a table or of
-  another notice.
+- A file passes as safe exactly when it's the closure notice, or reads as a table whose every time
+  would be offered both in its title's zone and in the forecast's. Every table's name is recognised,
+  and no notice has the name of a table or of another notice.
 - The withdrawal takes down only the tables that didn't pass, or couldn't be read in three tries. It
   writes no data, and removes a table only if its notice wasn't ready or a rename failed.
 - Nothing is written, and no update is acknowledged, until every table in the folder's listing has
@@ -115,14 +150,16 @@ forget its time, run `rm -r signs/.issued` while no update is running.
   table is saved until its notice has been saved or read back.
 - The only other changes after the withdrawal are to remember the time of issue, to copy permissions,
   and to remove something other than a regular file from a notice's place.
-- For a forecast that's in turn, both tables of every day that has a tide height are tried: today's,
-  those of the days ahead, and then those of past days, latest first. A failed write doesn't stop the
-  rest.
+- For a forecast that's in turn, both tables of every local day that has a tide height are tried:
+  those of today's local date, those of the days ahead, and then those of past days, latest first. A
+  failed write doesn't stop the rest.
 - After a table's write has failed, the update is only acknowledged if that file then passes or is missing.
 - The report has a line for each of those tables and for each withdrawal, whose first word says what
   became of it. An older table is only called `kept` if it offers a time.
 - It also has a line for a time that couldn't be remembered and, if it's acknowledged, for each surge
   that's outside the tide heights. No surge is called unused if it covers a minute that's safe.
+- If it's acknowledged, it has a line for each other zone in which the withdrawal found a table for
+  one of the forecast's days.
 - If standard output refuses the report, all of it is sent to standard error.
 - Exit codes 0, 1, 4 and 5 are only given after an update that succeeded: 0 and 1 only if it was in
   turn, 0 only if no write failed, and 5 only if it was out of turn. 2 is only given if no update
@@ -133,10 +170,14 @@ in what order, but not what the disk then holds. Nor do they rule out a crash, a
 memory.
 
 ## What's checked at run time
-- A file only reads as a table if it's byte for byte the text of the windows that were read from it.
+- A file only reads as a table if it's byte for byte the text of the zone and the windows that were
+  read from it.
 
 ## What's only tested
 - That a well-formed forecast is accepted, and what's said of a wrong one.
+- Which zones' names are known, and that a second `zone` line is refused.
+- That the clock rules are right. The built program's tables are compared with ones from Python's
+  zones, for clocks that change by anything from a quarter of an hour to a day, and across midnight.
 - That a table which the program wrote reads back, and isn't too large to read. If it didn't, a safe
   table would be closed.
 - That the lock is held for the whole update, and released before the report is printed, and that a
