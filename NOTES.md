@@ -1,10 +1,15 @@
 # Notes
 
 ## Open questions
-SPEC.md is silent on this. It has the answer that the program gives today.
+The ticket for tomorrow's first window leaves these open. Each has the answer that the program
+gives today.
 
-- **Are two names for the same clock one zone?** They aren't. Going from `GB` to `Europe/London`
-  rewrites the tables and is reported as `rezoned`, and `Etc/UTC` is held to the years 1980 to 9998.
+- **Should today's sign close if only its line about tomorrow has become unsafe?** It does, since
+  people will set out by that line (rule 2). The table is reported as `withdrew`, and then as
+  `published`. On a full disk, or if the forecast is out of turn, the sign stays closed although its
+  own windows were safe, since taking out one line needs a write.
+- **Is a `Do not cross.` table `closed` if it's exactly right, line and all, but its notice or its
+  sync fails?** It's `kept`, like any table that's right. Only an older one is `closed`.
 
 ## Rules that must always hold
 1. Whenever the local clock shows a date and time that a new table offers, I can set out and be
@@ -21,6 +26,8 @@ SPEC.md is silent on this. It has the answer that the program gives today.
 9. No well-formed time of issue, and nothing that the folder remembers, keeps an unsafe table up.
 10. A change of zone never leaves up a table that's unsafe by either clock, and taking it down needs
     no free space.
+11. A new table's line about tomorrow matches the first window of the next day's new table, and is
+    missing only if there's no such window. It has no effect on the day's own windows.
 
 ## Other rules
 - A forecast replaces the last one. A table that offers a departure which the new forecast doesn't
@@ -29,6 +36,8 @@ SPEC.md is silent on this. It has the answer that the program gives today.
   `zone` line that's `UTC`, whatever the last forecast had. Times in the report are always UTC.
 - A second `zone` line is wrong, and so is a name that isn't IANA's, spelt exactly. Unless the zone
   is `UTC`, a tide height outside the UTC years 1980 to 9998 has the forecast refused, at its `end`.
+- Two names for the same clock are two zones. Going from `GB` to `Europe/London` rewrites the tables
+  and is reported as `rezoned`, and `Etc/UTC` is held to the years 1980 to 9998.
 - A crossing's duration, and the hour allowed between tide heights, are real minutes.
 - A time that the clocks skip is never offered. One that happens twice on a date is offered only if
   it's safe both times. Every other safe minute is offered, in windows that are in clock order, never
@@ -44,6 +53,14 @@ SPEC.md is silent on this. It has the answer that the program gives today.
 - Water that's exactly at the limit is unsafe. A window includes the whole of its last minute.
 - A crossing may end on the next day, if the forecast reaches that far.
 - Each local day that has a tide height gets both tables, even if they only say not to cross.
+- A table ends with the first window of the same traveller's table for the next date in the calendar,
+  whole, even if it says not to cross. There's no line if that date has no window, or no tide height.
+  It doesn't depend on whether that date's table could be written.
+- That line offers its times on the next date. So a table is unsafe if the forecast doesn't allow
+  them all, by both clocks, or no longer reaches them.
+- A table isn't unsafe for lacking the line, or because its safe window is no longer the first or
+  whole. It's rewritten if its own day is in the forecast, and is otherwise left as it is.
+- If a write fails, an older table that says `Do not cross.` is `closed`, with or without the line.
 - The local date sets the order of the tables: today, the days ahead, and then past days, latest first.
 - A forecast with any wrong line, or with no `end`, is refused whole. A comment is wrong if it may
   hide another line: if it has a zero byte, or a line break with no line feed, such as a lone carriage
