@@ -34,8 +34,9 @@ pub fn forecast_for(days: [(Int, Str)]) -> tides.Forecast {
 
 pub fn in_utc(offered: [Window]) -> Table { Table { zone: Zone.utc(), offered } }
 
-// The table whose one window runs from 10:00 to `last`.
-pub fn table_until(slot: Slot, last: Str) -> Text {
+// The table whose one window runs from 10:00 to `last`. So may tomorrow's first, to `tomorrow`.
+pub fn table_until(slot: Slot, last: Str, tomorrow: Str? = none) -> Text {
   "Causeway crossing times for {slot.traveller.name} on {slot.day} (UTC)\n"
     + "Set out 10:00 to {last}\nDo not set out at any other time.\n"
+    + if tomorrow is some(end) { "Tomorrow's first window is 10:00 to {end}.\n" } else { "" }
 }

@@ -25,6 +25,17 @@ pub fn Slot.from_file_name(name: Str) -> Slot? {
 // the rename can't cross file systems, and needs no new entry in any folder.
 pub fn Slot.notice_name(self) -> Text { ".{@day}-{@traveller.name}.notice" }
 
+// The same traveller's slot on the next date, or none at the end of the calendar.
+fn Slot.next_day(self) -> Slot? {
+  claim every slot: Slot { (result == slot) == slot.follows(self) }
+
+  Slot { ..self, day: try @day.plus_days(1) }
+}
+
+spec fn Slot.follows(self, earlier: Slot) -> Bool {
+  @traveller == earlier.traveller and @day.day_number() == earlier.day.day_number() + 1
+}
+
 // The withdrawal finds every table by its name, and saving a notice can't replace a table or
 // another slot's notice.
 pub proof fn names_are_distinct(slot: Slot, other: Slot) {
@@ -58,8 +69,9 @@ pub fn nearest_first(slots: [Slot], today: time.Date) -> List<Slot> {
   })
 }
 
-// What a table says: the zone in its title, and the times that it offers.
-pub data Table { zone: Zone, offered: List<Window> }
+// What a table says: the zone in its title, the times that it offers on its own day, and the first
+// window of the next.
+pub data Table { zone: Zone, offered: List<Window>, tomorrow: Window? = none }
 
 pub fn Slot.new_table(self, forecast: Forecast) -> Table {
   claim result.zone == forecast.zone and windows.are_ordered_and_apart(result.offered)
@@ -79,7 +91,7 @@ fn Slot.safe_windows(self, forecast: Forecast, zone: Zone) -> List<Window> {
   windows.safe_windows(forecast.water, forecast.crossing(@traveller), zone, @day)
 }
 
-// What a sign says: whose table it is, a line for each window, and a warning.
+// What a sign says: whose table it is, a line for each window, a warning, and tomorrow's window.
 pub spec fn wording(slot: Slot, table: Table) -> [u8] {
   title = "Causeway crossing times for {slot.traveller.name} on {slot.day} ({table.zone.name})\n"
   warning = if table.offered.is_empty() {
@@ -88,11 +100,20 @@ pub spec fn wording(slot: Slot, table: Table) -> [u8] {
     "Do not set out at any other time.\n"
   }
 
-  title.bytes + table.offered.flat_map(window => advice(window)) + warning.bytes
+  title.bytes + table.offered.flat_map(window => advice(window)) + warning.bytes + outlook(table)
 }
 
 spec fn advice(window: Window) -> [u8] {
   "Set out ".bytes + dial(window.first) + " to ".bytes + dial(window.last) + "\n".bytes
+}
+
+spec fn outlook(table: Table) -> [u8] {
+  window = table.tomorrow else return []
+  "Tomorrow's first window is ".bytes
+    + dial(window.first)
+    + " to ".bytes
+    + dial(window.last)
+    + ".\n".bytes
 }
 
 // The minute as a 24-hour clock shows it, digit by digit.
@@ -113,12 +134,14 @@ pub fn Slot.table_text(self, table: Table) -> Text {
     text.add("Set out {clock(window.first)} to {clock(window.last)}\n")
   }
 
+  text.add(
+    if table.offered.is_empty() { "Do not cross.\n" } else { "Do not set out at any other time.\n" }
+  )
+  if table.tomorrow is some(window) {
+    text.add("Tomorrow's first window is {clock(window.first)} to {clock(window.last)}.\n")
+  }
+
   text
-    + if table.offered.is_empty() {
-      "Do not cross.\n"
-    } else {
-      "Do not set out at any other time.\n"
-    }
 }
 
 fn clock(minute: MinuteOfDay) -> Text {
@@ -134,7 +157,8 @@ pub fn Slot.read_table(self, contents: [u8]) -> Table? {
 
   lines = (try contents.utf8()).lines()
   zone = try read_zone(try lines.first())
-  shown = Table { zone, offered: lines.filter_map(line => read_window(line)) }
+  offered = lines.filter_map(line => read_advice(line))
+  shown = Table { zone, offered, tomorrow: read_outlook(try lines.last()) }
   if contents == @table_text(shown).bytes { shown } else { none }
 }
 
@@ -143,8 +167,14 @@ fn read_zone(title: Str) -> Zone? {
   Zone.named(try name)
 }
 
-fn read_window(line: Str) -> Window? {
-  ["Set", "out", from, "to", to] = line.words().list() else return none
+fn read_advice(line: Str) -> Window? { read_window(try line.strip_prefix("Set out ")) }
+
+fn read_outlook(line: Str) -> Window? {
+  read_window(try (try line.strip_prefix("Tomorrow's first window is ")).strip_suffix("."))
+}
+
+fn read_window(times: Str) -> Window? {
+  [from, "to", to] = times.words().list() else return none
   (first, last) = (try read_clock(from), try read_clock(to))
   if first <= last { Window { first, last } } else { none }
 }
@@ -154,8 +184,8 @@ fn read_clock(word: Str) -> MinuteOfDay? {
   Int(at.hour) * 60 + at.minute
 }
 
-// What a file amounts to under a new forecast. An `outdated` table offers only some of the safe
-// times, or is in another zone. An `empty` one would be outdated, but offers no time at all.
+// What a file amounts to under a new forecast. An `outdated` table is safe, but differs from the
+// new one. An `empty` one would be outdated, but offers no time on its own day.
 pub type Standing = closed | current | outdated | empty | unsafe
 
 pub spec fn allows_departure(forecast: Forecast, slot: Slot, zone: Zone, minute: Int) -> Bool {
@@ -168,20 +198,37 @@ pub spec fn allows_departure(forecast: Forecast, slot: Slot, zone: Zone, minute:
   )
 }
 
-// The forecast allows every time that the table offers, both for those who heed the zone in its
-// title, and for those whose watches keep the forecast's.
+// The forecast allows every time that the table offers, on its own day and on the next.
 pub spec fn allows(forecast: Forecast, slot: Slot, shown: Table) -> Bool {
+  allows_windows(forecast, slot, shown.zone, shown.offered)
+    and if shown.tomorrow is some(window) {
+      slot.next_day() is some(next) and allows_windows(forecast, next, shown.zone, [window])
+    } else {
+      true
+    }
+}
+
+// They're safe both for those who heed the zone in the table's title, and for those whose watches
+// keep the forecast's.
+spec fn allows_windows(forecast: Forecast, slot: Slot, titled: Zone, offered: [Window]) -> Bool {
   every minute in 0..minutes_per_day {
-    if windows.offers(shown.offered, minute) {
-      allows_departure(forecast, slot, shown.zone, minute)
+    if windows.offers(offered, minute) {
+      allows_departure(forecast, slot, titled, minute)
         and allows_departure(forecast, slot, forecast.zone, minute)
     }
   }
 }
 
+fn Slot.is_safe_to_offer(self, offered: [Window], titled: Zone, forecast: Forecast) -> Bool {
+  claim result == allows_windows(forecast, self, titled, offered)
+
+  not windows.exceeds(offered, @safe_windows(forecast, forecast.zone))
+    and (titled == forecast.zone or not windows.exceeds(offered, @safe_windows(forecast, titled)))
+}
+
 pub fn Slot.judge(self, contents: [u8], forecast: Forecast) -> Standing {
   // **Unsafe tables.** A file passes if, and only if, it's the closure notice, or a table whose
-  // every departure allows the whole crossing by both clocks.
+  // every departure, tomorrow's included, allows the whole crossing by both clocks.
   claim (result is not :unsafe)
     == (contents == closure_notice.bytes
       or (@read_table(contents) is some(shown) and allows(forecast, self, shown)))
@@ -202,14 +249,14 @@ pub fn Slot.judge(self, contents: [u8], forecast: Forecast) -> Standing {
 
   if contents == closure_notice.bytes { return :closed }
   shown = @read_table(contents) else return :unsafe
-  wanted = @new_table(forecast)
-  if windows.exceeds(shown.offered, wanted.offered) { return :unsafe }
-  if shown.zone != wanted.zone
-      and windows.exceeds(shown.offered, @safe_windows(forecast, shown.zone)) {
-    return :unsafe
+  if shown == @new_table(forecast) { return :current }
+  if not @is_safe_to_offer(shown.offered, shown.zone, forecast) { return :unsafe }
+  if shown.tomorrow is some(window) {
+    next = @next_day() else return :unsafe
+    if not next.is_safe_to_offer([window], shown.zone, forecast) { return :unsafe }
   }
 
   // A table with a window offers that window's first minute.
   prove if not shown.offered.is_empty() { windows.offers(shown.offered, shown.offered[0].first) }
-  if shown == wanted { :current } else if shown.offered.is_empty() { :empty } else { :outdated }
+  if shown.offered.is_empty() { :empty } else { :outdated }
 }

@@ -14,8 +14,16 @@ test "a table lists its windows, or says not to cross" {
     == "Causeway crossing times for vehicles on 2027-03-02 (UTC)\nDo not cross.\n"
 }
 
-test "a table and its name read back" (slot: Slot, offered: List<Window>) {
-  expect slot.read_table(slot.table_text(in_utc(offered))) == in_utc(offered)
+test "tomorrow's first window comes after either warning" {
+  offered: List<Window> = each([], [Window { first: 840, last: 869 }])
+  table = Table { ..in_utc(offered), tomorrow: Window { first: 180, last: 209 } }
+  expect walkers(1).table_text(table)
+    == walkers(1).table_text(in_utc(offered)) + "Tomorrow's first window is 03:00 to 03:29.\n"
+}
+
+test "a table and its name read back" (slot: Slot, offered: List<Window>, tomorrow: Window?) {
+  table = Table { ..in_utc(offered), tomorrow }
+  expect slot.read_table(slot.table_text(table)) == table
   expect Slot.from_file_name(slot.file_name()) == slot
   expect Slot.from_file_name(slot.notice_name()) is none
 }
@@ -62,6 +70,51 @@ test "a table in another zone has to be safe by both clocks" {
   forecast = Forecast { ..forecast_for([(1, "0")]), zone: zone_named(forecast_in) }
   table = Table { zone: zone_named(titled), offered: [Window { first, last }] }
   expect walkers(1).judge(walkers(1).table_text(table), forecast) == standing
+}
+
+test "tomorrow's window has to be safe tomorrow, for the same traveller" {
+  forecast = forecast_for([(1, "0"), (2, "0.5")])
+  expect walkers(1).judge(table_until(walkers(1), "11:59", "10:58"), forecast) == :outdated
+  expect walkers(1).judge(table_until(walkers(1), "11:59", "11:00"), forecast) == :unsafe
+  expect vehicles(1).judge(table_until(vehicles(1), "12:44", "11:00"), forecast) == :outdated
+
+  // The forecast doesn't reach the 3rd.
+  expect walkers(2).judge(table_until(walkers(2), "10:59", "10:00"), forecast) == :unsafe
+}
+
+test "a table that says not to cross is empty whatever it says of tomorrow, unless that's unsafe" {
+  (last, standing) = each((658, Standing.empty), (660, Standing.unsafe))
+  table = Table { ..in_utc([]), tomorrow: Window { first: 600, last } }
+  expect walkers(1).judge(walkers(1).table_text(table), forecast_for([(2, "0.5")])) == standing
+}
+
+test "tomorrow's window has to be safe by both clocks" {
+  (titled, forecast_in) = each(("UTC", "Europe/Paris"), ("Europe/Paris", "UTC"))
+  (first, last, standing) =
+    each((660, 719, Standing.empty), (659, 719, Standing.unsafe), (660, 720, Standing.unsafe))
+  forecast = Forecast { ..forecast_for([(2, "0")]), zone: zone_named(forecast_in) }
+  table = Table { zone: zone_named(titled), offered: [], tomorrow: Window { first, last } }
+  expect walkers(1).judge(walkers(1).table_text(table), forecast) == standing
+}
+
+test "a window after the calendar's last day is unsafe" {
+  slot = Slot.from_file_name("9999-12-31-walkers.txt") else panic("a slot")
+  table = Table { ..in_utc([]), tomorrow: Window { first: 600, last: 600 } }
+  expect slot.judge(slot.table_text(table), forecast_for([(1, "0")])) == :unsafe
+}
+
+test "a line about tomorrow that's damaged, repeated or out of place is unsafe" {
+  (slot, forecast) = (walkers(1), forecast_for([(1, "0"), (2, "0")]))
+  (table, line) = (table_until(slot, "11:00"), "Tomorrow's first window is 10:00 to 11:00.\n")
+  expect slot.judge(table + line, forecast) == :outdated
+  for size in 1..line.size { expect slot.judge(table + line[..size], forecast) == :unsafe }
+  bad = each(
+    table + line + line,
+    table + line.replace("10:00", "11:01"),
+    table.replace("Do not", "{line}Do not"),
+    closure_notice + line,
+  )
+  expect slot.judge(bad, forecast) == :unsafe
 }
 
 test "a table with the right times in another zone isn't current" {
