@@ -37,7 +37,7 @@ test "an update withdraws, publishes and is acknowledged" with scenarios {
         """,
     }
 
-    expect shown(walkers(1)) == table_until(walkers(1), "10:59")
+    expect shown(walkers(1)) == table_until(walkers(1), "10:59", tomorrow: "11:59")
     expect shown(walkers(2)) == table_until(walkers(2), "11:59")
   })
 }
@@ -47,7 +47,8 @@ test "on a full disk, the report says what's closed and what was kept" with scen
     expect run_command("calm signs").exit_code == 0
     set_free_bytes(0)
 
-    // The withdrawn table frees enough room for a new notice, but not for a table too.
+    // The withdrawn table frees enough room for two notices, but not for a table too. The
+    // vehicles' table for the 2nd only lacks the line about the 3rd.
     result = run_command("- signs", input: forecast_text([(1, "0.5"), (2, "0"), (3, "0")]))
     expect result.exit_code == 1 and result.stderr == ""
     expect result.stdout.lines() == [
@@ -57,12 +58,13 @@ test "on a full disk, the report says what's closed and what was kept" with scen
       "unchanged 2027-03-01-vehicles.txt",
       "kept      2027-03-02-walkers.txt shows an older table that is still safe: "
         + "signs/2027-03-02-walkers.txt: the disk is full",
-      "unchanged 2027-03-02-vehicles.txt",
+      "kept      2027-03-02-vehicles.txt shows an older table that is still safe: "
+        + "signs/2027-03-02-vehicles.txt: the disk is full",
       "closed    2027-03-03-walkers.txt has no file: "
-        + "signs/.2027-03-03-walkers.notice: the disk is full",
+        + "signs/2027-03-03-walkers.txt: the disk is full",
       "closed    2027-03-03-vehicles.txt has no file: "
         + "signs/.2027-03-03-vehicles.notice: the disk is full",
-      "acknowledged: no unsafe times are published, but 4 writes failed",
+      "acknowledged: no unsafe times are published, but 5 writes failed",
     ]
     expect shown(walkers(1)) == closure_notice
     expect shown(walkers(2)) == table_until(walkers(2), "10:59")
@@ -149,7 +151,7 @@ test "wrong input changes nothing" with scenarios {
     }
 
     expect run_command("storm").exit_code == 2
-    expect shown(walkers(1)) == table_until(walkers(1), "11:59")
+    expect shown(walkers(1)) == table_until(walkers(1), "11:59", tomorrow: "10:59")
   })
 }
 
@@ -186,7 +188,7 @@ test "nothing is printed until the update is over, however long it waits" with s
     })
 
     expect process.wait_for_exit(1m) == 0
-    expect shown(walkers(1)) == table_until(walkers(1), "10:59")
+    expect shown(walkers(1)) == table_until(walkers(1), "10:59", tomorrow: "11:59")
   })
 }
 
@@ -251,11 +253,13 @@ test "a time that can't be remembered is a failed write, and the tables still go
     scenarios.write_file("signs/.issued", "in the way")
     result = run_command("- signs", input: issued_at("07:00", "0.5"))
     expect result.exit_code == 1
-    expect result.stdout.lines()[3..] == [
+
+    // All four tables come down first, since this forecast doesn't reach the 2nd.
+    expect result.stdout.lines()[4..] == [
       "unsaved   the time of issue, so an older forecast could replace this one: "
         + "signs/.issued: it isn't a folder",
       "published 2027-03-01-walkers.txt",
-      "unchanged 2027-03-01-vehicles.txt",
+      "published 2027-03-01-vehicles.txt",
       "acknowledged: no unsafe times are published, but 1 write failed",
     ]
   })
@@ -431,7 +435,7 @@ test "a summer evening's tide reaches into the next local day" with scenarios {
       "published 2026-07-02-walkers.txt",
       "unchanged 2026-07-02-vehicles.txt",
       "unchanged 2026-07-01-walkers.txt",
-      "unchanged 2026-07-01-vehicles.txt",
+      "published 2026-07-01-vehicles.txt",
     ])
   })
 }
@@ -598,24 +602,23 @@ fn long_storm() -> Text { forecast_text([(1, "0.5"), (2, "0"), (3, "0")]) }
 
 // Checks what has to hold however far an update from `calm` to `long_storm` got.
 fn expect_rules_kept(exit_code: Int) {
-  unsafe_table = table_until(walkers(1), "11:59")
+  unsafe_table = table_until(walkers(1), "11:59", tomorrow: "10:59")
   is_withdrawn = shown(walkers(1)) != unsafe_table
   if exit_code is 0 | 1 { expect is_withdrawn }
 
   // Each file is whole, and the safe ones have stayed up.
-  expect [unsafe_table, closure_notice, table_until(walkers(1), "10:59")].has(
-    shown(walkers(1)) else "no file"
-  )
-  expect [table_until(walkers(2), "10:59"), table_until(walkers(2), "11:59")].has(
-    shown(walkers(2)) else "no file"
-  )
-  for day in 1..=2 {
-    expect shown(vehicles(day)) == table_until(vehicles(day), "12:44")
-  }
+  first = table_until(walkers(1), "10:59", tomorrow: "11:59")
+  second = table_until(walkers(2), "11:59", tomorrow: "11:59")
+  by_road = table_until(vehicles(2), "12:44", tomorrow: "12:44")
+  expect [unsafe_table, closure_notice, first].has(shown(walkers(1)) else "no file")
+  expect [table_until(walkers(2), "10:59"), second].has(shown(walkers(2)) else "no file")
+  expect shown(vehicles(1)) == table_until(vehicles(1), "12:44", tomorrow: "12:44")
+  expect [table_until(vehicles(2), "12:44"), by_road].has(shown(vehicles(2)) else "no file")
 
   is_written = [
-    shown(walkers(1)) == table_until(walkers(1), "10:59"),
-    shown(walkers(2)) == table_until(walkers(2), "11:59"),
+    shown(walkers(1)) == first,
+    shown(walkers(2)) == second,
+    shown(vehicles(2)) == by_road,
     shown(walkers(3)) == table_until(walkers(3), "11:59"),
     shown(vehicles(3)) == table_until(vehicles(3), "12:44"),
   ]
@@ -667,7 +670,8 @@ test "the last of the room goes to today, by the clock" with scenarios {
   with_tool(() => {
     today = each(1..=3)
     scenarios.move_clock(24h * (today - 1))
-    set_free_bytes(closure_notice.size + table_until(walkers(today), "11:59").size)
+    table = table_until(walkers(today), "11:59", tomorrow: if today < 3 { "11:59" } else { none })
+    set_free_bytes(closure_notice.size + table.size)
     days = [(1, "0"), (2, "0"), (3, "0")]
     expect run_command("- signs", input: forecast_text(days)).exit_code == 1
     expect slots.filter(slot => shown(slot) is not none) == [walkers(today)]
@@ -715,6 +719,7 @@ test "a run of updates, some on a full disk, agrees with a plain model" (seed: u
   with_tool(() => {
     var rng = random.new(seed), files = Map<Text, Text>(), offers = Map<Text, List<Int>>()
     var remembered: Int? = none, titles = Map<Text, model.Place>()
+    var promises = Map<Text, List<Int>>()  // the times in each table's line about tomorrow
     places = model.places[..each(1, model.places.size)]
     times: List<Int?> = if each(false, true) { [none, -1, 0, 1, 545, 560] } else { [none] }
     for _ in 0..4 {
@@ -730,12 +735,14 @@ test "a run of updates, some on a full disk, agrees with a plain model" (seed: u
       var withdrawals = List<Text>(), writes = List<Text>(), rezoned = Set<Text>()
       for sign in model.all_signs() {
         (name, safe) = (sign.name(), weather.safe_departures(sign, place))
+        tomorrow = weather.first_window(sign.next())
         if titles.get(name) is some(titled) and files.get(name) != closure_notice {
           if titled != place and weather.days.has(sign.day) {
             rezoned.add("rezoned   from {titled.zone} to {place.zone}")
           }
 
-          if offers.get(name) is some(offered) and weather.forbids(sign, titled, offered) {
+          if weather.forbids(sign, titled, offers.get(name) else [])
+              or weather.forbids(sign.next(), titled, promises.get(name) else []) {
             (files[name], offers[name]) = (closure_notice, [])
             withdrawals.push("withdrew {name}")
           }
@@ -749,9 +756,11 @@ test "a run of updates, some on a full disk, agrees with a plain model" (seed: u
             is_closed = (offers.get(name) else []).is_empty()
             writes.push("{if is_closed { "closed" } else { "kept" }} {name}")
           } else {
-            is_same = files.get(name) == sign.table_for(place, safe)
+            table = sign.table_for(place, safe, tomorrow)
+            is_same = files.get(name) == table
             writes.push("{if is_same { "unchanged" } else { "published" }} {name}")
-            (files[name], offers[name], titles[name]) = (sign.table_for(place, safe), safe, place)
+            (files[name], offers[name], promises[name], titles[name]) =
+              (table, safe, tomorrow, place)
           }
         }
 

@@ -28,15 +28,23 @@ fn Sign.date(self) -> time.Date { time.date(moment(@day * 1440)) }
 
 pub fn Sign.name(self) -> Text { "{@date()}-{@traveller}.txt" }
 
-pub fn Sign.table_for(self, place: Place, departures: [Int]) -> Text {
+pub fn Sign.next(self) -> Sign { Sign { ..self, day: @day + 1 } }
+
+pub fn Sign.table_for(self, place: Place, departures: [Int], tomorrow: [Int]) -> Text {
   var text = "Causeway crossing times for {@traveller} on {@date()} ({place.zone})\n"
   for i, minute in departures {
     if departures.get(i - 1) != minute - 1 { text.add("Set out {hour_and_minute(minute)}") }
     if departures.get(i + 1) != minute + 1 { text.add(" to {hour_and_minute(minute)}\n") }
   }
 
-  text
-    + if departures.is_empty() { "Do not cross.\n" } else { "Do not set out at any other time.\n" }
+  text += if departures.is_empty() {
+    "Do not cross.\n"
+  } else {
+    "Do not set out at any other time.\n"
+  }
+
+  (some(first), some(last)) = (tomorrow.first(), tomorrow.last()) else return text
+  text + "Tomorrow's first window is {hour_and_minute(first)} to {hour_and_minute(last)}.\n"
 }
 
 // Heights are in decimetres.
@@ -116,6 +124,17 @@ pub fn Weather.safe_departures(self, sign: Sign, place: Place) -> List<Int> {
   })
 
   safe.map(departure => departure + place.ahead)
+}
+
+// The times in the first window of this sign's table, if it gets one.
+pub fn Weather.first_window(self, sign: Sign) -> List<Int> {
+  var window = List<Int>()
+  if not @days.has(sign.day) { return window }
+  for minute in @safe_departures(sign, @place) {
+    if window.is_empty() or window.last() == minute - 1 { window.push(minute) }
+  }
+
+  window
 }
 
 pub fn Weather.forbids(self, sign: Sign, titled: Place, offered: [Int]) -> Bool {

@@ -27,7 +27,7 @@ test "each table goes up with a notice beside it, nearest day first" {
     == [walkers(2), vehicles(2), walkers(3), vehicles(3), walkers(1), vehicles(1)]
   expect writes.all(write => write.outcome is :written)
   expect writes.all(write => contents_of(write.slot.notice_name()) == closure_notice)
-  expect contents_of(walkers(2).file_name()) == table_until(walkers(2), "11:59")
+  expect contents_of(walkers(2).file_name()) == table_until(walkers(2), "11:59", tomorrow: "10:59")
   expect contents_of(vehicles(3).file_name()) == table_until(vehicles(3), "11:44")
 }
 

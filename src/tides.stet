@@ -1,6 +1,6 @@
 // The warden's forecast, and what it says about the water on the causeway.
 import time
-import ./zones { Zone }
+import ./zones { Span, Zone }
 
 pub const minutes_per_day = 24 * 60
 
@@ -80,6 +80,20 @@ pub fn Water.days(self, zone: Zone) -> List<time.Date> {
   }
 
   zone.dates_at(@readings.map(reading => reading.at * 60))
+}
+
+// Returns true if this is one of `days`, without going through all the readings.
+pub fn Water.has_day(self, zone: Zone, day: time.Date) -> Bool {
+  claim result == @has_reading_on(zone, day)
+
+  zone.spans_of(day).any(span => @has_reading_in(span))
+}
+
+fn Water.has_reading_in(self, span: Span) -> Bool {
+  claim result == any reading in @readings { span.from <= reading.at * 60 < span.until }
+
+  next = @readings.partition_point(reading => reading.at * 60 < span.from)
+  @readings.get(next) is some(reading) and reading.at * 60 < span.until
 }
 
 // The surges that lie outside the tide heights, in order.

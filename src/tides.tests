@@ -1,3 +1,5 @@
+import ./helpers
+
 fn water_with(readings: [(Minute, Metres)], surges: [Surge] = []) -> Water {
   var water = Water.new()
   for (at, height) in readings { expect water.add_reading(Reading { at, height }) }
@@ -63,6 +65,15 @@ test "a surge is unused if it ends by the first reading, or begins at the last o
 test "only days with a reading are forecast" {
   water = water_with([(-1, 1.0), (0, 1.0), (1439, 1.0), (3 * 1440, 1.0)])
   expect water.days(Zone.utc()).map(day => "{day}") == ["1969-12-31", "1970-01-01", "1970-01-04"]
+}
+
+// In 2010 the clocks in St John's went back from 00:01 on 7 November to 23:01 on the 6th.
+test "asking about one day agrees with the list of days" {
+  zone = helpers.zone_named(each("UTC", "America/St_Johns"))
+  day = time.Date.of(2010, 11, 7) else panic("the date exists")
+  at = day.day_number() * 1440 + each(-1, 0, 149, 150, 151, 209, 210, 1439, 1440, 1649, 1650)
+  water = water_with([(at - 3 * 1440, 1.0), (at, 1.0), (at + 3 * 1440, 1.0)])
+  expect water.has_day(zone, day) == water.days(zone).has(day)
 }
 
 test "every minute has a date" (at: Minute) {

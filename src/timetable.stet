@@ -80,7 +80,33 @@ pub fn Slot.new_table(self, forecast: Forecast) -> Table {
       == allows_departure(forecast, self, forecast.zone, minute)
   }
 
-  Table { zone: forecast.zone, offered: @safe_windows(forecast, forecast.zone) }
+  // Nobody is sent into the water by a new table, today or tomorrow.
+  claim allows(forecast, self, result)
+
+  offered = @safe_windows(forecast, forecast.zone)
+  Table { zone: forecast.zone, offered, tomorrow: @first_window_tomorrow(forecast) }
+}
+
+fn Slot.first_window_tomorrow(self, forecast: Forecast) -> Window? {
+  next = try @next_day()
+  if not forecast.water.has_day(forecast.zone, next.day) { return none }
+  next.safe_windows(forecast, forecast.zone).first()
+}
+
+// **Tomorrow's first window** is that of the next day's new table. It's missing only if that has no
+// window, or the day gets no table.
+pub proof fn line_matches_next_table(slot: Slot, forecast: Forecast) {
+  claim every next: Slot {
+    if next.follows(slot) and forecast.water.has_reading_on(forecast.zone, next.day) {
+      slot.new_table(forecast).tomorrow == next.new_table(forecast).offered.first()
+    }
+  }
+
+  claim if slot.new_table(forecast).tomorrow is not none {
+    any next: Slot {
+      next.follows(slot) and forecast.water.has_reading_on(forecast.zone, next.day)
+    }
+  }
 }
 
 fn Slot.safe_windows(self, forecast: Forecast, zone: Zone) -> List<Window> {

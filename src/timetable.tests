@@ -72,6 +72,17 @@ test "a table in another zone has to be safe by both clocks" {
   expect walkers(1).judge(walkers(1).table_text(table), forecast) == standing
 }
 
+test "a table that lacks tomorrow's window is safe, but isn't current" {
+  (slot, forecast) = (walkers(1), forecast_for([(1, "0"), (2, "0.5")]))
+  expect slot.judge(table_until(slot, "11:59", "10:59"), forecast) == :current
+  expect slot.judge(table_until(slot, "11:59"), forecast) == :outdated
+}
+
+test "a new table looks no further than the next date" {
+  expect walkers(1).new_table(forecast_for([(1, "0"), (3, "0")])).tomorrow is none
+  expect walkers(2).new_table(forecast_for([(1, "0"), (2, "0")])).tomorrow is none
+}
+
 test "tomorrow's window has to be safe tomorrow, for the same traveller" {
   forecast = forecast_for([(1, "0"), (2, "0.5")])
   expect walkers(1).judge(table_until(walkers(1), "11:59", "10:58"), forecast) == :outdated

@@ -25,12 +25,18 @@ CHANGES = [
 CROSSINGS = {"walkers": 40, "vehicles": 3}
 
 
-def table(who, day, zone, verdicts):
-    text = f"Causeway crossing times for {who} on {day} ({zone})\n"
+def windows_on(day, verdicts):
     dial = [f"{hour:02}:{minute:02}" for hour in range(24) for minute in range(60)]
-    windows = [list(run) for safe, run in groupby(dial, lambda at: verdicts.get((day, at))) if safe]
-    text += "".join(f"Set out {run[0]} to {run[-1]}\n" for run in windows)
-    return text + ("Do not set out at any other time.\n" if windows else "Do not cross.\n")
+    runs = [list(run) for safe, run in groupby(dial, lambda at: verdicts.get((day, at))) if safe]
+    return [f"{run[0]} to {run[-1]}" for run in runs]
+
+
+def table(who, day, zone, windows):
+    text = f"Causeway crossing times for {who} on {day} ({zone})\n"
+    text += "".join(f"Set out {window}\n" for window in windows[day])
+    text += "Do not set out at any other time.\n" if windows[day] else "Do not cross.\n"
+    tomorrow = windows.get(f"{datetime.fromisoformat(day) + timedelta(days=1):%Y-%m-%d}")
+    return text + (f"Tomorrow's first window is {tomorrow[0]}.\n" if tomorrow else "")
 
 
 def check(zone, date, rng, signs):
@@ -52,8 +58,9 @@ def check(zone, date, rng, signs):
         verdicts = {}
         for minute, face in enumerate(faces):
             verdicts[face] = verdicts.get(face, True) and minute not in unsafe
-        for day in {day for day, _ in faces[::60]}:
-            expected[f"{day}-{who}.txt"] = table(who, day, zone, verdicts)
+        windows = {day: windows_on(day, verdicts) for day in {day for day, _ in faces[::60]}}
+        for day in windows:
+            expected[f"{day}-{who}.txt"] = table(who, day, zone, windows)
 
     shown = {path.name: path.read_text() for path in signs.glob("*.txt")}
     assert shown == expected, (zone, date, set(shown.items()) ^ set(expected.items()))

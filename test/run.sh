@@ -30,15 +30,24 @@ expect_text $first 'Set out 10:00 to 11:59'
 expect_text report 'withdrew  2999-03-01-walkers.txt'
 expect_text $first 'Set out 10:00 to 10:59'
 
-# When the kernel refuses every write, the notice that goes up is the very file made earlier.
+# When the kernel refuses every write, the notice that goes up is the very file made earlier. The
+# first day's own window is still safe, but its line about the second isn't.
+expect_text $first "Tomorrow's first window is 10:00 to 11:59."
 notice=$(stat -c %i signs/.2999-03-02-walkers.notice)
 (ulimit -f 0; "$PROGRAM" calm signs || echo "exit $?") | cat > report
 expect_text report 'exit 1'
+expect_text report 'closed    2999-03-01-walkers.txt shows its closure notice'
 expect_text report 'closed    2999-03-02-walkers.txt shows its closure notice'
-expect_text report 'kept      2999-03-01-walkers.txt shows an older table that is still safe'
+expect_text $first 'CAUSEWAY CLOSED'
 expect_text $second 'CAUSEWAY CLOSED'
-expect_text $first 'Set out 10:00 to 10:59'
 test "$(stat -c %i $second)" = "$notice"
+
+# A table that's still safe stays up.
+"$PROGRAM" calm signs > report
+(ulimit -f 0; "$PROGRAM" storm signs || echo "exit $?") | cat > report
+expect_text report 'exit 1'
+expect_text report 'kept      2999-03-02-walkers.txt shows an older table that is still safe'
+expect_text $second 'Set out 10:00 to 10:59'
 
 # A report that can't be written has its own exit code, and doesn't stop the update.
 "$PROGRAM" calm signs > /dev/full 2> errors || echo "exit $?" >> errors
@@ -125,11 +134,13 @@ rm -r signs/.issued
 "$PROGRAM" calm signs > report
 expect_text $first 'Set out 10:00 to 11:59'
 
-# However the kernel orders the runs that wait, the newest forecast has the last word.
+# However the kernel orders the runs that wait, the newest forecast has the last word. The older one
+# has no surge on either day, since it withdraws what it makes unsafe even when it's out of turn.
+forecast 0 0 > still
 for hour in 10 11 12 13 14 15 16 17; do
   exec 9< signs
   flock 9
-  (exec 9<&-; issued $hour:00 calm | timeout 60 "$PROGRAM" - signs > /dev/null) &
+  (exec 9<&-; issued $hour:00 still | timeout 60 "$PROGRAM" - signs > /dev/null) &
   (exec 9<&-; issued $hour:01 storm | timeout 60 "$PROGRAM" - signs > report) &
   sleep 0.2
   exec 9<&-

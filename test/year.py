@@ -38,12 +38,19 @@ def publish(surge):
 
 
 def offered(who):
-    minutes = set()
+    minutes, promised = set(), []
     for day in range(365):
         with open(f"signs/{START + timedelta(days=day):%Y-%m-%d}-{who}.txt") as table:
-            for window in re.findall(r"(\d\d):(\d\d) to (\d\d):(\d\d)", table.read()):
-                first, last = (day * 1440 + int(window[i]) * 60 + int(window[i + 1]) for i in (0, 2))
-                minutes.update(range(first, last + 1))
+            text = table.read()
+        windows = re.findall(r"Set out (\d\d):(\d\d) to (\d\d):(\d\d)", text)
+        for window in windows:
+            first, last = (day * 1440 + int(window[i]) * 60 + int(window[i + 1]) for i in (0, 2))
+            minutes.update(range(first, last + 1))
+
+        # Yesterday's table ended with this one's first window.
+        assert day == 0 or promised == windows[:1], (who, day)
+        promised = re.findall(r"Tomorrow's first window is (\d\d):(\d\d) to (\d\d):(\d\d)", text)
+    assert not promised
     return minutes
 
 
