@@ -410,13 +410,14 @@ fn run_low_tide(lines: Str, start: Str, hours: Int = 3) -> CommandResult {
 }
 
 // Puts up a table by hand, with its notice.
-fn put_up(day: Str, traveller: Str, zone: Str, windows: [Str]) {
+fn put_up(day: Str, traveller: Str, zone: Str, windows: [Str], tomorrow: Str? = none) {
   scenarios.write_file("signs/.{day}-{traveller}.notice", closure_notice)
   scenarios.write_file(
     "signs/{day}-{traveller}.txt",
     "Causeway crossing times for {traveller} on {day} ({zone})\n"
       + windows.map(window => "Set out {window}\n").join("")
-      + "Do not set out at any other time.\n",
+      + (if windows.is_empty() { "Do not cross.\n" } else { "Do not set out at any other time.\n" })
+      + if tomorrow is some(window) { "Tomorrow's first window is {window}.\n" } else { "" },
   )
 }
 
@@ -592,6 +593,134 @@ test "no zone is reported for a day that isn't forecast, or a damaged table" wit
       "published 2026-07-02-walkers.txt",
       "published 2026-07-02-vehicles.txt",
     ])
+  })
+}
+
+// Pipes in these lines and tide heights, for crossings of 30 and 15 minutes.
+fn run_tides(lines: Str, tides: [Str]) -> CommandResult {
+  crossings = "walkers minutes 30 limit 1.8\nvehicles minutes 15 limit 2.1\n"
+  heights = tides.map(tide => "tide {tide}\n").join("")
+  run_command("- signs", input: "{crossings}{lines}\n{heights}end\n")
+}
+
+// The tide is low for an hour on 1 July, and twice on the 2nd. `after_dawn` follows the first of
+// those.
+fn run_july(lines: Str = "", after_dawn: [Str] = []) -> CommandResult {
+  first: List<Str> = ["2026-07-01T13:00Z 1.0", "2026-07-01T14:00Z 1.0"]
+  dawn: List<Str> = ["2026-07-02T02:00Z 1.0", "2026-07-02T03:00Z 1.0"]
+  last: List<Str> = ["2026-07-02T14:00Z 1.0", "2026-07-02T15:00Z 1.0"]
+  run_tides("zone {london}\n{lines}", first + dawn + after_dawn + last)
+}
+
+fn put_up_july(has_lines: Bool) {
+  for (traveller, end) in [("walkers", "29"), ("vehicles", "44")] {
+    (afternoon, dawn, later) = ("14:00 to 14:{end}", "03:00 to 03:{end}", "15:00 to 15:{end}")
+    put_up("2026-07-01", traveller, london, [afternoon], if has_lines { dawn[..] } else { none })
+    put_up("2026-07-02", traveller, london, [dawn, later])
+  }
+}
+
+fn last_line(name: Str) -> Text? { (try (try read_file("signs/{name}")).lines().last()) }
+
+test "a table ends with tomorrow's first window, and follows it as it grows" with scenarios {
+  with_tool(() => {
+    put_up_july(has_lines: true)
+    expect run_july() == acknowledged_after([
+      "unchanged 2026-07-02-walkers.txt",
+      "unchanged 2026-07-02-vehicles.txt",
+      "unchanged 2026-07-01-walkers.txt",
+      "unchanged 2026-07-01-vehicles.txt",
+    ])
+    expect run_july(after_dawn: ["2026-07-02T04:00Z 2.0"]) == acknowledged_after([
+      "unchanged 2026-07-02-walkers.txt",
+      "published 2026-07-02-vehicles.txt",
+      "unchanged 2026-07-01-walkers.txt",
+      "published 2026-07-01-vehicles.txt",
+    ])
+    expect last_line("2026-07-01-vehicles.txt") == "Tomorrow's first window is 03:00 to 04:44."
+  })
+}
+
+test "tables from before there was such a line get it, and aren't withdrawn" with scenarios {
+  with_tool(() => {
+    put_up_july(has_lines: false)
+    expect run_july() == acknowledged_after([
+      "unchanged 2026-07-02-walkers.txt",
+      "unchanged 2026-07-02-vehicles.txt",
+      "published 2026-07-01-walkers.txt",
+      "published 2026-07-01-vehicles.txt",
+    ])
+    expect last_line("2026-07-01-walkers.txt") == "Tomorrow's first window is 03:00 to 03:29."
+  })
+}
+
+test "tomorrow's window is whole, even if it carries on from today's into a new year"
+    with scenarios {
+  with_tool(() => {
+    put_up("2025-12-31", "walkers", "UTC", [], tomorrow: "00:00 to 00:29")
+    put_up("2025-12-31", "vehicles", "UTC", ["23:00 to 23:59"], tomorrow: "00:00 to 00:44")
+    put_up("2026-01-01", "walkers", "UTC", ["00:00 to 00:29"])
+    put_up("2026-01-01", "vehicles", "UTC", ["00:00 to 00:44"])
+    tides: List<Str> = ["2025-12-31T23:00Z 2.0", "2026-01-01T00:00Z 1.0", "2026-01-01T01:00Z 1.0"]
+    expect run_tides("", tides) == acknowledged_after([
+      "unchanged 2026-01-01-walkers.txt",
+      "unchanged 2026-01-01-vehicles.txt",
+      "unchanged 2025-12-31-walkers.txt",
+      "unchanged 2025-12-31-vehicles.txt",
+    ])
+  })
+}
+
+test "there's no line if the next date has no window, or gets no table" with scenarios {
+  with_tool(() => {
+    put_up("2026-07-01", "walkers", "UTC", ["09:00 to 09:29"])
+    put_up("2026-07-01", "vehicles", "UTC", ["09:00 to 09:44"], tomorrow: "10:00 to 10:44")
+    put_up("2026-07-02", "walkers", "UTC", [])
+    put_up("2026-07-02", "vehicles", "UTC", ["10:00 to 10:44"])
+    tides: List<Str> = [
+      "2026-07-01T09:00Z 1.0",
+      "2026-07-01T10:00Z 1.0",
+      "2026-07-02T10:00Z 2.0",
+      "2026-07-02T11:00Z 2.0",
+      "2026-07-04T11:00Z 1.0",
+      "2026-07-04T12:00Z 1.0",
+    ]
+    expect run_tides("", tides) == acknowledged_after([
+      "published 2026-07-04-walkers.txt",
+      "published 2026-07-04-vehicles.txt",
+      "unchanged 2026-07-02-walkers.txt",
+      "unchanged 2026-07-02-vehicles.txt",
+      "unchanged 2026-07-01-walkers.txt",
+      "unchanged 2026-07-01-vehicles.txt",
+    ])
+  })
+}
+
+test "tomorrow's first window ends where the clocks go forward" with scenarios {
+  with_tool(() => {
+    for traveller in ["walkers", "vehicles"] {
+      put_up("2026-03-28", traveller, london, [], tomorrow: "00:00 to 00:59")
+    }
+
+    tides: List<Str> = [
+      "2026-03-28T18:00Z 4.0",
+      "2026-03-29T00:00Z 1.0",
+      "2026-03-29T01:00Z 1.0",
+      "2026-03-29T02:00Z 1.0",
+    ]
+    expect run_tides("zone {london}", tides) == acknowledged_after([
+      "published 2026-03-29-walkers.txt",
+      "published 2026-03-29-vehicles.txt",
+      "unchanged 2026-03-28-walkers.txt",
+      "unchanged 2026-03-28-vehicles.txt",
+    ])
+  })
+}
+
+test "the calendar's last day has no line" with scenarios {
+  with_tool(() => {
+    expect run_tides("", ["9999-12-31T22:59Z 1.0", "9999-12-31T23:59Z 1.0"]).exit_code == 0
+    expect last_line("9999-12-31-walkers.txt") == "Do not set out at any other time."
   })
 }
 
