@@ -724,6 +724,94 @@ test "the calendar's last day has no line" with scenarios {
   })
 }
 
+// This takes the end off the walkers' first window on 2 July, and changes no other window.
+const dawn_surge: Str = "surge 2026-07-02T02:50Z 2026-07-02T03:00Z 0.9"
+
+test "a surge tomorrow withdraws today's table, and then its line follows" with scenarios {
+  with_tool(() => {
+    put_up_july(has_lines: true)
+    expect run_july(dawn_surge) == acknowledged_after([
+      "withdrew  2026-07-02-walkers.txt",
+      "withdrew  2026-07-01-walkers.txt",
+      "published 2026-07-02-walkers.txt",
+      "unchanged 2026-07-02-vehicles.txt",
+      "published 2026-07-01-walkers.txt",
+      "unchanged 2026-07-01-vehicles.txt",
+    ])
+    expect last_line("2026-07-01-walkers.txt") == "Tomorrow's first window is 03:00 to 03:19."
+  })
+}
+
+test "an unsafe line comes down on a full disk, and for a forecast that's out of turn"
+    with scenarios {
+  with_tool(() => {
+    put_up_july(has_lines: true)
+    set_free_bytes(0)
+    (issue, exit_code) = each(("", 1), ("issued 2099-01-01T00:00Z", 5))
+    expect run_july("{issue}\n{dawn_surge}").exit_code == exit_code
+    scenarios.power_loss()
+    expect read_file("signs/2026-07-01-walkers.txt") == closure_notice
+    expect last_line("2026-07-01-vehicles.txt") == "Tomorrow's first window is 03:00 to 03:44."
+  })
+}
+
+test "whatever fails, an unsafe line is down before a write or an acknowledgement" with scenarios {
+  with_tool(() => {
+    put_up_july(has_lines: true)
+    result = simulate(() => run_july(dawn_surge))
+    scenarios.power_loss()
+    is_written = read_file("signs/2026-07-02-walkers.txt")?.contains("03:19") == true
+    if result.exit_code is 0 | 1 or is_written {
+      expect read_file("signs/2026-07-01-walkers.txt")?.contains("03:29") != true
+    }
+  })
+}
+
+test "on a full disk, a table is kept if its line is missing, or is still safe" with scenarios {
+  with_tool(() => {
+    put_up_july(has_lines: each(false, true))
+    before = read_file("signs/2026-07-01-vehicles.txt")
+    set_free_bytes(0)
+    result = run_july(after_dawn: ["2026-07-02T04:00Z 2.0"])
+    expect result.stdout.contains("kept      2026-07-01-vehicles.txt")
+    expect read_file("signs/2026-07-01-vehicles.txt") == before
+  })
+}
+
+test "a failed write leaves an older table that says not to cross closed, line or not"
+    with scenarios {
+  with_tool(() => {
+    tomorrow: Str? = each(none, "10:00 to 10:30")
+    put_up("2027-03-01", "walkers", "UTC", [], tomorrow)
+    before = shown(walkers(1))
+    set_free_bytes(0)
+    result = run_command("- signs", input: forecast_text([(1, "0"), (2, "0")]))
+    expect result.stdout.starts_with("closed    2027-03-01-walkers.txt shows an older table that")
+    expect shown(walkers(1)) == before
+  })
+}
+
+test "a table that rightly says not to cross is kept if only its notice fails" with scenarios {
+  with_tool(() => {
+    put_up("2027-03-01", "walkers", "UTC", [], tomorrow: "10:00 to 10:29")
+    scenarios.write_file("signs/{walkers(1).notice_name()}", "")
+    set_free_bytes(0)
+    result = run_tides("", ["2027-03-01T10:00Z 4", "2027-03-02T10:00Z 1", "2027-03-02T11:00Z 1"])
+    expect result.stdout.starts_with("kept      2027-03-01-walkers.txt shows the right times")
+  })
+}
+
+test "a day that's no longer forecast keeps its line only while that's safe" with scenarios {
+  with_tool(() => {
+    put_up("2027-03-01", "walkers", "UTC", [], tomorrow: "10:00 to 11:30")
+    before = shown(walkers(1))
+    expect run_command("- signs", input: forecast_text([(2, "0")])).exit_code == 0
+    expect shown(walkers(1)) == before
+    expect run_command("- signs", input: forecast_text([(2, "0.5")])).exit_code == 0
+    expect shown(walkers(1)) == closure_notice
+  })
+}
+
 const slots = [walkers(1), vehicles(1), walkers(2), vehicles(2), walkers(3), vehicles(3)]
 
 // Like `storm`, but it also adds a day.
