@@ -70,8 +70,8 @@ was `unsaved`. Put that right, by mending its time of issue or the folder, and r
 | `withdrew` | The table was unsafe, and its closure notice replaced it |
 | `removed` | The table was unsafe, and its notice couldn't be used |
 | `published`, `unchanged` | The new table is up |
-| `closed` | A write failed, and the sign has its notice, no file, or an older table with no times |
-| `kept` | A write failed, and the sign shows the right table, or an older one with some safe times |
+| `closed` | A write failed, and the sign has its notice, no file, or an older table that says `Do not cross.` |
+| `kept` | A write failed, and the sign shows the right table, or an older one with some safe times on its own day |
 | `UNSAFE` | The file couldn't be withdrawn or checked |
 | `unsaved` | The time of issue couldn't be remembered, which counts as a failed write |
 | `rezoned` | One of the forecast's days had a table in another zone. Check that you meant to change it |
@@ -87,6 +87,22 @@ was `unsaved`. Put that right, by mending its time of issue or the folder, and r
 | 4 | No unsafe times are up, but standard output failed, so the report went to standard error |
 | 5 | Not acknowledged: the forecast is out of turn. What it makes unsafe is down, and nothing was written |
 | Any other | It was killed or it crashed: **unsafe times may be up** |
+
+## Tomorrow's first window
+If the next date's table has a window, a table ends with the first one, even if it says `Do not cross.`
+
+    Causeway crossing times for walkers on 2026-07-01 (Europe/London)
+    Set out 14:00 to 14:29
+    Do not set out at any other time.
+    Tomorrow's first window is 03:00 to 03:29.
+
+The window is whole, even if it carries on from today's at `00:00`. There's no line if the next date
+has no window or gets no table, so the forecast's last day never has one. A table that lacks the line
+isn't withdrawn for that, and gets it at the next update that covers its day.
+
+People will set out by that line, so **a table is withdrawn if its line about tomorrow is unsafe,**
+even if its own windows are safe. That includes a forecast which stops short of that window. The
+table is then published again, but on a full disk, or if the forecast is out of turn, it stays closed.
 
 ## Local time
 A table's day and times are those of the zone in its title. **Give the `zone` line in every
@@ -121,16 +137,20 @@ that has the right offset. `Etc/GMT-1` is always an hour *ahead* of UTC.
 - Unless its zone is UTC, its tide heights are all in the years 1980 to 9998.
 - A run makes at most one update. It's for the whole of the forecast that was named, in the folder
   that was named, after taking its lock, and with the time that the clock then gave.
-- A new table offers a time exactly when the zone's clocks show it on that date and, whenever they
-  do, the forecast water stays below the limit for the whole crossing. That holds however the clocks
-  change. What a zone's offset is at each moment is left to Stet's library, except that UTC's is 0.
-- Its windows are in clock order, and no two overlap or could be joined. Its text gives just those
-  times, and the forecast's zone.
+- A new table offers a time on its own day exactly when the zone's clocks show it on that date and,
+  whenever they do, the forecast water stays below the limit for the whole crossing. That holds
+  however the clocks change. What a zone's offset is at each moment is left to Stet's library, except
+  that UTC's is 0.
+- Its windows are in clock order, and no two overlap or could be joined.
+- Its window for tomorrow is the first of the same traveller's new table for the next date, and is
+  safe on that date. It's missing only if that table has no window, or the date has no tide height.
+- Its text gives just those windows, and the forecast's zone.
 
 **Withdrawing**
 - A file passes as safe exactly when it's the closure notice, or reads as a table whose every time
-  would be offered both in its title's zone and in the forecast's. Every table's name is recognised,
-  and no notice has the name of a table or of another notice.
+  would be offered both in its title's zone and in the forecast's. The times in its line about
+  tomorrow are judged on the next date.
+- Every table's name is recognised, and no notice has the name of a table or of another notice.
 - The withdrawal takes down only the tables that didn't pass, or couldn't be read in three tries. It
   writes no data, and removes a table only if its notice wasn't ready or a rename failed.
 - Nothing is written, and no update is acknowledged, until every table in the folder's listing has
@@ -155,7 +175,7 @@ that has the right offset. `Etc/GMT-1` is always an hour *ahead* of UTC.
   failed write doesn't stop the rest.
 - After a table's write has failed, the update is only acknowledged if that file then passes or is missing.
 - The report has a line for each of those tables and for each withdrawal, whose first word says what
-  became of it. An older table is only called `kept` if it offers a time.
+  became of it. An older table is only called `kept` if it offers a time on its own day.
 - It also has a line for a time that couldn't be remembered and, if it's acknowledged, for each surge
   that's outside the tide heights. No surge is called unused if it covers a minute that's safe.
 - If it's acknowledged, it has a line for each other zone in which the withdrawal found a table for
@@ -178,8 +198,8 @@ memory.
 - Which zones' names are known, and that a second `zone` line is refused.
 - That the clock rules are right. The built program's tables are compared with ones from Python's
   zones, for clocks that change by anything from a quarter of an hour to a day, and across midnight.
-- That a table which the program wrote reads back, and isn't too large to read. If it didn't, a safe
-  table would be closed.
+- That a table which the program wrote reads back, with or without a line about tomorrow, and isn't
+  too large to read. If it didn't, a safe table would be closed.
 - That the lock is held for the whole update, and released before the report is printed, and that a
   long wait for it prints nothing.
 - That a closure has the permissions that its table had at the last update: its mode, owner and group.
