@@ -1,6 +1,7 @@
 import system { FakeDisk }
 import ./helpers { forecast_for, in_utc, march, table_until, vehicles, walkers }
 import ./tides { Crossing, Reading, Water }
+import ./timetable { Table }
 import ./windows { Window }
 
 with Fs, Disk, FileInfo, FileControl = FakeDisk.new()
@@ -128,7 +129,8 @@ test "the longest table isn't too large to read" {
   crossing = Crossing { minutes: 1, limit: 1.0 }
   offered = List.filled_by(720, i => Window { first: 2 * i, last: 2 * i })
   signs = io.Folder.open_or_create("signs")
-  signs.save(vehicles(1).file_name(), vehicles(1).table_text(in_utc(offered)))
+  table = Table { ..in_utc(offered), tomorrow: offered[0] }
+  signs.save(vehicles(1).file_name(), vehicles(1).table_text(table))
   forecast = Forecast { walkers: crossing, vehicles: crossing, water }
   expect inspect(signs, vehicles(1), forecast)?.standing == :outdated
 }
