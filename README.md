@@ -130,17 +130,18 @@ that has the right offset. `Etc/GMT-1` is always an hour *ahead* of UTC.
 
 ## What's proved
 **From the warden's file to a table**
-- A forecast that's accepted has every crossing, tide height, surge, time of issue and zone that its
-  text gives, and no others, apart from UTC if it gives no zone. The text has an `end` line. What one
-  time or height means is left to Stet's library. Here a line ends at a line feed. That a comment
-  can't hide another line is only tested.
+- A forecast is only accepted if it has an `end` line. Nothing that its lines give is lost, and
+  nothing is added, apart from UTC if it gives no zone. Reading a single time or height is left to
+  Stet's library. That a comment can't hide another line is only tested.
 - Unless its zone is UTC, its tide heights are all in the years 1980 to 9998.
-- A run makes at most one update. It's for the whole of the forecast that was named, in the folder
-  that was named, after taking its lock, and with the time that the clock then gave.
-- A new table offers a time on its own day exactly when the zone's clocks show it on that date and,
-  whenever they do, the forecast water stays below the limit for the whole crossing. That holds
-  however the clocks change. What a zone's offset is at each moment is left to Stet's library, except
-  that UTC's is 0.
+- A run makes at most one update, from the whole of the forecast that was named. It first takes the
+  folder's lock, and then reads the clock.
+- It updates the folder that had the given name *before* it waited for the lock. **If that folder is
+  replaced during the wait, the run can be acknowledged with unsafe times up in the new one.**
+- A new table offers a time on its own day exactly when it's safe to set out then: the clocks show
+  that time on that date, and each time they do, the forecast water stays below the limit for the
+  whole crossing. That holds however the clocks change. Between two tide heights, the forecast water
+  is the higher one plus any surge, so a high water that you leave out isn't seen.
 - Its windows are in clock order, and no two overlap or could be joined.
 - Its window for tomorrow is the first of the same traveller's new table for the next date, and is
   safe on that date. It's missing only if that table has no window, or the date has no tide height.
@@ -159,11 +160,14 @@ that has the right offset. `Etc/GMT-1` is always an hour *ahead* of UTC.
 **Taking turns**
 - Every update runs the withdrawal, whatever its time of issue, and only looks at the folder's time
   once that has succeeded. The folder's time is the latest that's named in the listing of `.issued`.
-- A forecast is out of turn in just the two cases above, and the first is given if both apply. After
-  its withdrawal, such a forecast changes nothing. Nor does any if the folder's time can't be read.
-- No notice or table is written for a forecast with a time of issue until remembering it has been
-  tried. That never moves the time back. Moving it on is one rename and a sync, and creates nothing.
-- A time that's in turn can't shut out a forecast that's issued and run five minutes later or more.
+- A forecast is out of turn exactly when the folder remembers a time and the forecast has an earlier
+  one or none, or when its time is more than five minutes ahead of the clock.
+- A forecast that's out of turn changes nothing after its withdrawal. Nor does any forecast, if the
+  folder's time can't be read.
+- An update tries to remember its time of issue before it writes any notice or table. The folder's
+  time never moves back. Once it has one, moving it on is a rename and a sync, and creates nothing.
+- A mistyped time of issue can't shut out a forecast that's issued and run five minutes or more after
+  the mistyped one was run. That relies on the machine's clock being right.
 
 **Writing and reporting**
 - All that's saved is closure notices and new tables, each by a save that's atomic and synced. No
@@ -174,16 +178,17 @@ that has the right offset. `Etc/GMT-1` is always an hour *ahead* of UTC.
   those of today's local date, those of the days ahead, and then those of past days, latest first. A
   failed write doesn't stop the rest.
 - After a table's write has failed, the update is only acknowledged if that file then passes or is missing.
-- The report has a line for each of those tables and for each withdrawal, whose first word says what
-  became of it. An older table is only called `kept` if it offers a time on its own day.
-- It also has a line for a time that couldn't be remembered and, if it's acknowledged, for each surge
-  that's outside the tide heights. No surge is called unused if it covers a minute that's safe.
-- If it's acknowledged, it has a line for each other zone in which the withdrawal found a table for
-  one of the forecast's days.
+- The report has a line for each table that was tried, whose first word says what became of it. An
+  older table is only called `kept` if it offers a time on its own day.
+- An update notes each table that it took down, and a time of issue that it couldn't remember. If it's
+  acknowledged, it also notes each surge that's outside the tide heights, and each other zone in which
+  it found a table for one of the forecast's days. That all these reach the report is only tested.
+- No surge is called unused if it covers a minute that's safe.
 - If standard output refuses the report, all of it is sent to standard error.
-- Exit codes 0, 1, 4 and 5 are only given after an update that succeeded: 0 and 1 only if it was in
-  turn, 0 only if no write failed, and 5 only if it was out of turn. 2 is only given if no update
-  began, and 3 whenever one failed. `--help` also exits with 0.
+- Once the command line is accepted, the exit code says how the update went. Codes 0, 1, 4 and 5 are
+  only given after one that succeeded: 0 and 1 only if it was in turn, 0 only if no write failed, and
+  5 only if it was out of turn. 2 is only given if no update began, and 3 whenever one failed.
+  `--help` exits with 0 too. That the report's last line agrees with the code is only tested.
 
 The proofs stop at the calls that read, save, rename, remove and sync. They say which are made, and
 in what order, but not what the disk then holds. Nor do they rule out a crash, as from a lack of
@@ -194,10 +199,12 @@ memory.
   read from it.
 
 ## What's only tested
-- That a well-formed forecast is accepted, and what's said of a wrong one.
+- That a well-formed forecast is accepted, what's said of a wrong one, and that a wrong command line
+  exits with 2.
 - Which zones' names are known, and that a second `zone` line is refused.
-- That the clock rules are right. The built program's tables are compared with ones from Python's
-  zones, for clocks that change by anything from a quarter of an hour to a day, and across midnight.
+- That each zone other than UTC gets the right clock rules. The built program's tables are compared
+  with Python's for ten zones, whose clocks change by anything from a quarter of an hour to a day, and
+  across midnight.
 - That a table which the program wrote reads back, with or without a line about tomorrow, and isn't
   too large to read. If it didn't, a safe table would be closed.
 - That the lock is held for the whole update, and released before the report is printed, and that a
