@@ -75,3 +75,72 @@ Each of these was seen, and may be deliberate. The first five can leave unsafe t
 - Forty runs at once, beside a reader. The newest forecast had the last word.
 - A year of heights and surges by the minute (38 MB) took up to 3.5 s and 107 MB. Ten years by the
   hour took 21 s to publish.
+
+## 2027-01-09, of 3e22f05
+A second review of the same code, which looked where the first didn't. **It found no new bug.** The
+one above is still there. The cases below use `calm` and `storm` from above.
+
+### For the owner to decide
+Each of these was seen, and none breaks a stated rule. All but the last can leave unsafe times in
+front of a walker.
+
+11. **Should a closure look newer than the table that it replaces?** A notice keeps the date on which
+    it was prepared, so a withdrawal moves the file's modification time *back*. A sign that only
+    takes a newer file then keeps the unsafe table, and README.md doesn't warn of that.
+
+        mkdir signs; tmp/main calm signs; cp signs/2027-01-09-walkers.txt shown
+        (ulimit -f 0; tmp/main storm signs) | cat    # acknowledged, with every sign closed
+        cp -u signs/2027-01-09-walkers.txt shown; cat shown    # Set out 09:00 to 10:59
+
+    Python's `http.server` likewise answered `304 Not Modified` to a sign that had the calm table.
+    It only shows when no new table follows the closure, as on a full disk or out of turn, so a
+    trial on a healthy disk would pass.
+12. **Is a minute fine enough for a time of issue?** `calm` and then `storm` were piped in a second
+    apart while the folder was busy, each stamped by README.md's `date -u +'issued %FT%RZ'`. Both
+    exited with 0, and in seven tries of ten the sign ended up with the calm times. That's the fault
+    that times of issue were added to mend. Equal times have no order, as asked, but seconds are
+    refused, so a correction within the minute has to be stamped with a later minute by hand.
+13. **Should a forgotten `zone` line always be noticed?** Twice, signs in British summer time went
+    back to UTC with exit code 0 and no `rezoned` line, and so gave their times an hour early.
+    - The new forecast began on the day after the old one ended, as a weekly one would.
+    - It lacked `issued` too, so it closed the signs and exited with 5. Once that line was added, as
+      README.md says to do, there was no table left to compare the zone with.
+14. **Should impossible heights be refused?** With `-99`, a common mark for a missing reading, in
+    place of `storm`'s heights from 09:00 to 11:00 on the 9th, walkers were offered `09:00 to 09:59`.
+    With `limit 180`, as in centimetres, they were offered `09:00 to 10:59`. Both exited with 0.
+15. **Should a storm ever wait in silence?** Besides question 1, these kept the calm tables up:
+    - `flock signs tmp/main storm signs`, a usual way to keep a timer's runs apart, waited for its
+      own parent until it was killed. README.md doesn't say that the lock is an flock on that folder.
+    - A year's forecast that was being published, with each sync slowed by 20 ms, held one up for 61 s.
+    - A write lease on one table or notice, as a file server may take, held one up for 45 s when its
+      holder didn't answer.
+    - A pipe that stayed open after the `end` line held one up until it closed.
+    - With `fchmod` refused, a run printed `A saved file has fewer permissions…` while it had the
+      lock. Its standard error wasn't being read, so the storm behind it waited too.
+16. **Should exit code 4 hide 1 and 5?** With `>> log 2>&1` and writes refused, the log stayed empty.
+    The code was 4 both for a forecast whose writes failed and for a storm's that was out of turn. So
+    nothing said that the storm wasn't remembered, and that a calm forecast could undo it.
+17. **Should a withdrawal undo a `chmod`?** Tables were opened up from mode 600 to 644, and their
+    notices weren't. After `storm`, the new tables were 600 again, with exit code 0, so a sign that's
+    another user would show closed. NOTES.md and README.md both name this gap.
+
+### What else was tried, with nothing found
+- The first review's ten differences in clock rules, over 2025 to 2027. Node's rules (2026a) agree
+  with the program on Moldova. Morocco and Western Sahara differ from both Node and Python from
+  2026-09-21, and Vancouver, Edmonton, Inuvik and Winnipeg from 2026-11-01. That fits changes made
+  after 2026a, but **it's still unconfirmed.** Canada's 19 other zones agree with both.
+- 480 runs with writes cut short at each size from 0 to 159 bytes. Every file, table's line in the
+  report and exit code was right, and the next run put the tables right.
+- Other kernels and file systems, imitated by refusing a call for a whole run: no `openat2`, `statx`,
+  locks, attributes, `fchmod`, syncs or renames. Each worked, or said that it had failed.
+- Files and folders that are immutable or append-only, ACLs and default ACLs, tables that a sign has
+  locked, and closures and notices that are all hard links to one file.
+- Several names, stray names and a far future time in `.issued`. The last closes the signs, with exit
+  code 5, until the folder is made to forget.
+- Empty, dashed and non-UTF-8 arguments, `..` after a link, a deleted working folder and an empty
+  environment. Standard input as a socket, a terminal, a non-blocking pipe or a half-read file.
+- 38 ways to write a time, such as week dates, `24:00`, `09.30` and leap seconds.
+- A century of old closures (0.3 s), a year in a local zone, also in 9997 (under 1 s), and a year
+  with a crossing that's longer than the forecast (up to 6 s).
+
+As before, no disk was really filled, and no power was cut.
