@@ -192,6 +192,34 @@ test "nothing is printed until the update is over, however long it waits" with s
   })
 }
 
+// Acts on the machine's files, as the warden would by hand.
+fn by_hand<T: Owned>(act: fn() -> T fails io.Error) -> T {
+  main_host().run_function(() => act() catch e { panic("{e}") })
+}
+
+fn copy_folder(from: Path, to: Path) {
+  io.make_folders(to)
+  for name in io.list_names(from) { io.copy_file("{from}/{name}", "{to}/{name}") }
+}
+
+test "a folder that's swapped for a copy during the wait is the one that's updated" with scenarios {
+  with_tool(() => {
+    expect run_command("calm signs").exit_code == 0
+    process = by_hand(() => {
+      _lock = io.lock("signs/")
+      waiting = start_command("storm signs")
+      scenarios.wait(1s)
+      copy_folder("signs", "new")
+      io.rename("signs", "old")
+      io.rename("new", "signs")
+      waiting
+    })
+
+    expect process.wait_for_exit(1m) == 0
+    expect shown(walkers(1)) == table_until(walkers(1), "10:59", tomorrow: "11:59")
+  })
+}
+
 // A forecast for the 1st, issued at that time of its morning. A test's clock starts at 09:00.
 fn issued_at(clock: Str, surge: Str) -> Text {
   "issued 2027-03-01T{clock}Z\n" + forecast_text([(1, surge)])
