@@ -1,6 +1,8 @@
 // These tests run the real main on a simulated machine.
+import file_details
 import random
 import sim
+import system
 import time
 import server/scenarios { CommandResult, main_host, read_file, run_command, start_command }
 import ./helpers { forecast_text, table_until, vehicles, walkers }
@@ -217,6 +219,92 @@ test "a folder that's swapped for a copy during the wait is the one that's updat
 
     expect process.wait_for_exit(1m) == 0
     expect shown(walkers(1)) == table_until(walkers(1), "10:59", tomorrow: "11:59")
+  })
+}
+
+// The ways in which the name site/signs can come to mean another folder.
+type Move = rename_over | delete_first | point_link | replace_parent
+
+// Gives the name to the folder `fresh`.
+fn Move.make(self, fresh: Str) {
+  match self {
+    :rename_over | :point_link => io.rename("site/signs", "site/before-{fresh}")
+    :delete_first => io.remove_tree("site/signs")
+    :replace_parent => {
+      io.rename("site", "./before-{fresh}")
+      io.make_folders("site")
+    }
+  }
+
+  if self is :point_link {
+    file_details.make_symlink(if fresh == "b" { "../b" } else { "../c" }, "site/signs")
+  } else {
+    io.rename("./{fresh}", "site/signs")
+  }
+}
+
+// Publishes the calm forecast in site/signs, and in the spare folders b and c.
+fn put_up_site() {
+  for folder in ["site/signs", "b", "c"] {
+    by_hand(() => io.make_folders(system.any_path(folder)))
+    expect run_command("calm {folder}").exit_code == 0
+  }
+}
+
+fn is_site_calm() -> Bool {
+  table = by_hand(() => io.read_text("site/signs/2027-03-01-walkers.txt"))
+  table.contains("Set out 10:00 to 11:59")
+}
+
+test "however often the name moves, a run waits for the folder that has it, and updates that"
+    with scenarios {
+  with_tool(() => {
+    put_up_site()
+    process = by_hand(() => {
+      var lock = io.lock("site/signs/")
+      waiting = start_command("storm site/signs")
+      for fresh in ["b", "c"] {
+        scenarios.wait(1s)
+        next = io.lock("./{fresh}/")
+        each(Move.all).make(fresh)
+        lock = next
+      }
+
+      scenarios.wait(1s)
+      expect waiting.exit_code() is none and is_site_calm()
+      _ = take lock
+      waiting
+    })
+
+    expect process.wait_for_exit(1m) == 0 and not is_site_calm()
+  })
+}
+
+test "if no folder has the name when a run's turn comes, it changes nothing" with scenarios {
+  with_tool(() => {
+    expect run_command("calm signs").exit_code == 0
+    calm_table = shown(walkers(1))
+    process = by_hand(() => {
+      _lock = io.lock("signs/")
+      waiting = start_command("storm signs")
+      scenarios.wait(1s)
+      io.rename("signs", "old")
+      if each(false, true) { io.save("signs", "not a folder") }
+      waiting
+    })
+
+    expect process.wait_for_exit(1m) == 2 and process.stdout() == ""
+    expect read_file("old/{walkers(1).file_name()}") == calm_table
+  })
+}
+
+test "an update isn't acknowledged if the name moves while it's under way" with scenarios {
+  with_tool(() => {
+    put_up_site()
+    process = start_command("storm site/signs")
+    while is_site_calm() { scenarios.wait(1ms) }
+    by_hand(() => each(Move.all).make("b"))
+    expect process.wait_for_exit(1m) == 3 and not process.stdout().contains("acknowledged")
   })
 }
 
