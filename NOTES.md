@@ -28,6 +28,7 @@ gives today.
     no free space.
 11. A new table's line about tomorrow matches the first window of the next day's new table, and is
     missing only if there's no such window. It has no effect on the day's own windows.
+12. An acknowledgement is about the folder that my signs read.
 
 ## Other rules
 - A forecast replaces the last one. A table that offers a departure which the new forecast doesn't
@@ -96,3 +97,5 @@ gives today.
 - The signs' folder is never created. A forecast that's named has to be a regular file.
 - Updates of one folder take turns, by an flock on it, and wait in silence as long as that takes,
   since giving up could lose a storm's.
+- If the folder loses its name during an update, the exit code is 3, in turn or not. The report is of
+  what was done in that folder, and the one that has taken the name isn't touched.

@@ -51,6 +51,10 @@ A sign reads `DAY-walkers.txt` or `DAY-vehicles.txt`, and **has to show "closed"
 If you change who may read the tables, change the hidden `.*.notice` files too. If you change
 who may update the folder, change the hidden folder `.issued` too.
 
+To move the signs to another folder, hold an flock on the old one while you swap them or repoint a
+link. A run that's waiting updates whichever folder has the name when its turn comes, under that
+folder's own lock, and exits with 2 if there's none.
+
 Runs that wait for each other go in no set order, so **give each forecast a time of issue,** as in
 `date -u +'issued %FT%RZ'`. The folder remembers the latest. A forecast is *out of turn* if the folder
 remembers a time and it has an earlier one or none, or if its time is more than five minutes ahead of
@@ -83,7 +87,7 @@ was `unsaved`. Put that right, by mending its time of issue or the folder, and r
 | 0 | Acknowledged, and every table is up |
 | 1 | Acknowledged, but some writes failed. Run it again when there's room |
 | 2 | Not acknowledged: the forecast or the folder couldn't be used, and **the old tables are all still up** |
-| 3 | Not acknowledged: **unsafe times may be up,** or the remembered time couldn't be read |
+| 3 | Not acknowledged: **unsafe times may be up,** as when the folder was replaced during the update, or the remembered time couldn't be read |
 | 4 | No unsafe times are up, but standard output failed, so the report went to standard error |
 | 5 | Not acknowledged: the forecast is out of turn. What it makes unsafe is down, and nothing was written |
 | Any other | It was killed or it crashed: **unsafe times may be up** |
@@ -136,8 +140,8 @@ that has the right offset. `Etc/GMT-1` is always an hour *ahead* of UTC.
 - Unless its zone is UTC, its tide heights are all in the years 1980 to 9998.
 - A run makes at most one update, from the whole of the forecast that was named. It first takes the
   folder's lock, and then reads the clock.
-- It updates the folder that had the given name *before* it waited for the lock. **If that folder is
-  replaced during the wait, the run can be acknowledged with unsafe times up in the new one.**
+- The folder that it updates was seen to have the given name after its lock was taken. The update
+  only succeeds if that's seen again afterward.
 - A new table offers a time on its own day exactly when it's safe to set out then: the clocks show
   that time on that date, and each time they do, the forecast water stays below the limit for the
   whole crossing. That holds however the clocks change. Between two tide heights, the forecast water
@@ -208,7 +212,7 @@ memory.
 - That a table which the program wrote reads back, with or without a line about tomorrow, and isn't
   too large to read. If it didn't, a safe table would be closed.
 - That the lock is held for the whole update, and released before the report is printed, and that a
-  long wait for it prints nothing.
+  long wait for it prints nothing. That a run goes on to a folder that has taken the name meanwhile.
 - That a closure has the permissions that its table had at the last update: its mode, owner and group.
 - That tables come down nearest day first, that one which is stuck doesn't keep the others up, and
   the wording and order of the report, apart from how a table's line begins.

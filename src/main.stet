@@ -30,23 +30,32 @@ const lock_wait = 24h * 365 * 100
 
 claim never uses files except [files.read, publisher.update, io.Folder.open_to_edit, io.Folder.lock]
 
-// **The right update.** There's at most one. It's given the folder that was locked, the forecast
-// that was parsed, and the time that the clock gave once the lock was held.
+// **The right update.** There's at most one. It's given the folder that was locked and then still
+// had its name, the forecast that was parsed, and the time that the clock gave after that.
 claim before publisher.update(signs, forecast, now, _) {
   not publisher.update called
     and (any io.Folder.open_to_edit(_) returned opened { identical(opened, signs) })
-    and (any io.Folder.lock(locked, _, shared) returned _ {
-      identical(locked, signs) and not shared
-    })
+    and (last has_name(checked, _) returned true and identical(checked, signs))
     and (last forecast_file.parse returned parsed and parsed == forecast)
     and (last Clock.now returned reading and reading == now)
 }
 
-claim before Clock.now() { io.Folder.lock returned _ }
+claim before has_name(signs, _) {
+  any io.Folder.lock(locked, _, shared) returned _ { identical(locked, signs) and not shared }
+}
+
+claim before Clock.now() { has_name returned true }
 
 // **Acknowledgement.** It's only put in words once an update has succeeded in its turn, and with
 // the number of writes that failed.
-claim before report.acknowledgement(count) { has_succeeded_with(count) }
+claim before report.acknowledgement(count) { has_succeeded() and has_succeeded_with(count) }
+
+// The update returned, and its folder then still had the name.
+spec fn has_succeeded() -> Bool {
+  publisher.update returned _ and after publisher.update(signs, _, _, _) returned _ {
+    any has_name(checked, _) returned true { identical(checked, signs) }
+  }
+}
 
 spec fn has_succeeded_with(failed_writes: Int) -> Bool {
   any publisher.update(_, _, _, progress) returned _ {
@@ -63,12 +72,12 @@ spec fn was_out_of_turn() -> Bool {
 
 spec fn has_earned(exit_code: u8) -> Bool {
   match exit_code {
-    0 => has_succeeded_with(0)
-    1 => publisher.update returned _ and not was_out_of_turn() and not has_succeeded_with(0)
+    0 => has_succeeded() and has_succeeded_with(0)
+    1 => has_succeeded() and not was_out_of_turn() and not has_succeeded_with(0)
     2 => publisher.update never called
-    3 => publisher.update failed _
-    4 => publisher.update returned _ and io.write_stdout failed _
-    5 => was_out_of_turn()
+    3 => publisher.update called and not has_succeeded()
+    4 => has_succeeded() and io.write_stdout failed _
+    5 => has_succeeded() and was_out_of_turn()
     else => false
   }
 }
@@ -93,7 +102,11 @@ fn run(options: Options) -> u8 {
   claim if succeeds { io.write_stdout called }
   claim before io.write_stdout(text) {
     (any publisher.update(_, _, _, progress) returned _ {
-      text.starts_with(report.lines(progress))
+      if has_succeeded() {
+        text.starts_with(report.lines(progress))
+      } else {
+        text == report.lines(progress.without_remarks()).bytes
+      }
     })
       or (any publisher.update(_, _, _, progress) failed _ { text == report.lines(progress).bytes })
   }
@@ -105,8 +118,8 @@ fn run(options: Options) -> u8 {
 
   var progress = publisher.Progress {}
   failure = update_under_lock(options, edit progress)
-  lines = report.lines(progress)
   if failure is some(cause) {
+    lines = report.lines(progress.without_remarks())
     print_report(lines) catch e { Log.line("causeway: the report is above: {e}") }
     return complain(maybe_unsafe, "NOT ACKNOWLEDGED, unsafe times may be up: {cause.unquoted()}")
   }
@@ -121,7 +134,7 @@ fn run(options: Options) -> u8 {
     )
   }
 
-  print_report(lines + ending) catch e {
+  print_report(report.lines(progress) + ending) catch e {
     return complain(report_diverted, "the update is over, and its report is above: {e.unquoted()}")
   }
 
@@ -136,6 +149,7 @@ fn update_under_lock(options: Options, edit progress: publisher.Progress) -> io.
 
   // The folder and the forecast are those that the warden named, and all of the forecast is parsed.
   claim before io.Folder.open_to_edit(path) { path == options.signs.path() }
+  claim before has_name(_, path) { path == options.signs.path() }
   claim before file_details.open_regular_file(path) { options.forecast.path() == path }
   claim before forecast_file.parse(text) {
     if options.forecast.path() is none {
@@ -158,14 +172,10 @@ fn update_under_lock(options: Options, edit progress: publisher.Progress) -> io.
   // Standard input is read before the lock, since a pipe may stall. A file is read after it, so
   // that a run that had to wait can't publish an earlier version.
   claim before io.read_stdin(_) { not io.Folder.lock called }
-  claim before file_details.open_regular_file(_) { io.Folder.lock returned _ }
+  claim before file_details.open_regular_file(_) { has_name returned true }
 
   piped = if options.forecast.path() is none { io.read_stdin() } else { [] }
-
-  // The folder is never created, or a mistyped name would be acknowledged with the real signs
-  // stale.
-  signs = io.Folder.open_to_edit(options.signs.path())
-  _lock = signs.lock(wait: lock_wait)
+  (signs, _lock) = lock_signs(options.signs.path())
   contents = if options.forecast.path() is some(path) {
     file_details.open_regular_file(path).read_all()
   } else {
@@ -173,8 +183,41 @@ fn update_under_lock(options: Options, edit progress: publisher.Progress) -> io.
   }
 
   forecast = forecast_file.parse(contents.utf8_lossy())
-  publisher.update(signs, forecast, Clock.now(), edit progress) catch e { return e }
+  {
+    publisher.update(signs, forecast, Clock.now(), edit progress)
+
+    // The lock doesn't stop anyone from moving the folder.
+    if not has_name(signs, options.signs.path()) { fail signs.error("", :changed) }
+  } catch e {
+    return e
+  }
+
   none
+}
+
+// Locks the folder that has this name once the wait is over, which may not be the first to have it.
+fn lock_signs(path: Path) -> (io.Folder, io.Lock) {
+  loop {
+    // The folder is never created, or a mistyped name would be acknowledged with the real signs
+    // stale.
+    signs = io.Folder.open_to_edit(path)
+    lock = signs.lock(wait: lock_wait)
+    if has_name(signs, path) { return (signs, lock) }
+  }
+}
+
+fn has_name(signs: io.Folder, path: Path) -> Bool {
+  claim if succeeds and result {
+    any io.stat(name) returned some(named) {
+      name == path and any io.Folder.stat(folder, below) returned some(opened) {
+        identical(folder, signs)
+          and below.is_empty()
+          and (opened.device, opened.inode) == (named.device, named.inode)
+      }
+    }
+  }
+
+  signs.stat() is some(opened) and io.stat(path) is some(named) and opened.is_same_file(named)
 }
 
 // Standard output may be a log on the very disk that's full.

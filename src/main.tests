@@ -301,10 +301,12 @@ test "if no folder has the name when a run's turn comes, it changes nothing" wit
 test "an update isn't acknowledged if the name moves while it's under way" with scenarios {
   with_tool(() => {
     put_up_site()
-    process = start_command("storm site/signs")
+    leftover = "surge 2026-03-01T12:00Z 2026-03-01T13:00Z 1\n"
+    process = start_command("- site/signs", piped_input: (leftover + long_storm()).bytes)
     while is_site_calm() { scenarios.wait(1ms) }
     by_hand(() => each(Move.all).make("b"))
-    expect process.wait_for_exit(1m) == 3 and not process.stdout().contains("acknowledged")
+    expect process.wait_for_exit(1m) == 3
+    expect not process.stdout().contains(each("acknowledged", "unused"))
   })
 }
 

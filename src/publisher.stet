@@ -29,6 +29,11 @@ pub fn Progress.failed_writes(self) -> Int {
   @writes.count(write => write.outcome is :failed(_, _)) + if @unsaved is none { 0 } else { 1 }
 }
 
+// Changes of zone and unused surges are only reported with an acknowledgement.
+pub fn Progress.without_remarks(self) -> Progress {
+  Progress { ..self, rezonings: [], unused_surges: [] }
+}
+
 // Succeeds only if no unsafe table is up, though some tables may not have been written. The caller
 // holds the folder's lock.
 pub fn update(signs: io.Folder, forecast: Forecast, now: Moment, edit progress: Progress) {

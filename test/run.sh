@@ -94,6 +94,21 @@ exec 9<&-
 wait $!
 expect_text $first 'Set out 10:00 to 10:59'
 
+# It updates the folder that has the name by then, whether that was swapped or a link was repointed.
+ln -s signs link
+for name in signs link; do
+  "$PROGRAM" calm signs > report
+  exec 9< signs
+  flock 9
+  timeout 60 "$PROGRAM" storm $name > report 9<&- &
+  sleep 1
+  cp -a signs copy
+  if [ $name = link ]; then ln -sfn copy link; else mv signs old; mv copy signs; fi
+  exec 9<&-
+  wait $!
+  expect_text $name/2999-03-01-walkers.txt 'Set out 10:00 to 10:59'
+done
+
 # A run whose report isn't being read doesn't hold up the next update.
 mkfifo stalled
 exec 8<> stalled
