@@ -327,6 +327,18 @@ test "an older, calm forecast doesn't undo a storm's" with scenarios {
   })
 }
 
+test "nor does one that was issued a second earlier" with scenarios {
+  with_tool(() => {
+    expect run_command("- signs", input: issued_at("07:00:05", "0.5")).exit_code == 0
+    expect run_command("- signs", input: issued_at("07:00:04", "0")) == CommandResult {
+      exit_code: 5,
+      stdout: "not published: the signs follow a forecast issued 2027-03-01T07:00:05Z\n",
+    }
+
+    expect shown(walkers(1)) == table_until(walkers(1), "10:59")
+  })
+}
+
 test "a forecast that's out of turn still withdraws, and that's all" with scenarios {
   with_tool(() => {
     expect run_command("- signs", input: issued_at("07:00", "0")).exit_code == 0
