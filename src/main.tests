@@ -5,7 +5,7 @@ import sim
 import system
 import time
 import server/scenarios { CommandResult, main_host, read_file, run_command, start_command }
-import ./helpers { forecast_text, table_until, vehicles, walkers }
+import ./helpers { forecast_text, march, table_until, vehicles, walkers }
 import ./model
 import ./timetable { Slot, closure_notice }
 
@@ -336,6 +336,24 @@ test "nor does one that was issued a second earlier" with scenarios {
     }
 
     expect shown(walkers(1)) == table_until(walkers(1), "10:59")
+  })
+}
+
+test "of any two times of issue, the later has the last word, even on a full disk" (
+  start: u16,
+  gap: u8,
+) with scenarios {
+  with_tool(() => {
+    first = march(1).start_of_day() - 1s * Int(start)
+    stamped = [(first - 1s, "0"), (first, "0"), (first + 1s * (Int(gap) + 1), "0.5")].map(
+      ((at, surge)) => "issued {at}\n" + forecast_text([(1, surge)])
+    )
+    expect run_command("- signs", input: stamped[0]).exit_code == 0
+    set_free_bytes(each(0, 1_000_000))
+    for next in each([1, 2], [2, 1]) { _ = run_command("- signs", input: stamped[next]) }
+    set_free_bytes(1_000_000)
+    expect run_command("- signs", input: stamped[1]).exit_code == 5
+    expect shown(walkers(1))?.contains("Set out 10:00 to 11:59") == false
   })
 }
 
@@ -1068,7 +1086,8 @@ test "a run of updates, some on a full disk, agrees with a plain model" (seed: u
     var remembered: Int? = none, titles = Map<Text, model.Place>()
     var promises = Map<Text, List<Int>>()  // the times in each table's line about tomorrow
     places = model.places[..each(1, model.places.size)]
-    times: List<Int?> = if each(false, true) { [none, -1, 0, 1, 545, 560] } else { [none] }
+    stamps: List<Int?> = [none, -60, -1, 0, 1, 2, 59, 60, 545 * 60 - 1, 545 * 60, 560 * 60]
+    times: List<Int?> = if each(false, true) { stamps } else { [none] }
     for _ in 0..4 {
       issued = times[rng.below(times.size)]
       place = places[rng.below(places.size)]

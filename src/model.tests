@@ -51,7 +51,7 @@ pub fn Sign.table_for(self, place: Place, departures: [Int], tomorrow: [Int]) ->
 pub type Weather {
   pub readonly text: Text = "",
   pub readonly days: Set<Int> = Set(),
-  pub readonly issued: Int?,
+  pub readonly issued: Int?,  // in seconds
   pub readonly place: Place,
   pub readonly unused: List<Text> = [],      // the report's lines for surges that meet no tide
   chart: Map<Int, Int> = Map(),              // the water in each minute for which it's known
@@ -61,7 +61,10 @@ pub type Weather {
 // Makes up some hours of tides and surges around one of today's two midnights.
 pub fn Weather.new(edit rng: random.Rng, midnight: Int, issued: Int?, place: Place) -> Weather {
   var weather = Weather { issued, place }, at = midnight - rng.below(300), previous: Int? = none
-  if issued is some(minute) { weather.text.add("issued {stamp(edit rng, minute)}\n") }
+  if issued is some(second) {
+    weather.text.add("issued {stamp(edit rng, second.floor_div(60), second.floor_mod(60))}\n")
+  }
+
   if place.zone != "UTC" { weather.text.add("zone {place.zone}\n") }
   for traveller in ["walkers", "vehicles"] {
     (minutes, limit) = (1 + rng.below(40), 4 + rng.below(6))
@@ -104,9 +107,10 @@ pub fn Weather.new(edit rng: random.Rng, midnight: Int, issued: Int?, place: Pla
 // The report's last line if the forecast is out of turn. The clock says 09:00, or a little later.
 pub fn Weather.refusal(self, remembered: Int?) -> Text? {
   match (remembered, @issued) {
-    (some(latest), issued) if not (issued is some(minute) and minute >= latest) =>
-      "not published: the signs follow a forecast issued {utc(latest)}"
-    (_, some(minute)) if minute > 9 * 60 + 5 =>
+    (some(latest), issued) if not (issued is some(second) and second >= latest) =>
+      "not published: the signs follow a forecast issued "
+        + utc(latest.floor_div(60), latest.floor_mod(60))
+    (_, some(second)) if second > (9 * 60 + 5) * 60 =>
       "not published: the time of issue is ahead of the clock"
     else => none
   }
@@ -146,13 +150,17 @@ pub fn Weather.forbids(self, sign: Sign, titled: Place, offered: [Int]) -> Bool 
 
 fn moment(minute: Int) -> Moment { Moment.from_seconds(epoch_seconds + minute * 60) }
 
-fn utc(minute: Int) -> Text { "{"{moment(minute)}"[..16]}Z" }
+fn date_and_time(minute: Int, seconds: Int) -> Text {
+  "{"{moment(minute)}"[..16]}{if seconds == 0 { "" } else { ":{seconds.zero_pad(2)}" }}"
+}
+
+fn utc(minute: Int, seconds: Int = 0) -> Text { "{date_and_time(minute, seconds)}Z" }
 
 fn hour_and_minute(minute: Int) -> Text { "{moment(minute)}"[11..16] }
 
-fn stamp(edit rng: random.Rng, minute: Int) -> Text {
+fn stamp(edit rng: random.Rng, minute: Int, seconds: Int = 0) -> Text {
   (offset, written) = [(0, "Z"), (60, "+01:00"), (-210, "-03:30")][rng.below(3)]
-  "{"{moment(minute + offset)}"[..16]}{written}"
+  "{date_and_time(minute + offset, seconds)}{written}"
 }
 
 fn metres(decimetres: Int) -> Text {
