@@ -72,8 +72,8 @@ gives today.
 - A file with a table's name is unsafe if it can't be read in three tries, was edited out of the
   table's exact form, is over 64 KiB, or is a link or a pipe. Files with other names are left alone.
 - If an unsafe table can't be taken down, the others still are, but nothing is written.
-- A time of issue has the form of any other time, so one with seconds other than `:00`, or outside
-  the years 0 to 9999 in UTC, is a wrong line.
+- A time of issue with a fraction of a second other than zero, or outside the years 0 to 9999 in UTC,
+  is a wrong line. The report shows its seconds unless they're `:00`.
 - If the remembered time can't be read, unsafe tables still come down, but nothing is written, and
   the exit code is 3.
 - A storm's forecast that wasn't remembered holds back no other. If it was out of turn, or a table

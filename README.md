@@ -13,7 +13,7 @@ Build it with `stet build`, which writes tmp/main. It takes a forecast, or `-` f
 and the folder that the signs read.
 
     cat > forecast <<END
-    issued 2027-01-08T18:00Z        # optional, but it keeps an older forecast from undoing this one
+    issued 2027-01-08T18:00:05Z     # optional, but it keeps an older forecast from undoing this one
     zone Europe/London              # whose clocks the tables follow. Without it, they're in UTC
     walkers  minutes 90 limit 1.8   # how long a crossing takes, and the height to stay below
     vehicles minutes 15 limit 2.1
@@ -56,10 +56,11 @@ link. A run that's waiting updates whichever folder has the name when its turn c
 folder's own lock, and exits with 2 if there's none.
 
 Runs that wait for each other go in no set order, so **give each forecast a time of issue,** as in
-`date -u +'issued %FT%RZ'`. The folder remembers the latest. A forecast is *out of turn* if the folder
-remembers a time and it has an earlier one or none, or if its time is more than five minutes ahead of
-the clock. It then still withdraws the tables that it makes unsafe, but writes nothing and isn't
-remembered. To reopen those signs, run a forecast that's in turn.
+`date -u +'issued %FT%TZ'`. It may have whole seconds, unlike the time of a tide or a surge. The folder
+remembers the latest, to the second. A forecast is *out of turn* if the folder remembers a time and it
+has an earlier one or none, or if its time is more than five minutes ahead of the clock. It then still
+withdraws the tables that it makes unsafe, but writes nothing and isn't remembered. To reopen those
+signs, run a forecast that's in turn.
 
 An equal time is in turn, so a forecast can be run again. But **forecasts with equal times have no
 order:** whichever runs last wins, as it does in a folder that has never had a time. To make a folder
@@ -217,7 +218,8 @@ memory.
 - That tables come down nearest day first, that one which is stuck doesn't keep the others up, and
   the wording and order of the report, apart from how a table's line begins.
 - That the next run finds the time that the last one remembered, so that no older forecast puts up a
-  table: in any order, on a full disk, and after a kill or a power cut.
+  table: in any order, on a full disk, and after a kill or a power cut. That includes a time that
+  was remembered before times had seconds.
 - What's on the disk after a kill, a power cut, a disk error or a lack of space, including that a
   safe table stays up and that no file is torn, and two updates at once. Those run on a simulated
   disk, as do runs of generated forecasts whose tables and reports are compared with a plain model's.

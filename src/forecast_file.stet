@@ -3,19 +3,20 @@ part forecast_meaning
 
 import time
 import zone
-import ./tides { Crossing, Forecast, Metres, Minute, Reading, Surge, Traveller, Water }
+import ./tides { Crossing, Forecast, IssueTime, Metres, Minute, Reading, Surge, Traveller, Water }
 import ./zones { Zone }
 
 pub table Problem | message: Str {
   unknown_line    | "expected walkers, vehicles, issued, zone, tide, surge or end"
   crossing_form   | "expected minutes and a limit, as in: walkers minutes 90 limit 1.8"
-  issued_form     | "expected one time, as in: issued 2027-01-08T05:00Z"
+  issued_form     | "expected one time, as in: issued 2027-01-08T05:00:30Z"
   zone_form       | "expected one name, as in: zone Europe/London"
   tide_form       | "expected a time and a height, as in: tide 2027-01-08T06:00Z 1.25"
   surge_form      | "expected two times and a correction, as in: surge FROM UNTIL +0.4"
   bad_minutes     | "a crossing takes a whole number of minutes, and at least 1"
   bad_height      | "expected metres, with at most three decimal places"
   bad_time        | "expected a whole minute and its offset, as in 2027-01-08T06:00Z"
+  bad_issue       | "expected a whole second and its offset, as in 2027-01-08T05:00:30Z"
   unknown_zone    | "expected an IANA zone's name, spelt exactly, as in Europe/London"
   repeated        | "this crossing was already given"
   reissued        | "the time of issue was already given"
@@ -35,7 +36,7 @@ pub data BadLine { number: Int, problem: Problem }
 type Draft {
   crossings: Map<Traveller, Crossing>,
   water: Water,
-  issued: Minute? = none,
+  issued: IssueTime? = none,
   zone: Zone? = none,
 }
 
@@ -134,11 +135,16 @@ fn parse_crossing(words: [Str]) -> Crossing {
   Crossing { minutes, limit: parse_metres(limit) }
 }
 
-fn parse_issue(words: [Str]) -> Minute {
+fn parse_issue(words: [Str]) -> IssueTime {
   claim if succeeds and words[0] == "issued" { gives_issue(words, result) }
 
   [_, at] = words else fail Problem.issued_form
-  parse_minute(at)
+  parsed = zone.parse_iso8601(at) else fail Problem.bad_issue
+  moment = parsed.moment() else fail Problem.bad_issue
+
+  // A Moment leaves out what's below a microsecond.
+  if moment.micros() % 1_000_000 != 0 or parsed.extra_nanos != 0 { fail Problem.bad_issue }
+  IssueTime.of(moment.seconds()) else fail Problem.bad_issue
 }
 
 fn parse_zone(words: [Str]) -> Zone {

@@ -70,7 +70,7 @@ test "a time of issue is optional, and may be on any line before the end" {
   expect parse(sample).issued is none
   var lines = sample.lines()
   lines.insert(each(0..9), "issued 1970-01-01T05:00+01:00")
-  expect parse(lines.join("\n")) == Forecast { ..parse(sample), issued: 240 }
+  expect parse(lines.join("\n")) == Forecast { ..parse(sample), issued: 240 * 60 }
 }
 
 test "a second time of issue, or a malformed one, is a wrong line" {
@@ -78,8 +78,14 @@ test "a second time of issue, or a malformed one, is a wrong line" {
   expect parse("{issued}\n{issued}\n{sample}") fails BadLine { number: 2, problem: :reissued }
   expect parse("{sample}\n{issued}") fails BadLine { number: 10, problem: :after_end }
   expect problem_with(each("issued", "issued 1970-01-01 05:00Z")) == :issued_form
-  expect problem_with("issued {each("today", "1970-01-01T05:00", "1970-01-01T05:00:30Z")}")
-    == :bad_time
+  at = each("today", "1970-01-01T05:00", "0000-01-01T00:59:59+01:00", "9999-12-31T23:00:00-01:00")
+  expect problem_with("issued {at}") == :bad_issue
+}
+
+test "a time of issue may have whole seconds, and no fraction other than zero" {
+  (at, second) = each(("1970-01-01T00:00:30", 30), ("1969-12-31T23:59:59", -1))
+  expect parse("issued {at}{each("", ".0", ",000000000")}Z\n{sample}").issued == second
+  expect problem_with("issued {at}{each(".5", ",001", ".000001", ".000000001")}Z") == :bad_issue
 }
 
 test "a zone is optional, and may be on any line before the end" {
@@ -164,7 +170,7 @@ test "a height isn't rounded or guessed" {
 
 test "a time needs an offset, and has no seconds" {
   at = each("1970-01-01T08:00", "1970-01-02", "1970-01-01T08:00:30Z", "1970-02-30T08:00Z")
-  expect problem_with("tide {at} 1") == :bad_time
+  expect problem_with(each("tide {at} 1", "surge {at} 1970-03-01T00:00Z 1")) == :bad_time
 }
 
 test "a time that's outside the calendar in UTC is refused" {

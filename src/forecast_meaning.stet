@@ -7,7 +7,7 @@ spec data Facts {
   walkers: Crossing?,
   vehicles: Crossing?,
   water: Water,
-  issued: Minute?,
+  issued: IssueTime?,
   zone: Zone?,
 }
 
@@ -113,18 +113,20 @@ spec fn gives_crossing(words: [[u8]], traveller: Str, crossing: Crossing?) -> Bo
     and gives_metres(limit, given.limit)
 }
 
-spec fn gives_issue(words: [[u8]], issued: Minute?) -> Bool {
-  issued is some(given) and words is ["issued", at] and gives_minute(at, given)
+spec fn gives_issue(words: [[u8]], issued: IssueTime?) -> Bool {
+  issued is some(given) and words is ["issued", at] and gives_second(at, given)
 }
 
 spec fn gives_zone(words: [[u8]], local: Zone?) -> Bool {
   local is some(given) and words is ["zone", name] and name == given.name.bytes
 }
 
-spec fn gives_minute(word: [u8], minute: Int) -> Bool {
+spec fn gives_minute(word: [u8], minute: Int) -> Bool { gives_second(word, minute * 60) }
+
+spec fn gives_second(word: [u8], second: Int) -> Bool {
   word.utf8() is some(text)
     and zone.parse_iso8601(text)?.moment() is some(moment)
-    and moment.micros() == minute * 60_000_000
+    and moment.micros() == second * 1_000_000
 }
 
 spec fn gives_metres(word: [u8], metres: Metres) -> Bool {

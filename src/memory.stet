@@ -4,23 +4,32 @@
 // That file has a folder to itself, since a new name among the tables could need another block.
 import file_details
 import io
-import ./tides { Minute }
+import ./tides { IssueTime }
 
 const folder_name = ".issued"
 
-fn file_name(issued: Minute) -> Text { "{issued}" }
+// A bare number is in minutes, as it is in the folders from before times had seconds.
+fn file_name(issued: IssueTime) -> Text {
+  if issued % 60 == 0 { "{issued / 60}" } else { "{issued}s" }
+}
 
-fn path(issued: Minute) -> Text { "{folder_name}/{file_name(issued)}" }
+fn path(issued: IssueTime) -> Text { "{folder_name}/{file_name(issued)}" }
 
-fn time_in(name: Str) -> Minute? {
-  claim every issued: Minute { (result == issued) == (name == file_name(issued)) }
+fn time_in(name: Str) -> IssueTime? {
+  claim every issued: IssueTime { (result == issued) == (name == file_name(issued)) }
 
-  issued = try Minute.of(try name.to_int())
+  seconds = if name.strip_suffix("s") is some(digits) {
+    try digits.to_int()
+  } else {
+    try (try name.to_int()).checked_mul(60)
+  }
+
+  issued = try IssueTime.of(seconds)
   if name == file_name(issued) { issued } else { none }
 }
 
 // Fails if it can't tell, since to take that for none would let an older forecast through.
-pub fn recall(signs: io.Folder) -> Minute? {
+pub fn recall(signs: io.Folder) -> IssueTime? {
   claim before io.Folder.stat(_, name) { name == folder_name }
   claim before io.Folder.list_names(_, name) { name == folder_name }
   claim if succeeds {
@@ -32,14 +41,14 @@ pub fn recall(signs: io.Folder) -> Minute? {
   signs.list_names(folder_name).filter_map(time_in).max()
 }
 
-spec fn is_latest_in(names: [Text], latest: Minute?) -> Bool {
-  (if latest is some(issued) { names.has(file_name(issued)) }) and every issued: Minute {
+spec fn is_latest_in(names: [Text], latest: IssueTime?) -> Bool {
+  (if latest is some(issued) { names.has(file_name(issued)) }) and every issued: IssueTime {
     if names.has(file_name(issued)) { latest is some(found) and issued <= found }
   }
 }
 
 // `remembered` is what `recall` gave under the same lock.
-pub fn remember(signs: io.Folder, remembered: Minute?, issued: Minute) {
+pub fn remember(signs: io.Folder, remembered: IssueTime?, issued: IssueTime) {
   // **It never goes back.**
   proved require if remembered is some(earlier) { earlier <= issued }
 
@@ -71,7 +80,7 @@ pub fn remember(signs: io.Folder, remembered: Minute?, issued: Minute) {
   signs.sync(folder_name)
 }
 
-fn start(signs: io.Folder, issued: Minute) {
+fn start(signs: io.Folder, issued: IssueTime) {
   claim never uses files except [
     files.read,
     io.Folder.make_folders,

@@ -2,13 +2,13 @@ import system { FakeDisk }
 
 with Fs, Disk, FileInfo, FileControl = FakeDisk.new()
 
-fn recalled() -> Minute? { recall(io.Folder.open_or_create("signs")) }
+fn recalled() -> IssueTime? { recall(io.Folder.open_or_create("signs")) }
 
-fn move_on(issued: Minute) {
+fn move_on(issued: IssueTime) {
   remember(io.Folder.open_or_create("signs"), recalled(), issued)
 }
 
-test "any time is remembered through a power cut" (issued: Minute) {
+test "any time is remembered through a power cut" (issued: IssueTime) {
   expect recalled() is none
   move_on(issued)
   Disk.restart(each(0..3))
@@ -18,13 +18,23 @@ test "any time is remembered through a power cut" (issued: Minute) {
 test "moving on needs no free space, and leaves one file" {
   move_on(-10)
   Fs.free_bytes = 0
-  for issued in [-9, 9, 9, 10] {
+  for issued in [-9, 0, 9, 9, 60, 120, 121] {
     move_on(issued)
     Disk.restart(0)
     expect recalled() == issued
   }
 
-  expect io.list_names("signs/.issued") == ["10"]
+  expect io.list_names("signs/.issued") == ["121s"]
+}
+
+test "a time from before there were seconds still holds, and moves on with no free space" {
+  io.make_folders("signs/.issued")
+  io.save("signs/.issued/29989860", "")
+  Fs.free_bytes = 0
+  expect recalled() == 29_989_860 * 60
+  issued = 29_989_860 * 60 + each(0, 1, 60)
+  move_on(issued)
+  expect recalled() == issued and io.list_names("signs/.issued").size == 1
 }
 
 test "a power cut while moving on leaves the old time or the new" {
@@ -48,11 +58,11 @@ test "whichever step failed, running it again makes the time durable" {
 
 test "of several times the latest counts, and other names don't" {
   io.make_folders("signs/.issued")
-  for name in ["9", "10", "011", "+12", "13.bak", "99999999999"] {
+  for name in ["9", "10", "599s", "011", "+12", "13.bak", "99999999999", "0601s", "602ss"] {
     io.save("signs/.issued/{name}", "")
   }
 
-  expect recalled() == 10
+  expect recalled() == 600
 }
 
 test "a time that can't be read isn't taken for none" {

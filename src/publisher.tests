@@ -133,9 +133,9 @@ test "a failed write whose file can't be checked fails the update, after the lat
   expect progress.writes.map(write => write.outcome) is [:failed(_, some(:unsafe)), :written]
 }
 
-fn update_issued_at(minute: tides.Minute, surge: Str) {
+fn update_issued_at(issued: tides.IssueTime, surge: Str) {
   var progress = Progress {}
-  forecast = Forecast { ..forecast_for([(1, surge)]), issued: minute }
+  forecast = Forecast { ..forecast_for([(1, surge)]), issued }
   update(io.Folder.open_or_create("signs"), forecast, march(1).start_of_day(), edit progress)
 }
 

@@ -2,10 +2,11 @@
 import io
 import time
 import ./publisher { Progress, Rezoning, Write }
-import ./tides { Minute, Surge }
+import ./tides { Surge }
 import ./timetable { Slot }
 import ./turn { OutOfTurn }
 import ./withdrawal { Withdrawal }
+import ./zones { Second }
 
 pub fn lines(progress: Progress) -> Text {
   // **Nothing goes untold.** Each withdrawal, write, change of zone and unused surge has its line.
@@ -101,13 +102,14 @@ fn rezoned_line(change: Rezoning) -> Text {
 }
 
 fn unused_line(surge: Surge) -> Text {
-  "unused    surge {utc(surge.from)} {utc(surge.until)} is outside the tide heights\n"
+  (from, until) = (utc(surge.from * 60), utc(surge.until * 60))
+  "unused    surge {from} {until} is outside the tide heights\n"
 }
 
 fn line(verdict: Str, slot: Slot, detail: Str = "") -> Text {
   "{verdict.pad_end(9)} {slot.file_name()}{detail}\n"
 }
 
-fn utc(minute: Minute) -> Text {
-  "{time.format(Moment.from_seconds(minute * 60)).trim_suffix(":00.000Z")}Z"
+fn utc(second: Second) -> Text {
+  "{time.format(Moment.from_seconds(second)).trim_suffix(".000Z").trim_suffix(":00")}Z"
 }

@@ -42,8 +42,10 @@ test acknowledgement {
 }
 
 test utc {
-  0                    => "1970-01-01T00:00Z"
-  -1                   => "1969-12-31T23:59Z"
-  -719_528 * 1440      => "0000-01-01T00:00Z"
-  2_932_897 * 1440 - 1 => "9999-12-31T23:59Z"
+  0                       => "1970-01-01T00:00Z"
+  10                      => "1970-01-01T00:00:10Z"
+  -1                      => "1969-12-31T23:59:59Z"
+  -60                     => "1969-12-31T23:59Z"
+  -719_528 * 86_400       => "0000-01-01T00:00Z"
+  2_932_897 * 86_400 - 60 => "9999-12-31T23:59Z"
 }

@@ -9,6 +9,9 @@ const max_gap_minutes = 60
 
 // Minutes since the start of 1970 in UTC. The range is that of a date: the years 0 to 9999.
 pub type Minute = Int where -719_528 * minutes_per_day <= it < 2_932_897 * minutes_per_day
+
+// Seconds since the start of 1970 in UTC, in the same years.
+pub type IssueTime = Int where -719_528 * 86_400 <= it < 2_932_897 * 86_400
 pub type Metres = Decimal(3)
 pub type Traveller = walkers | vehicles
 
@@ -33,7 +36,7 @@ pub data Forecast {
   walkers: Crossing,
   vehicles: Crossing,
   water: Water,
-  issued: Minute? = none,
+  issued: IssueTime? = none,
   zone: Zone = Zone.utc(),  // whose days and times the tables give
 }
 

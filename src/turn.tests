@@ -7,11 +7,12 @@ test "an earlier time, or none, is out of turn, and an equal one isn't" {
 }
 
 test "a time may be five minutes ahead of the clock, and no more" {
-  remembered: Minute? = each(none, 7, 15)
-  expect objection(15, remembered, ten_past) is none
-  expect objection(15, remembered, ten_past - 1us) == :ahead_of_clock
+  remembered: IssueTime? = each(none, 7, 900)
+  expect objection(900, remembered, ten_past) is none
+  expect objection(900, remembered, ten_past - 1us) == :ahead_of_clock
+  expect objection(901, remembered, ten_past) == :ahead_of_clock
 }
 
 test "a time that's both earlier and ahead of the clock is called earlier" {
-  expect objection(100, 101, ten_past) == :superseded(101)
+  expect objection(6000, 6001, ten_past) == :superseded(6001)
 }

@@ -156,7 +156,7 @@ for hour in 10 11 12 13 14 15 16 17; do
   exec 9< signs
   flock 9
   (exec 9<&-; issued $hour:00 still | timeout 60 "$PROGRAM" - signs > /dev/null) &
-  (exec 9<&-; issued $hour:01 storm | timeout 60 "$PROGRAM" - signs > report) &
+  (exec 9<&-; issued $hour:00:01 storm | timeout 60 "$PROGRAM" - signs > report) &
   sleep 0.2
   exec 9<&-
   wait
