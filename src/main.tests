@@ -960,6 +960,36 @@ test "a day that's no longer forecast keeps its line only while that's safe" wit
   })
 }
 
+// Pipes in these heights, for each hour from 09:00 on 8 January.
+fn run_heights(heights: [Str], vehicles_limit: Str = "2.1", surges: Str = "") -> CommandResult {
+  var text = "walkers minutes 60 limit 1.8\nvehicles minutes 15 limit {vehicles_limit}\n"
+  for i, height in heights {
+    text.add("tide 2027-01-08T{(9 + i).zero_pad(2)}:00Z {height}\n")
+  }
+
+  run_command("- signs", input: "{text}{surges}end\n")
+}
+
+test "a mark for a missing reading isn't taken for a low tide" with scenarios {
+  with_tool(() => {
+    put_up("2027-01-08", "walkers", "UTC", ["09:00 to 09:59"])
+    put_up("2027-01-08", "vehicles", "UTC", [])
+    expect run_heights(["-99", "-99", "-99", "3.0"]) == acknowledged_after([
+      "withdrew  2027-01-08-walkers.txt",
+      "published 2027-01-08-walkers.txt",
+      "unchanged 2027-01-08-vehicles.txt",
+    ])
+    expect last_line("2027-01-08-walkers.txt") == "Do not cross."
+  })
+}
+
+test "a limit of 20 m is a wrong line" with scenarios {
+  with_tool(() => {
+    result = run_heights(["1.0", "1.0", "1.0", "1.0"], vehicles_limit: each("20", "180"))
+    expect result.exit_code == 2 and result.stdout == "" and result.stderr.contains("line 2")
+  })
+}
+
 const slots = [walkers(1), vehicles(1), walkers(2), vehicles(2), walkers(3), vehicles(3)]
 
 // Like `storm`, but it also adds a day.
