@@ -111,6 +111,7 @@ spec fn gives_crossing(words: [[u8]], traveller: Str, crossing: Crossing?) -> Bo
     and who == traveller.bytes
     and parsed_int(minutes) == given.minutes
     and gives_metres(limit, given.limit)
+    and given.limit.units < 20_000
 }
 
 spec fn gives_issue(words: [[u8]], issued: IssueTime?) -> Bool {

@@ -74,8 +74,8 @@ pub fn Weather.new(edit rng: random.Rng, midnight: Int, issued: Int?, place: Pla
 
   var tides = List<Int>()
   for _ in 0..rng.below(16) {
-    (step, height) = (1 + rng.below(65), rng.below(9) - 2)
-    if previous is some(before) and step <= 60 {
+    (step, height) = (1 + rng.below(65), or_very_low(edit rng, rng.below(9) - 2))
+    if previous is some(before) and step <= 60 and before > -200 and height > -200 {
       for minute in at..at + step { weather.chart[minute] = max(before, height) }
     }
 
@@ -87,9 +87,10 @@ pub fn Weather.new(edit rng: random.Rng, midnight: Int, issued: Int?, place: Pla
 
   at = midnight - 300
   for _ in 0..rng.below(16) {
-    (from, correction) = (at + 20 * rng.below(3), rng.below(13) - 5)
+    (from, correction) = (at + 20 * rng.below(3), or_very_low(edit rng, rng.below(13) - 5))
     at = from + 1 + rng.below(40)
     for minute in from..at {
+      if correction <= -200 { _ = weather.chart.swap_remove(minute) }
       if edit weather.chart.get(minute) is some(level) { level += correction }
     }
 
@@ -102,6 +103,11 @@ pub fn Weather.new(edit rng: random.Rng, midnight: Int, issued: Int?, place: Pla
 
   weather.text.add("end\n")
   weather
+}
+
+// Now and then, gives a mark for a missing reading, or the lowest height that isn't one.
+fn or_very_low(edit rng: random.Rng, usual: Int) -> Int {
+  if rng.below(10) == 0 { [-990, -200, -199][rng.below(3)] } else { usual }
 }
 
 // The report's last line if the forecast is out of turn. The clock says 09:00, or a little later.
@@ -119,7 +125,7 @@ pub fn Weather.refusal(self, remembered: Int?) -> Text? {
 // Walks each crossing over the chart, and returns the safe ones' times by the place's clocks.
 pub fn Weather.safe_departures(self, sign: Sign, place: Place) -> List<Int> {
   (minutes, limit) = @crossings.get(sign.traveller) else panic("both crossings are given")
-  safe = @chart.keys().filter(departure => {
+  safe = @chart.keys().sorted().filter(departure => {
     for minute in departure..=departure + minutes {
       if not (@chart.get(minute) is some(level) and level < limit) { return false }
     }
@@ -164,5 +170,5 @@ fn stamp(edit rng: random.Rng, minute: Int, seconds: Int = 0) -> Text {
 }
 
 fn metres(decimetres: Int) -> Text {
-  "{if decimetres < 0 { "-" } else { "" }}0.{decimetres.abs()}"
+  "{if decimetres < 0 { "-" } else { "" }}{decimetres.abs() / 10}.{decimetres.abs() % 10}"
 }

@@ -121,11 +121,15 @@ spec fn Water.meets_tide(self, surge: Surge) -> Bool {
     and any reading in @readings { reading.at > surge.from }
 }
 
-// This height of tide is below the limit, once it's corrected by any surge in that minute.
+// This height of tide is below the limit, once it's corrected by any surge in that minute. Neither
+// is a mark for a missing reading.
 pub spec fn stays_below(water: Water, tide: Metres, minute: Int, limit: Metres) -> Bool {
+  if tide.units <= -20_000 { return false }
   if any surge in water.surges { surge.from <= minute < surge.until } {
     every surge in water.surges {
-      if surge.from <= minute < surge.until { tide.units + surge.correction.units < limit.units }
+      if surge.from <= minute < surge.until {
+        surge.correction.units > -20_000 and tide.units + surge.correction.units < limit.units
+      }
     }
   } else {
     tide.units < limit.units

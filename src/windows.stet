@@ -84,6 +84,31 @@ pub proof fn nobody_meets_a_high_reading(
   }
 }
 
+// No crossing that's offered relies on a missing reading. In each of its minutes, the latest
+// height, the next one and any correction are all above -20 m.
+pub proof fn nobody_relies_on_a_missing_reading(
+  water: Water,
+  crossing: Crossing,
+  zone: Zone,
+  day: time.Date,
+  minute: MinuteOfDay,
+  departure: Second,
+  during: Int,
+) {
+  require shows(zone, departure, day, minute)
+  require 0 <= during - departure.floor_div(60) <= crossing.minutes
+
+  claim if offers(safe_windows(water, crossing, zone, day), minute) {
+    (every i in 1..water.readings.size {
+      (earlier, later) = (water.readings[i - 1], water.readings[i])
+      if earlier.at <= during < later.at { earlier.height > -20.0 and later.height > -20.0 }
+    })
+      and every surge in water.surges {
+        if surge.from <= during < surge.until { surge.correction > -20.0 }
+      }
+  }
+}
+
 // Returns whether each time of the day is shown in some span, and is safe in all that show it.
 fn safe_times(spans: [Span], water: Water, crossing: Crossing, day: time.Date) -> List<Bool> {
   claim result.size == minutes_per_day
