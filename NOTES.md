@@ -29,6 +29,7 @@ gives today.
 11. A new table's line about tomorrow matches the first window of the next day's new table, and is
     missing only if there's no such window. It has no effect on the day's own windows.
 12. An acknowledgement is about the folder that my signs read.
+13. No crossing that's offered relies on a missing reading.
 
 ## Other rules
 - A forecast replaces the last one. A table that offers a departure which the new forecast doesn't
@@ -51,6 +52,8 @@ gives today.
   and nor does a table that's damaged, or can't be read in three tries.
 - Between two tide heights, the higher one counts. If they're over an hour apart, the water is
   unknown, and unsafe.
+- A missing tide height still has to be in order and in the allowed years, gives its day tables, and
+  counts in deciding whether a surge is `unused`. The report doesn't mention it.
 - Water that's exactly at the limit is unsafe. A window includes the whole of its last minute.
 - A crossing may end on the next day, if the forecast reaches that far.
 - Each local day that has a tide height gets both tables, even if they only say not to cross.

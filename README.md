@@ -43,6 +43,11 @@ Heights are in metres above one datum, to the millimetre. Times need `Z` or an o
 Closer ones give wider windows. Surges go in order too, and can't overlap. A forecast with no tide
 heights closes everything.
 
+**A tide height of -20 m or lower, such as `-99`, marks a missing reading.** The water is then
+unknown, and so unsafe, from the height before it to the one after. A correction of -20 m or lower
+does the same throughout its surge. A limit of 20 m or more is a wrong line. **No other false height
+is noticed,** such as a `0` or a `-9.99` for a missing reading, or one in feet.
+
 A surge that ends at or before the first tide height, or begins at or after the last, is reported as
 `unused`. **No other misdating is noticed,** such as a surge on the wrong one of the forecast's days.
 
@@ -138,7 +143,8 @@ that has the right offset. `Etc/GMT-1` is always an hour *ahead* of UTC.
 - A forecast is only accepted if it has an `end` line. Nothing that its lines give is lost, and
   nothing is added, apart from UTC if it gives no zone. Reading a single time or height is left to
   Stet's library. That a comment can't hide another line is only tested.
-- Unless its zone is UTC, its tide heights are all in the years 1980 to 9998.
+- Both its limits are below 20 m. Unless its zone is UTC, its tide heights are all in the years 1980
+  to 9998.
 - A run makes at most one update, from the whole of the forecast that was named. It first takes the
   folder's lock, and then reads the clock.
 - The folder that it updates was seen to have the given name after its lock was taken. The update
@@ -147,6 +153,8 @@ that has the right offset. `Etc/GMT-1` is always an hour *ahead* of UTC.
   that time on that date, and each time they do, the forecast water stays below the limit for the
   whole crossing. That holds however the clocks change. Between two tide heights, the forecast water
   is the higher one plus any surge, so a high water that you leave out isn't seen.
+- No crossing that it offers has a minute between a missing tide height and the one before or after
+  it, or in a surge whose correction is missing.
 - Its windows are in clock order, and no two overlap or could be joined.
 - Its window for tomorrow is the first of the same traveller's new table for the next date, and is
   safe on that date. It's missing only if that table has no window, or the date has no tide height.

@@ -15,6 +15,7 @@ pub table Problem | message: Str {
   surge_form      | "expected two times and a correction, as in: surge FROM UNTIL +0.4"
   bad_minutes     | "a crossing takes a whole number of minutes, and at least 1"
   bad_height      | "expected metres, with at most three decimal places"
+  high_limit      | "a limit is in metres, and has to be below 20"
   bad_time        | "expected a whole minute and its offset, as in 2027-01-08T06:00Z"
   bad_issue       | "expected a whole second and its offset, as in 2027-01-08T05:00:30Z"
   unknown_zone    | "expected an IANA zone's name, spelt exactly, as in Europe/London"
@@ -129,10 +130,12 @@ fn is_in_zoned_years(reading: Reading) -> Bool {
 fn parse_crossing(words: [Str]) -> Crossing {
   claim if succeeds { gives_crossing(words, words[0], result) }
 
-  [_, "minutes", digits, "limit", limit] = words else fail Problem.crossing_form
+  [_, "minutes", digits, "limit", height] = words else fail Problem.crossing_form
   minutes = digits.to_int() else fail Problem.bad_minutes
   if minutes < 1 { fail Problem.bad_minutes }
-  Crossing { minutes, limit: parse_metres(limit) }
+  limit = parse_metres(height)
+  if limit >= 20.0 { fail Problem.high_limit }
+  Crossing { minutes, limit }
 }
 
 fn parse_issue(words: [Str]) -> IssueTime {

@@ -36,7 +36,7 @@ test "a long forecast is accepted, with its kinds of line in any order" {
     readings.push(Reading { at: i * 10 + 1, height })
   }
 
-  forecast = parse(text + "walkers minutes 3000 limit 30\nend")
+  forecast = parse(text + "walkers minutes 3000 limit 19.999\nend")
   expect forecast.water.readings == readings and forecast.water.surges == surges
 }
 

@@ -960,14 +960,14 @@ test "a day that's no longer forecast keeps its line only while that's safe" wit
   })
 }
 
-// Pipes in these heights, for each hour from 09:00 on 8 January.
-fn run_heights(heights: [Str], vehicles_limit: Str = "2.1", surges: Str = "") -> CommandResult {
-  var text = "walkers minutes 60 limit 1.8\nvehicles minutes 15 limit {vehicles_limit}\n"
+// Pipes in these lines, and then these heights for each hour from 09:00 on 8 January.
+fn run_heights(heights: [Str], vehicles_limit: Str = "2.1", lines: Str = "") -> CommandResult {
+  var text = "walkers minutes 60 limit 1.8\nvehicles minutes 15 limit {vehicles_limit}\n{lines}"
   for i, height in heights {
     text.add("tide 2027-01-08T{(9 + i).zero_pad(2)}:00Z {height}\n")
   }
 
-  run_command("- signs", input: "{text}{surges}end\n")
+  run_command("- signs", input: "{text}end\n")
 }
 
 test "a mark for a missing reading isn't taken for a low tide" with scenarios {
@@ -980,6 +980,55 @@ test "a mark for a missing reading isn't taken for a low tide" with scenarios {
       "unchanged 2027-01-08-vehicles.txt",
     ])
     expect last_line("2027-01-08-walkers.txt") == "Do not cross."
+  })
+}
+
+test "a height is missing at -20 m, and not just above" with scenarios {
+  with_tool(() => {
+    put_up("2027-01-08", "walkers", "UTC", ["09:00 to 09:59", "13:00 to 13:59"])
+    put_up("2027-01-08", "vehicles", "UTC", ["09:00 to 10:44", "13:00 to 14:44"])
+    expect run_heights(["1.0", "-19.999", "1.0", "-20", "1.0", "1.0", "1.0"])
+      == acknowledged_after([
+        "unchanged 2027-01-08-walkers.txt",
+        "unchanged 2027-01-08-vehicles.txt",
+      ])
+  })
+}
+
+test "so is a correction, for the whole of its surge" with scenarios {
+  with_tool(() => {
+    put_up("2027-01-08", "walkers", "UTC", ["10:00 to 10:59"])
+    put_up("2027-01-08", "vehicles", "UTC", ["10:00 to 11:44"])
+    surges = "surge 2027-01-08T09:00Z 2027-01-08T10:00Z -20\n"
+      + "surge 2027-01-08T10:00Z 2027-01-08T12:00Z -19.999\n"
+    expect run_heights(["3.0", "3.0", "3.0", "3.0"], vehicles_limit: "19.999", lines: surges)
+      == acknowledged_after([
+        "unchanged 2027-01-08-walkers.txt",
+        "unchanged 2027-01-08-vehicles.txt",
+      ])
+  })
+}
+
+test "a calm forecast and a storm's, a second apart" with scenarios {
+  with_tool(() => {
+    calm: List<Str> = ["1.0", "1.0", "1.0", "1.0"]
+    storm: List<Str> = ["2.0", "2.0", "2.0", "2.0"]
+    expect run_heights(calm, lines: "issued 2027-01-08T07:00:04Z\n") == acknowledged_after([
+      "published 2027-01-08-walkers.txt",
+      "published 2027-01-08-vehicles.txt",
+    ])
+    expect run_heights(storm, lines: "issued 2027-01-08T08:00:05+01:00\n") == acknowledged_after([
+      "withdrew  2027-01-08-walkers.txt",
+      "published 2027-01-08-walkers.txt",
+      "unchanged 2027-01-08-vehicles.txt",
+    ])
+    expect run_heights(calm, lines: "issued 2027-01-08T07:00:04Z\n") == CommandResult {
+      exit_code: 5,
+      stdout: "not published: the signs follow a forecast issued 2027-01-08T07:00:05Z\n",
+    }
+
+    fraction = run_heights(calm, lines: "issued 2027-01-08T07:00:05.5Z\n")
+    expect fraction.exit_code == 2 and fraction.stdout == "" and fraction.stderr.contains("line 3")
   })
 }
 

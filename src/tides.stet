@@ -15,6 +15,9 @@ pub type IssueTime = Int where -719_528 * 86_400 <= it < 2_932_897 * 86_400
 pub type Metres = Decimal(3)
 pub type Traveller = walkers | vehicles
 
+// A height or a correction this low is a mark for a missing reading, such as -99.
+fn is_missing(height: Metres) -> Bool { height <= -20.0 }
+
 // How long a crossing takes, and the height that the water has to stay below.
 pub data Crossing { minutes: Int, limit: Metres } where minutes > 0
 
@@ -155,10 +158,14 @@ pub fn Water.is_below(self, limit: Metres, minute: Int) -> Bool {
   before = @readings[next - 1]
   after = @readings[next]
   if after.at - before.at > max_gap_minutes { return false }
+  correction = @correction_at(minute)
+  if is_missing(before.height) or is_missing(after.height) or is_missing(correction) {
+    return false
+  }
 
   // The tide is a curve that bulges above a straight line near high water, so don't interpolate.
   tide = max(before.height.units, after.height.units)
-  i128(tide) + @correction_at(minute).units < limit.units
+  i128(tide) + correction.units < limit.units
 }
 
 fn Water.correction_at(self, minute: Int) -> Metres {

@@ -37,6 +37,16 @@ test "a surge raises or lowers the water for just its own minutes" {
   expect dry_minutes(water, 1.5) == [3]
 }
 
+test "the water is unknown from the height before a missing one to the height after it" {
+  water = water_with([(0, 1.0), (2, 1.0), (4, each(-20.0, -99.0)), (6, 1.0), (8, -19.999)])
+  expect dry_minutes(water, 2.0) == [0, 1, 6, 7]
+}
+
+test "a missing height still gives its day tables, and a surge something to meet" {
+  water = water_with([(0, 1.0), (1440, -99.0)], [Surge { from: 5, until: 9, correction: 0.1 }])
+  expect water.days(Zone.utc()).size == 2 and water.unused_surges().is_empty()
+}
+
 test "the largest heights don't overflow" {
   most = Metres.units(Int.max_value())
   water = water_with([(0, most), (6, most)], [Surge { from: 0, until: 6, correction: most }])
