@@ -210,6 +210,15 @@ test "a table that was opened up to the signs is still readable after a withdraw
   expect permissions_of(walkers(1)) == (0o644, 0, 0)
 }
 
+test "read-only tables reopen after a storm, and are still read-only" {
+  _ = update_for([(1, "0")])
+  file_details.chmod("signs/{walkers(1).file_name()}", 0o444)
+  _ = update_for([(1, "0")])
+  _ = update_for([])
+  expect outcomes_for([(1, "0")]) == [:written, :written]
+  expect permissions_of(walkers(1)) == (0o444, 0, 0)
+}
+
 // What may happen to the folder between updates.
 type Event =
   | run(has_surge: Bool)
