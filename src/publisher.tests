@@ -223,22 +223,27 @@ test "read-only tables reopen after a storm, and are still read-only" {
 type Event =
   | run(has_surge: Bool)
   | set_umask(is_private: Bool)
-  | set_mode(is_private: Bool)
+  | set_mode(is_private: Bool, is_read_only: Bool)
   | give_away(user: u8, group: u8)
   | lose_table
   | lose_notice
+  | damage_notice
 
 fn Event.happen(self, slot: Slot) {
   table: Path = "signs/{slot.file_name()}"
   match self {
     :run(has_surge) => _ = update_for([(1, if has_surge { "0.5" } else { "0" })])
     :set_umask(is_private) => Fs.default_umask = if is_private { 0o077 } else { 0o022 }
-    :set_mode(is_private) => if io.exists(table) {
-      file_details.chmod(table, if is_private { 0o640 } else { 0o664 })
+    :set_mode(is_private, is_read_only) => if io.exists(table) {
+      mode = if is_private { 0o640 } else { 0o664 }
+      file_details.chmod(table, if is_read_only { mode & 0o444 } else { mode })
     }
     :give_away(user, group) => if io.exists(table) { file_details.chown(table, user, group) }
     :lose_table => io.remove(table)
     :lose_notice => io.remove("signs/{slot.notice_name()}")
+    :damage_notice => if edit Fs.files.get("signs/{slot.notice_name()}") is some(text) {
+      text.clear()
+    }
   }
 }
 
@@ -259,4 +264,11 @@ test "whoever can read a table after an update can read its closure" (events: Li
   _ = update_for([])
   expect contents_of(slot.file_name()) == closure_notice
   expect permissions_of(slot) == before
+}
+
+test "whatever has happened to its files, a sign reopens when there's room" (events: List<Event>) {
+  _ = update_for([(1, "0.5")])
+  for event in events { event.happen(walkers(1)) }
+  expect outcomes_for([(1, "0")]) is [:written | :unchanged, :unchanged]
+  expect contents_of(walkers(1).file_name()) == table_until(walkers(1), "11:59")
 }
