@@ -93,7 +93,10 @@ gives today.
 - A notice has its table's permissions, as they were at the last update. So if a table has been
   opened up to a sign since then, a withdrawal undoes that.
 - Each update gives the notices of its days their tables' mode, group and ACL, and owner if it may.
-  If it can't, that table's write fails. A day's first table has the permissions that the umask gives.
+  Another user's notice is written afresh if it needs changing. If the group or the ACL of either file
+  matters and can't be kept, that table's write fails.
+- A day's first table has the permissions that the umask gives. So does one that follows a table that
+  was removed, as another user's of mode 600 is, since neither it nor its notice can be read.
 - A link, a pipe or an empty folder in a notice's place is replaced. A folder with anything in it is
   never removed: in a notice's place it fails that table's write, and in a table's it's stuck.
 - Closure notices for old days are never cleared away. They may be deleted by hand.

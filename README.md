@@ -56,6 +56,16 @@ A sign reads `DAY-walkers.txt` or `DAY-vehicles.txt`, and **has to show "closed"
 If you change who may read the tables, change the hidden `.*.notice` files too. If you change
 who may update the folder, change the hidden folder `.issued` too.
 
+Whoever may change the folder can replace its tables, even if they're read-only or another user's. A
+new table keeps the old one's mode, group and ACL, and its owner too if you're root. **The write fails
+with `access is denied` if you can't keep a group that matters,** which is one that you aren't in, on a
+file that has an ACL or gives its group other rights than everyone else. So it does if the ACL can't be
+copied. Running it again won't help until you do one of these:
+- Run it as a member of that group, or as root.
+- Have the table and its `.*.notice` given a group that you're in, and that the signs can read by.
+- Delete them both. The next table then has the permissions that your umask gives, so see that the
+  signs can read it.
+
 To move the signs to another folder, hold an flock on the old one while you swap them or repoint a
 link. A run that's waiting updates whichever folder has the name when its turn comes, under that
 folder's own lock, and exits with 2 if there's none.
@@ -91,7 +101,7 @@ was `unsaved`. Put that right, by mending its time of issue or the folder, and r
 | Exit code | It means |
 |-|-|
 | 0 | Acknowledged, and every table is up |
-| 1 | Acknowledged, but some writes failed. Run it again when there's room |
+| 1 | Acknowledged, but some writes failed. Run it again when there's room, or see above if access is denied |
 | 2 | Not acknowledged: the forecast or the folder couldn't be used, and **the old tables are all still up** |
 | 3 | Not acknowledged: **unsafe times may be up,** as when the folder was replaced during the update, or the remembered time couldn't be read |
 | 4 | No unsafe times are up, but standard output failed, so the report went to standard error |
@@ -223,6 +233,7 @@ memory.
 - That the lock is held for the whole update, and released before the report is printed, and that a
   long wait for it prints nothing. That a run goes on to a folder that has taken the name meanwhile.
 - That a closure has the permissions that its table had at the last update: its mode, owner and group.
+  That read-only files and other users' are replaced, unless their group matters and can't be kept.
 - That tables come down nearest day first, that one which is stuck doesn't keep the others up, and
   the wording and order of the report, apart from how a table's line begins.
 - That the next run finds the time that the last one remembered, so that no older forecast puts up a

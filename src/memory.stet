@@ -93,7 +93,14 @@ fn start(signs: io.Folder, issued: IssueTime) {
   signs.make_folders(folder_name)
 
   // Whoever may update the signs should be able to move the time on. If their group can't be
-  // copied, the time is still better remembered than not.
-  _ = file_details.copy_permissions(from: signs, to: signs.subfolder(folder_name))
+  // copied, or another user made the folder, the time is still better remembered than not.
+  folder = signs.subfolder(folder_name)
+  _ = file_details.copy_permissions(
+    from: signs,
+    to: folder,
+  ) catch io.Error { reason: :denied, .. } {
+    false
+  }
+
   _ = signs.open_to_write(path(issued), durable: false)
 }

@@ -3,6 +3,7 @@ import file_details
 import io
 import time
 import ./memory
+import ./saving { save }
 import ./tides { Forecast, Surge, Traveller }
 import ./timetable { Slot, Standing, closure_notice }
 import ./turn { OutOfTurn }
@@ -44,13 +45,13 @@ pub fn update(signs: io.Folder, forecast: Forecast, now: Moment, edit progress: 
     files.read,
     withdraw_unsafe,
     memory.remember,
-    io.Folder.save,
+    save,
     clear_notice_name,
     match_permissions,
   ]
   claim never uses files except [files.read, withdraw_unsafe, memory.remember, publish]
   claim before publish(_, _, _) { has_withdrawn(forecast) }
-  claim before io.Folder.save(_, _, _, _, _) { has_withdrawn(forecast) }
+  claim before save(_, _, _, _) { has_withdrawn(forecast) }
   claim if succeeds { has_withdrawn(forecast) }
 
   // **No time of issue keeps an unsafe table up.** Every forecast withdraws, before the folder's
@@ -80,14 +81,11 @@ pub fn update(signs: io.Folder, forecast: Forecast, now: Moment, edit progress: 
   }
 
   // **Only safe advice is written.** It's a closure notice or a table from this forecast.
-  claim before io.Folder.save(_, name, contents, _, _) {
+  claim before save(_, name, contents, _) {
     contents == closure_notice.bytes or any slot: Slot {
       name == slot.file_name() and contents == slot.table_text(slot.new_table(forecast)).bytes
     }
   }
-
-  // **Whole files.** Each save is synced before it takes its name, so a power cut can't tear it.
-  claim before io.Folder.save(_, _, _, _, durable) { durable }
 
   // **No doubt is acknowledged.** After a failed write, its file is looked at again, and passes.
   claim if succeeds { are_failed_writes_safe(forecast) }
@@ -232,7 +230,7 @@ fn publish(signs: io.Folder, slot: Slot, forecast: Forecast) -> Outcome {
   // Unless it fails, the sign has the new table.
   claim if succeeds {
     match result {
-      :written => any io.Folder.save(_, name, contents, _, _) returned _ {
+      :written => any save(_, name, contents, _) returned _ {
         name == slot.file_name() and contents == slot.table_text(slot.new_table(forecast)).bytes
       }
       :unchanged => any inspect(_, inspected, against) returned found {
@@ -252,17 +250,24 @@ fn publish(signs: io.Folder, slot: Slot, forecast: Forecast) -> Outcome {
 
 // A notice that's already there is durable, since the withdrawal has synced the folder.
 fn prepare_notice(signs: io.Folder, slot: Slot) {
-  claim before io.Folder.save(_, name, _, _, _) { name == slot.notice_name() }
+  claim before save(_, name, _, _) { name == slot.notice_name() }
   claim if succeeds {
-    is_notice_ready(_, slot) returned true
-      or any io.Folder.save(_, name, contents, _, durable) returned _ {
-        name == slot.notice_name() and contents == closure_notice.bytes and durable
-      }
+    is_notice_ready(_, slot) returned true or any save(_, name, contents, _) returned _ {
+      name == slot.notice_name() and contents == closure_notice.bytes
+    }
   }
 
   if is_notice_ready(signs, slot) { return }
   clear_notice_name(signs, slot)
-  signs.save(slot.notice_name(), closure_notice)
+  save_notice(signs, slot)
+}
+
+fn save_notice(signs: io.Folder, slot: Slot) {
+  // A notice that only its owner may use has no readers to keep, and another user can't copy its
+  // permissions.
+  is_private =
+    file_details.metadata_in(signs, slot.notice_name()) is some(found) and (found.mode & 0o077) == 0
+  save(signs, slot.notice_name(), closure_notice, if is_private { :any_file } else { :read_only })
 }
 
 // A save only replaces a regular file, so this removes a link, a pipe or an empty folder.
@@ -282,10 +287,18 @@ fn clear_notice_name(signs: io.Folder, slot: Slot) {
 // A rename brings the notice's own permissions, and the next table inherits them. So they have to
 // be the table's, or a sign might be able to read neither.
 fn match_permissions(signs: io.Folder, slot: Slot) {
-  claim never uses files except [files.read, file_details.copy_permissions, io.File.sync]
+  claim never uses files except [files.read, file_details.copy_permissions, io.File.sync, save]
+  claim before save(_, name, _, _) { name == slot.notice_name() }
 
   table = signs.open(slot.file_name()) catch io.Error { reason: :missing, .. } { return }
-  notice = signs.open(slot.notice_name())
+  copy_permissions(table, signs.open(slot.notice_name())) catch io.Error { reason: :denied, .. } {
+    // Only a file's owner may change its permissions.
+    save_notice(signs, slot)
+    copy_permissions(table, signs.open(slot.notice_name()))
+  }
+}
+
+fn copy_permissions(table: io.File, notice: io.File) {
   before = permissions(notice)
   if not file_details.copy_permissions(from: table, to: notice) { fail notice.error(:denied) }
   if permissions(notice) != before { notice.sync() }
@@ -298,7 +311,7 @@ fn permissions(file: io.File) -> (Int, Int, Int) {
 
 // A save replaces the old file in one step, so that stays whole if this fails.
 fn save_table(signs: io.Folder, slot: Slot, forecast: Forecast) {
-  claim before io.Folder.save(_, name, _, _, _) { name == slot.file_name() }
+  claim before save(_, name, _, overwrite) { name == slot.file_name() and overwrite is :read_only }
 
-  signs.save(slot.file_name(), slot.table_text(slot.new_table(forecast)))
+  save(signs, slot.file_name(), slot.table_text(slot.new_table(forecast)))
 }

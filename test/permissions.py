@@ -7,6 +7,7 @@ import itertools
 import os
 import resource
 import shutil
+import struct
 import subprocess
 import sys
 
@@ -95,6 +96,21 @@ for table, mode in itertools.product([(OTHER, OTHER, 0o444), (OTHER, ME, 0o640)]
     before = access(TABLE)
     result = update(13)
     assert result.returncode == 0 and access(TABLE) == access(NOTICE) == before, (table, result)
+
+# An ACL carries over too, if the group can. This one is read-only, and lets user 1002 read.
+ENTRIES = [(1, 4, -1), (2, 4, 1002), (4, 4, -1), (16, 4, -1), (32, 4, -1)]
+ACL = ("system.posix_acl_access", b"\2\0\0\0" + b"".join(struct.pack("<HHi", *e) for e in ENTRIES))
+for group, last_hour in itertools.product((ME, OTHER), (12, 14)):
+    put_up((OTHER, group, 0o444), (OTHER, group, 0o444))
+    try:
+        for path in (TABLE, NOTICE):
+            os.setxattr(path, *ACL)
+    except OSError:
+        break  # This file system has no ACLs.
+    result = update(last_hour)
+    assert result.returncode == (0 if group == ME else 1), result
+    for path in (TABLE, NOTICE) if group == ME else (TABLE,):
+        assert (os.getxattr(path, ACL[0]), os.stat(path).st_gid) == (ACL[1], group), result
 
 # Another user's files that are already right need no room.
 put_up((OTHER, OTHER, 0o444), (OTHER, OTHER, 0o444))
