@@ -1039,6 +1039,22 @@ test "a limit of 20 m is a wrong line" with scenarios {
   })
 }
 
+fn modified(slot: Slot) -> system.FileTime? {
+  by_hand(() => io.stat("signs/{slot.file_name()}")?.modified)
+}
+
+test "a closure on a full disk looks newer than the table that it replaced" with scenarios {
+  with_tool(() => {
+    expect run_command("calm signs").exit_code == 0
+    table = modified(walkers(1)) else panic("the table is up")
+    scenarios.wait(1m)
+    set_free_bytes(0)
+    expect run_command("storm signs").exit_code == 1
+    expect shown(walkers(1)) == closure_notice
+    expect modified(walkers(1)) is some(closure) and closure > table
+  })
+}
+
 const slots = [walkers(1), vehicles(1), walkers(2), vehicles(2), walkers(3), vehicles(3)]
 
 // Like `storm`, but it also adds a day.
