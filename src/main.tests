@@ -1039,19 +1039,81 @@ test "a limit of 20 m is a wrong line" with scenarios {
   })
 }
 
-fn modified(slot: Slot) -> system.FileTime? {
-  by_hand(() => io.stat("signs/{slot.file_name()}")?.modified)
+fn modified(slot: Slot) -> Moment {
+  found = by_hand(() => io.stat("signs/{slot.file_name()}")) else panic("the sign has a file")
+  found.modified.moment()
 }
 
 test "a closure on a full disk looks newer than the table that it replaced" with scenarios {
   with_tool(() => {
     expect run_command("calm signs").exit_code == 0
-    table = modified(walkers(1)) else panic("the table is up")
+    table = modified(walkers(1))
     scenarios.wait(1m)
     set_free_bytes(0)
     expect run_command("storm signs").exit_code == 1
     expect shown(walkers(1)) == closure_notice
-    expect modified(walkers(1)) is some(closure) and closure > table
+    expect modified(walkers(1)) > table
+  })
+}
+
+fn machine_time() -> Moment { by_hand(() => Clock.now()) }
+
+fn set_modified(slot: Slot, to: Moment) {
+  at = system.FileTime.of(to)
+  by_hand(() => file_details.set_times("signs/{slot.file_name()}", at, at))
+}
+
+// What may keep a new table from following a closure.
+type Hindrance = nothing | full_disk | out_of_turn | stuck_table | unreadable_time | dropped_day
+
+// Runs a forecast that makes the walkers' table for the 1st unsafe.
+fn Hindrance.run_storm(self) -> CommandResult {
+  var forecast = long_storm()
+  match self {
+    :nothing => {}
+    :full_disk => set_free_bytes(0)
+    :out_of_turn => forecast = "issued 2099-01-01T00:00Z\n" + forecast
+    :stuck_table => scenarios.write_file("signs/{walkers(3).file_name()}/in the way", "")
+    :unreadable_time => main_host().edit_disk((edit disk) => disk.denied = ["signs/.issued"])
+    :dropped_day => forecast = forecast_text([(2, "0")])
+  }
+
+  run_command("- signs", input: forecast)
+}
+
+test "whatever takes an unsafe table's place looks newer than it, and than the withdrawal"
+    with scenarios {
+  with_tool(() => {
+    expect run_command("calm signs").exit_code == 0
+    set_modified(walkers(1), machine_time() + each(-24h, 0s, 24h))
+    table = modified(walkers(1))
+    scenarios.wait(1m)
+    start = machine_time()
+    expect not each(Hindrance.all).run_storm().stdout.contains("undated")
+    scenarios.power_loss()
+    expect shown(walkers(1))?.contains("Set out 10:00 to 11:59") == false
+    expect modified(walkers(1)) > max(table, start)
+  })
+}
+
+fn is_gone_or_newer(than: Moment) -> Bool {
+  shown(walkers(1)) is none or modified(walkers(1)) > than
+}
+
+test "after a kill, a power cut or a failing disk, the next update dates the closure"
+    with scenarios {
+  with_tool(() => {
+    expect run_command("calm signs").exit_code == 0
+    scenarios.wait(1m)
+    start = machine_time()
+    first = simulate(() => Hindrance.out_of_turn.run_storm())
+    scenarios.power_loss()
+    if first.exit_code == 5 and not first.stdout.contains("undated") {
+      expect is_gone_or_newer(start)
+    }
+
+    expect Hindrance.out_of_turn.run_storm().exit_code == 5
+    expect is_gone_or_newer(start)
   })
 }
 
