@@ -17,6 +17,7 @@ gives today.
 2. An update is acknowledged only when no file offers a departure that the new forecast doesn't
    allow, and a power cut afterward can't bring one back.
 3. Every unsafe table is down before anything is written, and taking it down needs no free space.
+   Setting a closure's time isn't writing.
 4. No table goes up until its closure notice is ready on the disk.
 5. An old table that is still safe stays up if its replacement can't be written.
 6. A sign never reads half a file.
@@ -30,6 +31,7 @@ gives today.
     missing only if there's no such window. It has no effect on the day's own windows.
 12. An acknowledgement is about the folder that my signs read.
 13. No crossing that's offered relies on a missing reading.
+14. Dating a closure never delays or prevents a withdrawal.
 
 ## Other rules
 - A forecast replaces the last one. A table that offers a departure which the new forecast doesn't
@@ -74,15 +76,15 @@ gives today.
   last resort, when its closure notice is lost or can't be renamed.
 - A file with a table's name is unsafe if it can't be read in three tries, was edited out of the
   table's exact form, is over 64 KiB, or is a link or a pipe. Files with other names are left alone.
-- If an unsafe table can't be taken down, the others still are, but nothing is written.
+- If an unsafe table can't be taken down, the others still are, and are dated, but nothing is written.
 - A time of issue with a fraction of a second other than zero, or outside the years 0 to 9999 in UTC,
   is a wrong line. The report shows its seconds unless they're `:00`.
-- If the remembered time can't be read, unsafe tables still come down, but nothing is written, and
-  the exit code is 3.
+- If the remembered time can't be read, unsafe tables still come down and are dated, but nothing is
+  published, and the exit code is 3.
 - A storm's forecast that wasn't remembered holds back no other. If it was out of turn, or a table
   was stuck, or its time was `unsaved`, a calm forecast that's in turn can put back what it withdrew.
 - With exit code 3 there's no `not published` line. Unused surges are only reported with an
-  acknowledgement. An `unsaved` line comes between the withdrawals and the tables.
+  acknowledgement. After the withdrawals come any `undated` lines, then `unsaved`, then the tables.
 - A folder's first time of issue needs room for the hidden folder `.issued`. That gets the mode of the
   signs' folder, and its group and owner if it may. If something other than a folder has that name,
   it's left alone, nothing is remembered, and each time of issue is `unsaved`.
@@ -99,6 +101,14 @@ gives today.
   was removed, as another user's of mode 600 is, since neither it nor its notice can be read.
 - A link, a pipe or an empty folder in a notice's place is replaced. A folder with anything in it is
   never removed: in a notice's place it fails that table's write, and in a table's it's stuck.
+- Every update dates each closure that needs it, on any day. One that's dated is left alone, until
+  something such as a `chmod` or a copy of the folder makes it look undated. Its time may be a
+  millisecond ahead of the clock.
+- Another user's closure is dated by replacing it with a copy, even out of turn. That needs room, and
+  isn't done beside a stuck table (rule 3), so it's then `undated`.
+- An `undated` closure is still replaced by its new table, and still counts as a failed write. It
+  doesn't change exit code 3 or 5. A closure is also `undated` if its table's time couldn't be read.
+- A file that's written is never older than the one that it replaces, even if that's ahead of the clock.
 - Closure notices for old days are never cleared away. They may be deleted by hand.
 - The signs' folder is never created. A forecast that's named has to be a regular file.
 - Updates of one folder take turns, by an flock on it, and wait in silence as long as that takes,

@@ -5,8 +5,8 @@ times before it writes anything, so a full disk can close a sign but can't leave
 
 Each table has a hidden closure notice beside it, which was written before the table went up. An
 update renames that notice over every table that the new forecast makes unsafe, and syncs the
-folder. Only then does it remember the forecast's time of issue, and write new notices and tables,
-nearest day first.
+folder. Only then does it date those closures, remember the forecast's time of issue, and write new
+notices and tables, nearest day first.
 
 ## Running it
 Build it with `stet build`, which writes tmp/main. It takes a forecast, or `-` for standard input,
@@ -56,6 +56,11 @@ A sign reads `DAY-walkers.txt` or `DAY-vehicles.txt`, and **has to show "closed"
 If you change who may read the tables, change the hidden `.*.notice` files too. If you change
 who may update the folder, change the hidden folder `.issued` too.
 
+A sign may fetch only newer files, as `cp -u` does. By the end of an update, a closure's modification
+time is no earlier than its withdrawal, or than the table that it replaced. A new table's is no
+earlier than the file that it replaced. **A sign that compares whole seconds can still miss a change,**
+as with HTTP's `If-Modified-Since`, so have it compare the contents if you can.
+
 Whoever may change the folder can replace its tables, even if they're read-only or another user's. A
 new table keeps the old one's mode, group and ACL, and its owner too if you're root. **The write fails
 with `access is denied` if you can't keep a group that matters,** which is one that you aren't in, on a
@@ -74,8 +79,8 @@ Runs that wait for each other go in no set order, so **give each forecast a time
 `date -u +'issued %FT%TZ'`. It may have whole seconds, unlike the time of a tide or a surge. The folder
 remembers the latest, to the second. A forecast is *out of turn* if the folder remembers a time and it
 has an earlier one or none, or if its time is more than five minutes ahead of the clock. It then still
-withdraws the tables that it makes unsafe, but writes nothing and isn't remembered. To reopen those
-signs, run a forecast that's in turn.
+withdraws the tables that it makes unsafe, and dates their closures, but publishes nothing and isn't
+remembered. To reopen those signs, run a forecast that's in turn.
 
 An equal time is in turn, so a forecast can be run again. But **forecasts with equal times have no
 order:** whichever runs last wins, as it does in a folder that has never had a time. To make a folder
@@ -89,6 +94,7 @@ was `unsaved`. Put that right, by mending its time of issue or the folder, and r
 |-|-|
 | `withdrew` | The table was unsafe, and its closure notice replaced it |
 | `removed` | The table was unsafe, and its notice couldn't be used |
+| `undated` | The closure's time couldn't be set, so a sign may miss it. That counts as a failed write, and the next update tries again |
 | `published`, `unchanged` | The new table is up |
 | `closed` | A write failed, and the sign has its notice, no file, or an older table that says `Do not cross.` |
 | `kept` | A write failed, and the sign shows the right table, or an older one with some safe times on its own day |
@@ -105,7 +111,7 @@ was `unsaved`. Put that right, by mending its time of issue or the folder, and r
 | 2 | Not acknowledged: the forecast or the folder couldn't be used, and **the old tables are all still up** |
 | 3 | Not acknowledged: **unsafe times may be up,** as when the folder was replaced during the update, or the remembered time couldn't be read |
 | 4 | No unsafe times are up, but standard output failed, so the report went to standard error |
-| 5 | Not acknowledged: the forecast is out of turn. What it makes unsafe is down, and nothing was written |
+| 5 | Not acknowledged: the forecast is out of turn. What it makes unsafe is down, and nothing was published |
 | Any other | It was killed or it crashed: **unsafe times may be up** |
 
 ## Tomorrow's first window
@@ -177,17 +183,25 @@ that has the right offset. `Etc/GMT-1` is always an hour *ahead* of UTC.
 - Every table's name is recognised, and no notice has the name of a table or of another notice.
 - The withdrawal takes down only the tables that didn't pass, or couldn't be read in three tries. It
   writes no data, and removes a table only if its notice wasn't ready or a rename failed.
-- Nothing is written, and no update is acknowledged, until every table in the folder's listing has
+- No file is saved, and no update is acknowledged, until every table in the folder's listing has
   passed, been found missing or been taken down, and the folder has then been synced.
+
+**Dating closures**
+- Nothing is dated until the withdrawal is over. Then every closure that it found or put up is dated,
+  or was found to be dated already, or is reported as `undated`. That holds even if it failed.
+- The time that's set is no earlier than the clock, or than the time that the withdrawal noted for the
+  table. That it notes the right one, and telling that a closure is dated already, are only tested.
+- Dating only sets times and syncs. Once the withdrawal has succeeded, it may also save a closure over
+  a closure.
 
 **Taking turns**
 - Every update runs the withdrawal, whatever its time of issue, and only looks at the folder's time
   once that has succeeded. The folder's time is the latest that's named in the listing of `.issued`.
 - A forecast is out of turn exactly when the folder remembers a time and the forecast has an earlier
   one or none, or when its time is more than five minutes ahead of the clock.
-- A forecast that's out of turn changes nothing after its withdrawal. Nor does any forecast, if the
+- A forecast that's out of turn only withdraws, and dates closures. So does any forecast, if the
   folder's time can't be read.
-- An update tries to remember its time of issue before it writes any notice or table. The folder's
+- An update tries to remember its time of issue before it writes a hidden notice or a table. The folder's
   time never moves back. Once it has one, moving it on is a rename and a sync, and creates nothing.
 - A mistyped time of issue can't shut out a forecast that's issued and run five minutes or more after
   the mistyped one was run. That relies on the machine's clock being right.
@@ -195,15 +209,15 @@ that has the right offset. `Etc/GMT-1` is always an hour *ahead* of UTC.
 **Writing and reporting**
 - All that's saved is closure notices and new tables, each by a save that's atomic and synced. No
   table is saved until its notice has been saved or read back.
-- The only other changes after the withdrawal are to remember the time of issue, to copy permissions,
-  and to remove something other than a regular file from a notice's place.
+- The only other changes after the withdrawal are to set files' times, to remember the time of issue,
+  to copy permissions, and to remove something other than a regular file from a notice's place.
 - For a forecast that's in turn, both tables of every local day that has a tide height are tried:
   those of today's local date, those of the days ahead, and then those of past days, latest first. A
   failed write doesn't stop the rest.
 - After a table's write has failed, the update is only acknowledged if that file then passes or is missing.
 - The report has a line for each table that was tried, whose first word says what became of it. An
   older table is only called `kept` if it offers a time on its own day.
-- An update notes each table that it took down, and a time of issue that it couldn't remember. If it's
+- An update notes each table that it took down, each undated closure, and a time of issue that it couldn't remember. If it's
   acknowledged, it also notes each surge that's outside the tide heights, and each other zone in which
   it found a table for one of the forecast's days. That all these reach the report is only tested.
 - No surge is called unused if it covers a minute that's safe.
@@ -234,6 +248,8 @@ memory.
   long wait for it prints nothing. That a run goes on to a folder that has taken the name meanwhile.
 - That a closure has the permissions that its table had at the last update: its mode, owner and group.
   That read-only files and other users' are replaced, unless their group matters and can't be kept.
+- That a new table is no older than the file that it replaced, and that the next update dates a closure
+  after a failure, a kill or a power cut.
 - That tables come down nearest day first, that one which is stuck doesn't keep the others up, and
   the wording and order of the report, apart from how a table's line begins.
 - That the next run finds the time that the last one remembered, so that no older forecast puts up a

@@ -61,7 +61,8 @@ spec fn has_succeeded_with(failed_writes: Int) -> Bool {
   any publisher.update(_, _, _, progress) returned _ {
     progress.out_of_turn is none
       and failed_writes
-        == progress.writes.count(write => write.outcome is :failed(_, _))
+        == progress.undated.size
+          + progress.writes.count(write => write.outcome is :failed(_, _))
           + if progress.unsaved is none { 0 } else { 1 }
   }
 }

@@ -1096,24 +1096,28 @@ test "whatever takes an unsafe table's place looks newer than it, and than the w
   })
 }
 
-fn is_gone_or_newer(than: Moment) -> Bool {
-  shown(walkers(1)) is none or modified(walkers(1)) > than
+fn is_gone_or_dated(since: Moment) -> Bool {
+  shown(walkers(1)) is none or modified(walkers(1)) >= since
 }
 
 test "after a kill, a power cut or a failing disk, the next update dates the closure"
     with scenarios {
   with_tool(() => {
     expect run_command("calm signs").exit_code == 0
+    table = modified(walkers(1))
     scenarios.wait(1m)
     start = machine_time()
     first = simulate(() => Hindrance.out_of_turn.run_storm())
     scenarios.power_loss()
+
+    // If the clock was set back, the withdrawal may have been before `start`.
+    since = if machine_time() < start { table } else { start }
     if first.exit_code == 5 and not first.stdout.contains("undated") {
-      expect is_gone_or_newer(start)
+      expect is_gone_or_dated(since)
     }
 
     expect Hindrance.out_of_turn.run_storm().exit_code == 5
-    expect is_gone_or_newer(start)
+    expect is_gone_or_dated(since)
   })
 }
 

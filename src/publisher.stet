@@ -2,12 +2,13 @@
 import file_details
 import io
 import time
+import ./dating { Undated, date_closures }
 import ./memory
 import ./saving { save }
 import ./tides { Forecast, Surge, Traveller }
 import ./timetable { Slot, Standing, closure_notice }
 import ./turn { OutOfTurn }
-import ./withdrawal { ForeignTable, Withdrawal, inspect, is_notice_ready, withdraw_unsafe }
+import ./withdrawal { Closure, ForeignTable, Withdrawal, inspect, is_notice_ready, withdraw_unsafe }
 import ./zones { Zone }
 
 // After a failure, `showing` is what the sign has now, or none if it has no file.
@@ -19,6 +20,7 @@ pub data Rezoning { from: Zone, to: Zone }
 // nothing.
 pub data Progress {
   withdrawals: List<Withdrawal> = [],
+  undated: List<Undated> = [],
   out_of_turn: OutOfTurn? = none,
   unsaved: io.Error? = none,  // why the time of issue couldn't be remembered
   writes: List<Write> = [],
@@ -27,7 +29,9 @@ pub data Progress {
 }
 
 pub fn Progress.failed_writes(self) -> Int {
-  @writes.count(write => write.outcome is :failed(_, _)) + if @unsaved is none { 0 } else { 1 }
+  @undated.size
+    + @writes.count(write => write.outcome is :failed(_, _))
+    + if @unsaved is none { 0 } else { 1 }
 }
 
 // Changes of zone and unused surges are only reported with an acknowledgement.
@@ -44,23 +48,38 @@ pub fn update(signs: io.Folder, forecast: Forecast, now: Moment, edit progress: 
   claim never uses files except [
     files.read,
     withdraw_unsafe,
+    date_closures,
     memory.remember,
     save,
     clear_notice_name,
     match_permissions,
   ]
-  claim never uses files except [files.read, withdraw_unsafe, memory.remember, publish]
+  claim never uses files except [
+    files.read,
+    withdraw_unsafe,
+    date_closures,
+    memory.remember,
+    publish,
+  ]
   claim before publish(_, _, _) { has_withdrawn(forecast) }
   claim before save(_, _, _, _) { has_withdrawn(forecast) }
   claim if succeeds { has_withdrawn(forecast) }
 
+  // **Dating never delays a withdrawal,** and follows every one, even one that has failed.
+  claim withdraw_unsafe.calls.size == 1
+  claim before date_closures(_, closures, _) {
+    (any withdraw_unsafe(_, _, _, _, found) returned _ { found == closures })
+      or any withdraw_unsafe(_, _, _, _, found) failed _ { found == closures }
+  }
+
+  claim any date_closures(_, _, _) returned undated { progress.undated == undated }
+
   // **No time of issue keeps an unsafe table up.** Every forecast withdraws, before the folder's
   // time is so much as looked at.
-  claim withdraw_unsafe called
   claim before memory.recall(_) { has_withdrawn(forecast) }
   claim if has_withdrawn(forecast) { memory.recall.calls.size == 1 }
 
-  // **Only a forecast that's in turn writes,** and it first tries to have its time remembered.
+  // **Only a forecast that's in turn publishes,** and it first tries to have its time remembered.
   claim before memory.remember(_, remembered, issued) {
     has_turn(forecast, now) and memory.recall returned remembered and forecast.issued == issued
   }
@@ -107,7 +126,7 @@ pub fn update(signs: io.Folder, forecast: Forecast, now: Moment, edit progress: 
   // Changes of zone and unused surges are reported with an acknowledgement, and only then.
   claim if succeeds and progress.out_of_turn is none {
     progress.unused_surges == forecast.water.unused_surges()
-      and any withdraw_unsafe(_, _, _, _) returned foreign {
+      and any withdraw_unsafe(_, _, _, _, _) returned foreign {
         progress.rezonings == rezonings(foreign, forecast)
       }
   } else {
@@ -115,7 +134,19 @@ pub fn update(signs: io.Folder, forecast: Forecast, now: Moment, edit progress: 
   }
 
   today = forecast.zone.date_at(now)
-  foreign = withdraw_unsafe(signs, forecast, today, edit progress.withdrawals)
+  var closures = List<Closure>()
+  foreign = withdraw_unsafe(
+    signs,
+    forecast,
+    today,
+    edit progress.withdrawals,
+    edit closures,
+  ) catch e {
+    progress.undated = date_closures(signs, closures, may_write: false)
+    fail e
+  }
+
+  progress.undated = date_closures(signs, closures, may_write: true)
 
   remembered = memory.recall(signs)
   progress.out_of_turn = turn.objection(forecast.issued, remembered, now)
@@ -149,7 +180,7 @@ pub fn update(signs: io.Folder, forecast: Forecast, now: Moment, edit progress: 
 }
 
 spec fn has_withdrawn(forecast: Forecast) -> Bool {
-  any withdraw_unsafe(_, against, _, _) returned _ { against == forecast }
+  any withdraw_unsafe(_, against, _, _, _) returned _ { against == forecast }
 }
 
 spec fn has_turn(forecast: Forecast, now: Moment) -> Bool {

@@ -1,6 +1,7 @@
 // Tells the warden what an update did, with a line for each file.
 import io
 import time
+import ./dating { Undated }
 import ./publisher { Progress, Rezoning, Write }
 import ./tides { Surge }
 import ./timetable { Slot }
@@ -9,14 +10,16 @@ import ./withdrawal { Withdrawal }
 import ./zones { Second }
 
 pub fn lines(progress: Progress) -> Text {
-  // **Nothing goes untold.** Each withdrawal, write, change of zone and unused surge has its line.
+  // **Nothing goes untold.** Each withdrawal, failure, write, change of zone and unused surge has a
+  // line.
   claim every withdrawal in progress.withdrawals { result.contains(withdrawal_line(withdrawal)) }
+  claim every closure in progress.undated { result.contains(undated_line(closure)) }
   claim every write in progress.writes { result.contains(write_line(write)) }
   claim if progress.unsaved is some(cause) { result.contains(unsaved_line(cause)) }
   claim every change in progress.rezonings { result.contains(rezoned_line(change)) }
   claim every surge in progress.unused_surges { result.contains(unused_line(surge)) }
 
-  var all = progress.withdrawals.map(withdrawal_line)
+  var all = progress.withdrawals.map(withdrawal_line) + progress.undated.map(undated_line)
   if progress.unsaved is some(cause) { all.push(unsaved_line(cause)) }
   all += progress.writes.map(write_line) + progress.rezonings.map(rezoned_line)
   (all + progress.unused_surges.map(unused_line)).join("")
@@ -57,6 +60,14 @@ fn withdrawal_line(withdrawal: Withdrawal) -> Text {
     :removed => line("removed", withdrawal.slot, ", as its closure notice couldn't be used")
     :stuck(cause) => line("UNSAFE", withdrawal.slot, " couldn't be withdrawn: {cause.unquoted()}")
   }
+}
+
+fn undated_line(closure: Undated) -> Text {
+  line(
+    "undated",
+    closure.slot,
+    " may look older than the table that it replaced: {closure.cause.unquoted()}",
+  )
 }
 
 fn unsaved_line(cause: io.Error) -> Text {

@@ -19,10 +19,12 @@ test "each outcome has its own line" {
     Write { slot: vehicles(8), outcome: :failed(cause, :empty) },
   ]
   why = "signs: the disk is full"
-  expect lines(Progress { withdrawals, unsaved: cause, writes }) == """
+  undated: List<Undated> = [Undated { slot: walkers(1), cause }]
+  expect lines(Progress { withdrawals, undated, unsaved: cause, writes }) == """
     withdrew  2027-03-01-walkers.txt
     removed   2027-03-02-walkers.txt, as its closure notice couldn't be used
     UNSAFE    2027-03-03-walkers.txt couldn't be withdrawn: {why}
+    undated   2027-03-01-walkers.txt may look older than the table that it replaced: {why}
     unsaved   the time of issue, so an older forecast could replace this one: {why}
     published 2027-03-01-vehicles.txt
     unchanged 2027-03-02-vehicles.txt

@@ -1,5 +1,6 @@
 // The first half of an update: taking down every unsafe table, with no need for free space.
 import io
+import system { FileTime }
 import time
 import ./tides { Forecast }
 import ./timetable { Slot, Standing, closure_notice }
@@ -16,6 +17,11 @@ const max_file_bytes = 64 * 1024
 // An unsafe table is `closed` by its notice, or else `removed`, or at worst `stuck` where it is.
 pub type Outcome = closed | removed | stuck(io.Error)
 pub data Withdrawal { slot: Slot, outcome: Outcome }
+
+// A closure notice that's on a sign. It replaced a table in an `earlier` update, or else in this
+// one, and that table's modification time is given unless it's `unknown`.
+pub type Replaced = earlier | table(FileTime) | unknown(io.Error)
+pub data Closure { slot: Slot, replaced: Replaced }
 
 // What a slot's file amounts to. It has a zone if it reads as a table.
 pub data Finding { standing: Standing, zone: Zone? = none }
@@ -84,13 +90,15 @@ pub fn is_notice_ready(signs: io.Folder, slot: Slot) -> Bool {
   false
 }
 
-// Takes down every unsafe table that it can, and adds each to `withdrawals`. It fails unless all
-// are down for good. Returns the tables that were in another zone, whether or not they came down.
+// Takes down every unsafe table that it can, and adds each to `withdrawals`, and every closure
+// that's then up to `closures`. It fails unless all are down for good. Returns the tables that were
+// in another zone, whether or not they came down.
 pub fn withdraw_unsafe(
   signs: io.Folder,
   forecast: Forecast,
   today: time.Date,
   edit withdrawals: List<Withdrawal>,
+  edit closures: List<Closure>,
 ) -> List<ForeignTable> {
   // **Nothing is written.** Withdrawing only reads, renames, removes and syncs.
   claim never uses files except [files.read, io.Folder.rename, io.Folder.remove, io.Folder.sync]
@@ -120,6 +128,7 @@ pub fn withdraw_unsafe(
   // Each one is recorded for the report, with what became of it.
   claim withdrawals.size == old withdrawals.size + take_down.calls.size
   claim are_all_recorded(withdrawals)
+  claim are_all_closures(closures)
 
   claim if succeeds { are_the_foreign_tables(result, forecast) }
 
@@ -136,13 +145,16 @@ pub fn withdraw_unsafe(
       foreign.push(ForeignTable { slot, zone })
     }
 
+    if found.standing == :closed { closures.push(Closure { slot, replaced: :earlier }) }
     if found.standing != :unsafe { continue }
+    replaced = time_of_table(signs, slot)
     outcome = take_down(signs, slot) catch e {
       failure = e
       :stuck(e)
     }
 
     withdrawals.push(Withdrawal { slot, outcome })
+    if outcome is :closed { closures.push(Closure { slot, replaced }) }
   }
 
   // This is needed even if nothing came down. A run that was killed before its own sync leaves
@@ -173,6 +185,27 @@ spec fn are_all_recorded(withdrawals: [Withdrawal]) -> Bool {
     and every take_down(_, slot) failed _ {
       any withdrawal in withdrawals { withdrawal.slot == slot and withdrawal.outcome is :stuck(_) }
     }
+}
+
+spec fn are_all_closures(closures: [Closure]) -> Bool {
+  (every inspect(_, slot, _) returned found {
+    if found?.standing == :closed { closures.has(Closure { slot, replaced: :earlier }) }
+  })
+    and every take_down(_, slot) returned outcome {
+      if outcome is :closed {
+        any closure in closures { closure.slot == slot and closure.replaced is not :earlier }
+      }
+    }
+}
+
+// It has one try and can't fail, since the table has to come down regardless.
+fn time_of_table(signs: io.Folder, slot: Slot) -> Replaced {
+  found = signs.stat(slot.file_name()) catch e { return :unknown(e) }
+  if found is some(table) {
+    :table(table.modified)
+  } else {
+    :unknown(signs.error(slot.file_name(), :missing))
+  }
 }
 
 // Goes by the folder and not by the forecast, since a day that's no longer forecast isn't safe.

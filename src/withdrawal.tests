@@ -14,10 +14,21 @@ fn put_up(slot: Slot, last: Str) {
 
 fn shown(slot: Slot) -> Text? { Fs.files.get("signs/{slot.file_name()}")?.utf8_lossy() }
 
+fn withdraw_for(forecast: Forecast, edit withdrawals: List<Withdrawal>) -> List<ForeignTable> {
+  var closures = List<Closure>()
+  withdraw_unsafe(
+    io.Folder.open_to_edit("signs"),
+    forecast,
+    march(1),
+    edit withdrawals,
+    edit closures,
+  )
+}
+
 // Withdraws what a surge on the 1st and 2nd makes unsafe for walkers.
 fn withdraw_for_surge(edit withdrawals: List<Withdrawal>) {
   forecast = forecast_for([(1, "0.5"), (2, "0.5")])
-  _ = withdraw_unsafe(io.Folder.open_to_edit("signs"), forecast, march(1), edit withdrawals)
+  _ = withdraw_for(forecast, edit withdrawals)
 }
 
 fn outcomes_of_surge() -> List<(Slot, Outcome)> {
@@ -111,7 +122,7 @@ test "a table's zone is found by any of the tries to read it, and otherwise isn'
   for _ in 0..errors { Fs.read.answer_next(:failed(:other)) }
   forecast = Forecast { ..forecast_for([(1, "0")]), zone: helpers.zone_named("Europe/London") }
   var withdrawals = List<Withdrawal>()
-  foreign = withdraw_unsafe(io.Folder.open_to_edit("signs"), forecast, march(1), edit withdrawals)
+  foreign = withdraw_for(forecast, edit withdrawals)
   if errors < attempts {
     expect withdrawals.is_empty()
     expect foreign == [ForeignTable { slot: walkers(1), zone: Zone.utc() }]
