@@ -1,5 +1,7 @@
 import file_details
 import system { FakeDisk }
+import tasks
+import unix { FileControl }
 import ./helpers { forecast_for, march, table_until, vehicles, walkers, zone_named }
 
 with Fs, Disk, FileInfo, FileControl = FakeDisk.new()
@@ -271,4 +273,60 @@ test "whatever has happened to its files, a sign reopens when there's room" (eve
   for event in events { event.happen(walkers(1)) }
   expect outcomes_for([(1, "0")]) is [:written | :unchanged, :unchanged]
   expect contents_of(walkers(1).file_name()) == table_until(walkers(1), "11:59")
+}
+
+fn undated_after(days: [(Int, Str)]) -> List<Slot> {
+  var progress = Progress {}
+  update(
+    io.Folder.open_or_create("signs"),
+    forecast_for(days),
+    march(1).start_of_day(),
+    edit progress,
+  )
+  expect progress.failed_writes() == progress.undated.size
+  progress.undated.map(closure => closure.slot)
+}
+
+fn modified(slot: Slot) -> Moment { io.open("signs/{slot.file_name()}").stat().modified.moment() }
+
+// Puts up the tables for the 1st, and returns the time a minute later.
+fn publish_and_wait() -> Moment {
+  _ = update_for([(1, "0")])
+  _ = tasks.sleep(1m)
+  Clock.now()
+}
+
+test "a closure that can't be dated stays up, and the next update dates it" {
+  start = publish_and_wait()
+  FileControl.set_times_in.answer_next(:failed(:other))
+  expect undated_after([]).size == 1
+  expect contents_of(each(walkers(1), vehicles(1)).file_name()) == closure_notice
+
+  Fs.free_bytes = 0
+  expect undated_after([]).is_empty()
+  expect modified(walkers(1)) > start and modified(vehicles(1)) > start
+}
+
+test "a closure whose time may not be set is replaced by a copy" {
+  start = publish_and_wait()
+  FileControl.set_times_in.answer_next(:failed(:denied))
+  expect undated_after([]).is_empty()
+  slot = each(walkers(1), vehicles(1))
+  expect contents_of(slot.file_name()) == closure_notice and modified(slot) > start
+}
+
+test "no copy is written while an unsafe table is stuck" {
+  _ = publish_and_wait()
+  io.make_folders("signs/{walkers(2).file_name()}/in the way")
+  FileControl.set_times_in.answer_next(:failed(:denied))
+  writes = Disk.write_at.calls.size
+  expect undated_after([]) fails io.Error { .. }
+  expect Disk.write_at.calls.size == writes
+}
+
+test "a closure that can't be dated doesn't keep its new table down" {
+  _ = publish_and_wait()
+  FileControl.set_times_in.answer_next(:failed(:other))
+  expect undated_after([(1, "0.5")]) == [walkers(1)]
+  expect contents_of(walkers(1).file_name()) == table_until(walkers(1), "10:59")
 }

@@ -112,6 +112,16 @@ for group, last_hour in itertools.product((ME, OTHER), (12, 14)):
     for path in (TABLE, NOTICE) if group == ME else (TABLE,):
         assert (os.getxattr(path, ACL[0]), os.stat(path).st_gid) == (ACL[1], group), result
 
+# Another user's closure is dated by a copy, which needs room. That holds out of turn too.
+put_up((OTHER, OTHER, 0o444), (OTHER, OTHER, 0o444))
+table_time, ahead = os.stat(TABLE).st_mtime_ns, "issued 9000-01-01T00:00Z\n"
+result = update(12, is_full=True, lines=ahead)
+assert result.returncode == 5 and "undated   2999-03-01-walkers.txt" in result.stdout, result
+assert "CLOSED" in shown()
+result = update(12, lines=ahead)
+assert result.returncode == 5 and "undated" not in result.stdout, result
+assert "CLOSED" in shown() and os.stat(TABLE).st_mtime_ns > table_time and access(TABLE)[0] == 0o444
+
 # Another user's files that are already right need no room.
 put_up((OTHER, OTHER, 0o444), (OTHER, OTHER, 0o444))
 assert update(13, is_full=True).returncode == 0

@@ -42,6 +42,13 @@ expect_text $first 'CAUSEWAY CLOSED'
 expect_text $second 'CAUSEWAY CLOSED'
 test "$(stat -c %i $second)" = "$notice"
 
+# A sign that only fetches newer files gets a closure.
+"$PROGRAM" calm signs > report
+cp $first fetched
+(ulimit -f 0; "$PROGRAM" storm signs || true) | cat > report
+cp -u $first fetched
+expect_text fetched 'CAUSEWAY CLOSED'
+
 # A table that's still safe stays up.
 "$PROGRAM" calm signs > report
 (ulimit -f 0; "$PROGRAM" storm signs || echo "exit $?") | cat > report
@@ -163,3 +170,12 @@ for hour in 10 11 12 13 14 15 16 17; do
   expect_text report 'acknowledged'
   expect_text $first 'Set out 10:00 to 10:59'
 done
+
+# Once a closure is dated, later updates leave it alone. A run that's held up at the wrong moment may
+# leave one to be dated again, so this allows for that once.
+close_all() { { echo "issued 2000-01-02T00:00Z"; head -n 2 calm; echo end; } | "$PROGRAM" - signs; }
+close_all > report
+close_all > report
+dated=$(stat -c %y $first)
+close_all > report
+test "$(stat -c %y $first)" = "$dated"

@@ -24,8 +24,8 @@ strace -o trace -e inject=pwrite64:error=ENOSPC "$PROGRAM" slower signs > report
 test $code = 1
 test "$(grep -c '^closed .*the disk is full$' report)" = 2
 
-# Both renames and their sync come before anything is created, written or removed.
-changes='rename|unlink|link|mkdir|f?truncate|fallocate|fsync|p?write|open.*O_(CREAT|WRONLY|RDWR)'
+# Both renames and their sync come before anything is created, written, dated or removed.
+changes='rename|unlink|link|mkdir|f?truncate|fallocate|fsync|utimens|p?write|open.*O_(CREAT|WRONLY|RDWR)'
 grep -E "^($changes)" trace |
   head -n 3 | sed -E 's/\(.*"(.*)", .*"(.*)".*/ \1 \2/; s/\(.*//; s/^renameat2?/rename/' > calls
 diff - calls <<END
@@ -36,3 +36,19 @@ END
 
 # The writes that failed have left nothing behind.
 test -z "$(ls -A signs | grep -vE '\.(txt|notice)$')"
+
+# If no time can be set, the closures stay up, and the next update dates them.
+forecast 60 | "$PROGRAM" - signs > /dev/null
+sleep 0.1
+touch before
+code=0
+strace -o trace -e inject=utimensat:error=EIO -e inject=pwrite64:error=ENOSPC \
+  "$PROGRAM" slower signs > report || code=$?
+test $code = 1
+test "$(cut -d ' ' -f 1 report | paste -s -d ' ')" = \
+  'withdrew withdrew undated undated closed unchanged closed unchanged acknowledged:'
+grep -q '^undated   2999-03-01-walkers.txt' report
+grep -q 'but 4 writes failed$' report
+(ulimit -f 0; "$PROGRAM" slower signs || true) | grep -q 'but 2 writes failed$'
+grep -q 'CAUSEWAY CLOSED' signs/2999-03-01-walkers.txt
+test signs/2999-03-01-walkers.txt -nt before
