@@ -1121,6 +1121,25 @@ test "after a kill, a power cut or a failing disk, the next update dates the clo
   })
 }
 
+test "a killed run's closure is no older than its table, even if that was ahead of the clock"
+    with scenarios {
+  with_tool(() => {
+    expect run_command("calm signs").exit_code == 0
+    if each(false, true) {
+      scenarios.move_clock(-1h)
+    } else {
+      set_modified(walkers(1), machine_time() + 1h)
+      expect run_command("calm signs").exit_code == 0
+    }
+
+    // This is as far as the killed run got.
+    table = modified(walkers(1))
+    by_hand(() => io.rename("signs/{walkers(1).notice_name()}", "signs/{walkers(1).file_name()}"))
+    expect Hindrance.out_of_turn.run_storm().exit_code == 5
+    expect modified(walkers(1)) >= table
+  })
+}
+
 const slots = [walkers(1), vehicles(1), walkers(2), vehicles(2), walkers(3), vehicles(3)]
 
 // Like `storm`, but it also adds a day.

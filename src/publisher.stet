@@ -2,7 +2,7 @@
 import file_details
 import io
 import time
-import ./dating { Undated, date_closures }
+import ./dating { Undated, date_closures, date_notice }
 import ./memory
 import ./saving { save }
 import ./tides { Forecast, Surge, Traveller }
@@ -53,6 +53,7 @@ pub fn update(signs: io.Folder, forecast: Forecast, now: Moment, edit progress: 
     save,
     clear_notice_name,
     match_permissions,
+    date_notice,
   ]
   claim never uses files except [
     files.read,
@@ -256,7 +257,7 @@ fn rezonings(foreign: [ForeignTable], forecast: Forecast) -> List<Rezoning> {
 fn publish(signs: io.Folder, slot: Slot, forecast: Forecast) -> Outcome {
   // **A notice for every table.** No table is saved until its notice is ready.
   claim before save_table(_, saved, _) { prepare_notice(_, saved) returned _ }
-  claim never uses files except [files.read, prepare_notice, match_permissions, save_table]
+  claim never uses files except [files.read, prepare_notice, match_table, save_table]
 
   // Unless it fails, the sign has the new table.
   claim if succeeds {
@@ -272,10 +273,10 @@ fn publish(signs: io.Folder, slot: Slot, forecast: Forecast) -> Outcome {
   }
 
   prepare_notice(signs, slot)
-  match_permissions(signs, slot)
+  match_table(signs, slot)
   if inspect(signs, slot, forecast)?.standing == :current { return :unchanged }
   save_table(signs, slot, forecast)
-  match_permissions(signs, slot)  // There may have been no table to match until now.
+  match_table(signs, slot)  // There may have been no table to match until now.
   :written
 }
 
@@ -313,6 +314,13 @@ fn clear_notice_name(signs: io.Folder, slot: Slot) {
 
   name = slot.notice_name()
   if signs.stat(name) is some(found) and found.kind != :file { signs.remove(name) }
+}
+
+fn match_table(signs: io.Folder, slot: Slot) {
+  match_permissions(signs, slot)
+
+  // This is only a precaution, since a closure is dated when it goes up. It mustn't cost a table.
+  date_notice(signs, slot) catch _ {}
 }
 
 // A rename brings the notice's own permissions, and the next table inherits them. So they have to
