@@ -1,15 +1,13 @@
 # Notes
 
 ## Open questions
-The ticket for tomorrow's first window leaves these open. Each has the answer that the program
-gives today.
-
-- **Should today's sign close if only its line about tomorrow has become unsafe?** It does, since
-  people will set out by that line (rule 2). The table is reported as `withdrew`, and then as
-  `published`. On a full disk, or if the forecast is out of turn, the sign stays closed although its
-  own windows were safe, since taking out one line needs a write.
-- **Is a `Do not cross.` table `closed` if it's exactly right, line and all, but its notice or its
-  sync fails?** It's `kept`, like any table that's right. Only an older one is `closed`.
+- **What if a table was ahead of the clock, and the run that withdrew it couldn't date the closure?**
+  The rename loses the table's time, and nothing may be noted before it. So the next update goes by
+  the clock, and by the time that the table had at its last update, which its notice was given. If
+  the table's time was moved ahead since then, or the notice's couldn't be set, the closure stays
+  older than the table was.
+- **May an out-of-turn forecast write a copy of another user's closure?** It does, since that's the only
+  way to date it, and an owner shouldn't fail a write. Beside a stuck table it doesn't (rule 3).
 
 ## Rules that must always hold
 1. Whenever the local clock shows a date and time that a new table offers, I can set out and be
@@ -64,9 +62,12 @@ gives today.
   It doesn't depend on whether that date's table could be written.
 - That line offers its times on the next date. So a table is unsafe if the forecast doesn't allow
   them all, by both clocks, or no longer reaches them.
+- Today's sign closes even if only that line is unsafe. The table is `withdrew` and then `published`,
+  but on a full disk, or out of turn, it stays closed, since taking out one line needs a write.
 - A table isn't unsafe for lacking the line, or because its safe window is no longer the first or
   whole. It's rewritten if its own day is in the forecast, and is otherwise left as it is.
 - If a write fails, an older table that says `Do not cross.` is `closed`, with or without the line.
+  One that's exactly right, and whose notice or sync has failed, is `kept`.
 - The local date sets the order of the tables: today, the days ahead, and then past days, latest first.
 - A forecast with any wrong line, or with no `end`, is refused whole. A comment is wrong if it may
   hide another line: if it has a zero byte, or a line break with no line feed, such as a lone carriage
@@ -111,7 +112,5 @@ gives today.
 - A file that's written is never older than the one that it replaces, even if that's ahead of the clock.
 - Closure notices for old days are never cleared away. They may be deleted by hand.
 - The signs' folder is never created. A forecast that's named has to be a regular file.
-- Updates of one folder take turns, by an flock on it, and wait in silence as long as that takes,
-  since giving up could lose a storm's.
 - If the folder loses its name during an update, the exit code is 3, in turn or not. The report is of
   what was done in that folder, and the one that has taken the name isn't touched.

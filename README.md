@@ -64,12 +64,17 @@ as with HTTP's `If-Modified-Since`, so have it compare the contents if you can.
 Whoever may change the folder can replace its tables, even if they're read-only or another user's. A
 new table keeps the old one's mode, group and ACL, and its owner too if you're root. **The write fails
 with `access is denied` if you can't keep a group that matters,** which is one that you aren't in, on a
-file that has an ACL or gives its group other rights than everyone else. So it does if the ACL can't be
-copied. Running it again won't help until you do one of these:
+file that has an ACL or gives its group other rights than everyone else. It also fails if the ACL can't
+be copied. Another user's closure is then `undated` too. Running it again won't help until you do one of
+these:
 - Run it as a member of that group, or as root.
 - Have the table and its `.*.notice` given a group that you're in, and that the signs can read by.
 - Delete them both. The next table then has the permissions that your umask gives, so see that the
   signs can read it.
+
+Updates take turns by an flock on the signs' folder, and wait in silence for as long as it takes. So
+**any flock on that folder holds up every update,** even a shared one, which only needs read access,
+or one that the run's own parent holds. `flock signs tmp/main forecast signs` waits for ever.
 
 To move the signs to another folder, hold an flock on the old one while you swap them or repoint a
 link. A run that's waiting updates whichever folder has the name when its turn comes, under that
@@ -136,6 +141,10 @@ forecast,** with IANA's name for it, spelt exactly: one without it goes back to 
 forecast still need their offset, and the report stays in UTC. Unless the zone is `UTC`, the tide
 heights have to be in the UTC years 1980 to 9998.
 
+**A forgotten `zone` line is only reported as `rezoned` if one of the forecast's days still has a table
+in the old zone,** and the update is acknowledged. So it goes unreported if the new days don't overlap
+the old, or if those signs were closed first, as by a run that was out of turn.
+
 A time that the clocks skip is never offered, and one that happens twice is offered only if it's safe
 both times. When the zone changes, an old table is withdrawn unless each of its times would be
 offered both in its own zone and in the new one.
@@ -188,7 +197,7 @@ that has the right offset. `Etc/GMT-1` is always an hour *ahead* of UTC.
 
 **Dating closures**
 - Nothing is dated until the withdrawal is over. Then every closure that it found or put up is dated,
-  or was found to be dated already, or is reported as `undated`. That holds even if it failed.
+  or was found to be dated already, or is noted as undated. That holds even if the withdrawal failed.
 - The time that's set is no earlier than the clock, or than the time that the withdrawal noted for the
   table. That it notes the right one, and telling that a closure is dated already, are only tested.
 - Dating only sets times and syncs. Once the withdrawal has succeeded, it may also save a closure over
@@ -201,8 +210,9 @@ that has the right offset. `Etc/GMT-1` is always an hour *ahead* of UTC.
   one or none, or when its time is more than five minutes ahead of the clock.
 - A forecast that's out of turn only withdraws, and dates closures. So does any forecast, if the
   folder's time can't be read.
-- An update tries to remember its time of issue before it writes a hidden notice or a table. The folder's
-  time never moves back. Once it has one, moving it on is a rename and a sync, and creates nothing.
+- An update tries to remember its time of issue before it writes a hidden notice or a table. The
+  folder's time never moves back. Once it has one, moving it on is a rename and a sync, and creates
+  nothing.
 - A mistyped time of issue can't shut out a forecast that's issued and run five minutes or more after
   the mistyped one was run. That relies on the machine's clock being right.
 
@@ -217,9 +227,10 @@ that has the right offset. `Etc/GMT-1` is always an hour *ahead* of UTC.
 - After a table's write has failed, the update is only acknowledged if that file then passes or is missing.
 - The report has a line for each table that was tried, whose first word says what became of it. An
   older table is only called `kept` if it offers a time on its own day.
-- An update notes each table that it took down, each undated closure, and a time of issue that it couldn't remember. If it's
-  acknowledged, it also notes each surge that's outside the tide heights, and each other zone in which
-  it found a table for one of the forecast's days. That all these reach the report is only tested.
+- An update notes each table that it took down, each undated closure, and a time of issue that it
+  couldn't remember. If it's acknowledged, it also notes each surge that's outside the tide heights,
+  and each other zone in which it found a table for one of the forecast's days. That all these reach
+  the report is only tested.
 - No surge is called unused if it covers a minute that's safe.
 - If standard output refuses the report, all of it is sent to standard error.
 - Once the command line is accepted, the exit code says how the update went. Codes 0, 1, 4 and 5 are
@@ -227,8 +238,8 @@ that has the right offset. `Etc/GMT-1` is always an hour *ahead* of UTC.
   5 only if it was out of turn. 2 is only given if no update began, and 3 whenever one failed.
   `--help` exits with 0 too. That the report's last line agrees with the code is only tested.
 
-The proofs stop at the calls that read, save, rename, remove and sync. They say which are made, and
-in what order, but not what the disk then holds. Nor do they rule out a crash, as from a lack of
+The proofs stop at the calls that read, save, rename, remove, date and sync. They say which are made,
+and in what order, but not what the disk then holds. Nor do they rule out a crash, as from a lack of
 memory.
 
 ## What's checked at run time
@@ -261,7 +272,8 @@ memory.
 - The built program, with writes that the kernel refuses, with links, pipes and huge files in the
   folder, and against a year of tide curves and surges.
 
-All of it assumes that nothing else changes the folder during an update, and that the file system
-can rename when it's full, both over an existing name and within a folder that has one file. A
-copy-on-write one such as Btrfs may not. It also has to be able to sync a folder. Where it can't, no
-error says so, and a power cut may undo a withdrawal, or bring back an earlier time of issue.
+All of it assumes that nothing else changes what's in the folder during an update, and that the file
+system keeps the times that it's given. It has to be able to rename when it's full, both over an
+existing name and within a folder that has one file. A copy-on-write one such as Btrfs may not. It also
+has to be able to sync a folder. Where it can't, no error says so, and a power cut may undo a
+withdrawal, or bring back an earlier time of issue.

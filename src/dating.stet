@@ -85,7 +85,6 @@ fn set_time(signs: io.Folder, closure: Closure) {
   found = file_details.metadata_of(file)
   var latest = max(found.modified, found.changed)
   if closure.replaced is :table(table) { latest = max(latest, table) }
-
   latest = max(latest, FileTime.of(Clock.now()))
   file_details.set_metadata(file, modified: just_after(latest))
 }

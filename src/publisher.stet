@@ -44,7 +44,7 @@ pub fn Progress.without_remarks(self) -> Progress {
 pub fn update(signs: io.Folder, forecast: Forecast, now: Moment, edit progress: Progress) {
   proved require progress == Progress {}
 
-  // **Withdraw first.** Nothing is written, and no update succeeds, until the withdrawal has.
+  // **Withdraw first.** Nothing is saved, and no update succeeds, until the withdrawal has.
   claim never uses files except [
     files.read,
     withdraw_unsafe,
