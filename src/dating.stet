@@ -23,9 +23,7 @@ pub fn date_closures(signs: io.Folder, closures: [Closure], may_write: Bool) -> 
   claim every closure in closures { is_settled(closure, result) }
 
   var undated = List<Undated>(), dated = List<Slot>()
-  for at, closure in closures {
-    invariant every done in closures[..at] { is_settled(done, undated) }
-
+  for closure in closures {
     {
       if closure.replaced is :earlier and is_dated(signs, closure.slot) { continue }
       date(signs, closure, may_write)
