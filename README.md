@@ -78,7 +78,8 @@ or one that the run's own parent holds. `flock signs tmp/main forecast signs` wa
 
 To move the signs to another folder, hold an flock on the old one while you swap them or repoint a
 link. A run that's waiting updates whichever folder has the name when its turn comes, under that
-folder's own lock, and exits with 2 if there's none.
+folder's own lock, and exits with 2 if there's none. Name the folder as the signs do, since `.` follows
+the old one wherever it goes.
 
 Runs that wait for each other go in no set order, so **give each forecast a time of issue,** as in
 `date -u +'issued %FT%TZ'`. It may have whole seconds, unlike the time of a tide or a surge. The folder
