@@ -1,13 +1,7 @@
 # Notes
 
 ## Open questions
-- **What if a table was ahead of the clock, and the run that withdrew it couldn't date the closure?**
-  The rename loses the table's time, and nothing may be noted before it. So the next update goes by
-  the clock, and by the time that the table had at its last update, which its notice was given. If
-  the table's time was moved ahead since then, or the notice's couldn't be set, the closure stays
-  older than the table was.
-- **May an out-of-turn forecast write a copy of another user's closure?** It does, since that's the only
-  way to date it, and an owner shouldn't fail a write. Beside a stuck table it doesn't (rule 3).
+There are none.
 
 ## Rules that must always hold
 1. Whenever the local clock shows a date and time that a new table offers, I can set out and be
@@ -105,8 +99,12 @@
 - Every update dates each closure that needs it, on any day. One that's dated is left alone, until
   something such as a `chmod` or a copy of the folder makes it look undated. Its time may be a
   millisecond ahead of the clock.
-- Another user's closure is dated by replacing it with a copy, even out of turn. That needs room, and
-  isn't done beside a stuck table (rule 3), so it's then `undated`.
+- Another user's closure is dated by replacing it with a copy, even by a forecast that's out of turn.
+  The owner has settled that. The copy needs room, and isn't made beside a stuck table (rule 3), so
+  the closure is then `undated`.
+- After a kill or a failure to date it, a closure is dated by the clock, and by the time that its table
+  had at its last update. So it may stay older than a table whose time was moved ahead since then, or
+  whose notice couldn't be given that time. The owner has settled that too.
 - An `undated` closure is still replaced by its new table, and still counts as a failed write. It
   doesn't change exit code 3 or 5. A closure is also `undated` if its table's time couldn't be read.
 - A file that's written is never older than the one that it replaces, even if that's ahead of the clock.

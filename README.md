@@ -59,7 +59,9 @@ who may update the folder, change the hidden folder `.issued` too.
 A sign may fetch only newer files, as `cp -u` does. By the end of an update, a closure's modification
 time is no earlier than its withdrawal, or than the table that it replaced. A new table's is no
 earlier than the file that it replaced. **A sign that compares whole seconds can still miss a change,**
-as with HTTP's `If-Modified-Since`, so have it compare the contents if you can.
+as with HTTP's `If-Modified-Since`, so have it compare the contents if you can. **Don't move a table's
+time ahead of the clock.** If the run that withdraws it is killed, or can't date the closure, the
+closure may stay older than the table was.
 
 Whoever may change the folder can replace its tables, even if they're read-only or another user's. A
 new table keeps the old one's mode, group and ACL, and its owner too if you're root. **The write fails
