@@ -5,7 +5,10 @@ import sim
 import system
 import time
 import server/scenarios { CommandResult, main_host, read_file, run_command, start_command }
-import ./helpers { forecast_text, march, table_until, vehicles, walkers }
+import ./helpers {
+  date_named, forecast_text, hidden_notice, march, modified, put_up, shown, table_until, vehicles,
+  vehicles_on, walkers, walkers_on,
+}
 import ./model
 import ./timetable { Slot, closure_notice }
 
@@ -19,8 +22,6 @@ fn with_tool(scene: fn()) {
     scene()
   })
 }
-
-fn shown(slot: Slot) -> Text? { read_file("signs/{slot.file_name()}") }
 
 fn set_free_bytes(size: Int) { main_host().edit_disk((edit disk) => disk.free_bytes = size) }
 
@@ -373,7 +374,7 @@ test "a forecast that's out of turn still withdraws, and that's all" with scenar
 
     scenarios.power_loss()
     expect shown(walkers(1)) == closure_notice and shown(walkers(2)) is none
-    expect read_file("signs/{walkers(1).notice_name()}") is none
+    expect hidden_notice(walkers(1)) is none
 
     // It wasn't remembered, so the first forecast can be run again.
     expect run_command("- signs", input: issued_at("07:00", "0")).exit_code == 0
@@ -557,18 +558,6 @@ fn run_low_tide(lines: Str, start: Str, hours: Int = 3) -> CommandResult {
   run_command("- signs", input: "{text}end\n")
 }
 
-// Puts up a table by hand, with its notice.
-fn put_up(day: Str, traveller: Str, zone: Str, windows: [Str], tomorrow: Str? = none) {
-  scenarios.write_file("signs/.{day}-{traveller}.notice", closure_notice)
-  scenarios.write_file(
-    "signs/{day}-{traveller}.txt",
-    "Causeway crossing times for {traveller} on {day} ({zone})\n"
-      + windows.map(window => "Set out {window}\n").join("")
-      + (if windows.is_empty() { "Do not cross.\n" } else { "Do not set out at any other time.\n" })
-      + if tomorrow is some(window) { "Tomorrow's first window is {window}.\n" } else { "" },
-  )
-}
-
 fn acknowledged_after(lines: [Str]) -> CommandResult {
   CommandResult { stdout: "{lines.join("\n")}\nacknowledged: no unsafe times are published\n" }
 }
@@ -577,9 +566,9 @@ const london: Str = "Europe/London"
 
 test "a summer evening's tide reaches into the next local day" with scenarios {
   with_tool(() => {
-    put_up("2026-07-01", "walkers", london, ["21:30 to 22:59"])
-    put_up("2026-07-01", "vehicles", london, ["21:30 to 23:59"])
-    put_up("2026-07-02", "vehicles", london, ["00:00 to 00:14"])
+    put_up(walkers_on("2026-07-01"), london, ["21:30 to 22:59"])
+    put_up(vehicles_on("2026-07-01"), london, ["21:30 to 23:59"])
+    put_up(vehicles_on("2026-07-02"), london, ["00:00 to 00:14"])
     expect run_low_tide("zone {london}", "2026-07-01T20:30") == acknowledged_after([
       "published 2026-07-02-walkers.txt",
       "unchanged 2026-07-02-vehicles.txt",
@@ -591,8 +580,8 @@ test "a summer evening's tide reaches into the next local day" with scenarios {
 
 test "the tables for the night when the clocks go forward" with scenarios {
   with_tool(() => {
-    put_up("2026-03-29", "walkers", london, ["00:00 to 00:59", "02:00 to 02:29"])
-    put_up("2026-03-29", "vehicles", london, ["00:00 to 00:59", "02:00 to 03:44"])
+    put_up(walkers_on("2026-03-29"), london, ["00:00 to 00:59", "02:00 to 02:29"])
+    put_up(vehicles_on("2026-03-29"), london, ["00:00 to 00:59", "02:00 to 03:44"])
     expect run_low_tide("zone {london}", "2026-03-29T00:00") == acknowledged_after([
       "unchanged 2026-03-29-walkers.txt",
       "unchanged 2026-03-29-vehicles.txt",
@@ -602,8 +591,8 @@ test "the tables for the night when the clocks go forward" with scenarios {
 
 test "the tables for the night when the clocks go back" with scenarios {
   with_tool(() => {
-    put_up("2026-10-25", "walkers", london, ["01:21 to 01:29"])
-    put_up("2026-10-25", "vehicles", london, ["00:00 to 01:04", "01:21 to 02:44"])
+    put_up(walkers_on("2026-10-25"), london, ["01:21 to 01:29"])
+    put_up(vehicles_on("2026-10-25"), london, ["00:00 to 01:04", "01:21 to 02:44"])
     surge = "surge 2026-10-25T00:20Z 2026-10-25T00:21Z 2.000"
     expect run_low_tide("zone {london}\n{surge}", "2026-10-24T23:00", 4) == acknowledged_after([
       "unchanged 2026-10-25-walkers.txt",
@@ -614,8 +603,8 @@ test "the tables for the night when the clocks go back" with scenarios {
 
 test "an unknown zone makes a file unsafe, and a forecast wrong" with scenarios {
   with_tool(() => {
-    put_up("2026-07-01", "walkers", "UTC", ["09:00 to 10:29"])
-    put_up("2026-07-01", "vehicles", "Europe/Atlantis", ["10:00 to 10:30"])
+    put_up(walkers_on("2026-07-01"), "UTC", ["09:00 to 10:29"])
+    put_up(vehicles_on("2026-07-01"), "Europe/Atlantis", ["10:00 to 10:30"])
     expect run_low_tide("zone UTC", "2026-07-01T09:00") == acknowledged_after([
       "withdrew  2026-07-01-vehicles.txt",
       "unchanged 2026-07-01-walkers.txt",
@@ -631,8 +620,8 @@ test "an unknown zone makes a file unsafe, and a forecast wrong" with scenarios 
 
 test "safe tables in other zones are replaced, and each zone is reported" with scenarios {
   with_tool(() => {
-    put_up("2026-12-01", "walkers", "UTC", ["09:00 to 10:29"])
-    put_up("2026-12-01", "vehicles", "Europe/Lisbon", ["09:00 to 11:44"])
+    put_up(walkers_on("2026-12-01"), "UTC", ["09:00 to 10:29"])
+    put_up(vehicles_on("2026-12-01"), "Europe/Lisbon", ["09:00 to 11:44"])
     expect run_low_tide("zone {london}", "2026-12-01T09:00") == acknowledged_after([
       "published 2026-12-01-walkers.txt",
       "published 2026-12-01-vehicles.txt",
@@ -644,8 +633,8 @@ test "safe tables in other zones are replaced, and each zone is reported" with s
 
 // With a low tide from 09:00 in UTC, only the vehicles' is safe if it's read as summer time.
 fn put_up_july_in_utc() {
-  put_up("2026-07-01", "walkers", "UTC", ["09:00 to 10:29"])
-  put_up("2026-07-01", "vehicles", "UTC", ["10:00 to 11:44"])
+  put_up(walkers_on("2026-07-01"), "UTC", ["09:00 to 10:29"])
+  put_up(vehicles_on("2026-07-01"), "UTC", ["10:00 to 11:44"])
 }
 
 test "a change to summer time, and then a forecast that leaves the zone out" with scenarios {
@@ -672,7 +661,7 @@ test "a change to summer time, and then a forecast that leaves the zone out" wit
 test "on a full disk, a change of zone only leaves up what's safe by both clocks" with scenarios {
   with_tool(() => {
     put_up_july_in_utc()
-    safe_table = read_file("signs/2026-07-01-vehicles.txt")
+    safe_table = shown(vehicles_on("2026-07-01"))
     set_free_bytes(0)
     result = run_low_tide("zone {london}", "2026-07-01T09:00")
     expect result.exit_code == 1
@@ -684,20 +673,20 @@ test "on a full disk, a change of zone only leaves up what's safe by both clocks
       "acknowledged",
     ]
     scenarios.power_loss()
-    expect read_file("signs/2026-07-01-walkers.txt") == closure_notice
-    expect read_file("signs/2026-07-01-vehicles.txt") == safe_table
+    expect shown(walkers_on("2026-07-01")) == closure_notice
+    expect shown(vehicles_on("2026-07-01")) == safe_table
   })
 }
 
 test "whatever fails in a change of zone, the withdrawal comes first" with scenarios {
   with_tool(() => {
     put_up_july_in_utc()
-    on_foot = read_file("signs/2026-07-01-walkers.txt")
+    on_foot = shown(walkers_on("2026-07-01"))
     result = simulate(() => run_low_tide("zone {london}", "2026-07-01T09:00"))
     scenarios.power_loss()
-    by_road = read_file("signs/2026-07-01-vehicles.txt")
+    by_road = shown(vehicles_on("2026-07-01"))
     if result.exit_code is 0 | 1 or by_road?.contains(london) == true {
-      expect read_file("signs/2026-07-01-walkers.txt") != on_foot
+      expect shown(walkers_on("2026-07-01")) != on_foot
     }
 
     // Even the safe table comes down if it can't be read in three tries, with its zone unknown.
@@ -724,7 +713,7 @@ test "a forecast that's out of turn withdraws by both clocks, and reports no zon
 
 test "a change of zone isn't reported if the update fails" with scenarios {
   with_tool(() => {
-    put_up("2027-03-01", "vehicles", "UTC", ["10:00 to 10:30"])
+    put_up(vehicles(1), "UTC", ["10:00 to 10:30"])
     deny_first_table()
     result = run_low_tide("zone {london}", "2027-03-01T09:00")
     expect result.exit_code == 3 and not result.stdout.contains("rezoned")
@@ -733,8 +722,8 @@ test "a change of zone isn't reported if the update fails" with scenarios {
 
 test "no zone is reported for a day that isn't forecast, or a damaged table" with scenarios {
   with_tool(() => {
-    put_up("2026-07-01", "walkers", "UTC", ["23:00 to 23:10"])
-    put_up("2026-07-02", "walkers", "Europe/Paris", ["at dawn"])
+    put_up(walkers_on("2026-07-01"), "UTC", ["23:00 to 23:10"])
+    put_up(walkers_on("2026-07-02"), "Europe/Paris", ["at dawn"])
     expect run_low_tide("zone {london}", "2026-07-01T23:00") == acknowledged_after([
       "withdrew  2026-07-02-walkers.txt",
       "withdrew  2026-07-01-walkers.txt",
@@ -761,14 +750,14 @@ fn run_july(lines: Str = "", after_dawn: [Str] = []) -> CommandResult {
 }
 
 fn put_up_july(has_lines: Bool) {
-  for (traveller, end) in [("walkers", "29"), ("vehicles", "44")] {
+  for (first, end) in [(walkers_on("2026-07-01"), "29"), (vehicles_on("2026-07-01"), "44")] {
     (afternoon, dawn, later) = ("14:00 to 14:{end}", "03:00 to 03:{end}", "15:00 to 15:{end}")
-    put_up("2026-07-01", traveller, london, [afternoon], if has_lines { dawn[..] } else { none })
-    put_up("2026-07-02", traveller, london, [dawn, later])
+    put_up(first, london, [afternoon], if has_lines { dawn[..] } else { none })
+    put_up(Slot { ..first, day: date_named("2026-07-02") }, london, [dawn, later])
   }
 }
 
-fn last_line(name: Str) -> Text? { (try (try read_file("signs/{name}")).lines().last()) }
+fn last_line(slot: Slot) -> Text? { try (try shown(slot)).lines().last() }
 
 test "a table ends with tomorrow's first window, and follows it as it grows" with scenarios {
   with_tool(() => {
@@ -785,7 +774,7 @@ test "a table ends with tomorrow's first window, and follows it as it grows" wit
       "unchanged 2026-07-01-walkers.txt",
       "published 2026-07-01-vehicles.txt",
     ])
-    expect last_line("2026-07-01-vehicles.txt") == "Tomorrow's first window is 03:00 to 04:44."
+    expect last_line(vehicles_on("2026-07-01")) == "Tomorrow's first window is 03:00 to 04:44."
   })
 }
 
@@ -798,17 +787,17 @@ test "tables from before there was such a line get it, and aren't withdrawn" wit
       "published 2026-07-01-walkers.txt",
       "published 2026-07-01-vehicles.txt",
     ])
-    expect last_line("2026-07-01-walkers.txt") == "Tomorrow's first window is 03:00 to 03:29."
+    expect last_line(walkers_on("2026-07-01")) == "Tomorrow's first window is 03:00 to 03:29."
   })
 }
 
 test "tomorrow's window is whole, even if it carries on from today's into a new year"
     with scenarios {
   with_tool(() => {
-    put_up("2025-12-31", "walkers", "UTC", [], tomorrow: "00:00 to 00:29")
-    put_up("2025-12-31", "vehicles", "UTC", ["23:00 to 23:59"], tomorrow: "00:00 to 00:44")
-    put_up("2026-01-01", "walkers", "UTC", ["00:00 to 00:29"])
-    put_up("2026-01-01", "vehicles", "UTC", ["00:00 to 00:44"])
+    put_up(walkers_on("2025-12-31"), "UTC", [], tomorrow: "00:00 to 00:29")
+    put_up(vehicles_on("2025-12-31"), "UTC", ["23:00 to 23:59"], tomorrow: "00:00 to 00:44")
+    put_up(walkers_on("2026-01-01"), "UTC", ["00:00 to 00:29"])
+    put_up(vehicles_on("2026-01-01"), "UTC", ["00:00 to 00:44"])
     tides: List<Str> = ["2025-12-31T23:00Z 2.0", "2026-01-01T00:00Z 1.0", "2026-01-01T01:00Z 1.0"]
     expect run_tides("", tides) == acknowledged_after([
       "unchanged 2026-01-01-walkers.txt",
@@ -821,10 +810,10 @@ test "tomorrow's window is whole, even if it carries on from today's into a new 
 
 test "there's no line if the next date has no window, or gets no table" with scenarios {
   with_tool(() => {
-    put_up("2026-07-01", "walkers", "UTC", ["09:00 to 09:29"])
-    put_up("2026-07-01", "vehicles", "UTC", ["09:00 to 09:44"], tomorrow: "10:00 to 10:44")
-    put_up("2026-07-02", "walkers", "UTC", [])
-    put_up("2026-07-02", "vehicles", "UTC", ["10:00 to 10:44"])
+    put_up(walkers_on("2026-07-01"), "UTC", ["09:00 to 09:29"])
+    put_up(vehicles_on("2026-07-01"), "UTC", ["09:00 to 09:44"], tomorrow: "10:00 to 10:44")
+    put_up(walkers_on("2026-07-02"), "UTC", [])
+    put_up(vehicles_on("2026-07-02"), "UTC", ["10:00 to 10:44"])
     tides: List<Str> = [
       "2026-07-01T09:00Z 1.0",
       "2026-07-01T10:00Z 1.0",
@@ -846,10 +835,8 @@ test "there's no line if the next date has no window, or gets no table" with sce
 
 test "tomorrow's first window ends where the clocks go forward" with scenarios {
   with_tool(() => {
-    for traveller in ["walkers", "vehicles"] {
-      put_up("2026-03-28", traveller, london, [], tomorrow: "00:00 to 00:59")
-    }
-
+    put_up(walkers_on("2026-03-28"), london, [], tomorrow: "00:00 to 00:59")
+    put_up(vehicles_on("2026-03-28"), london, [], tomorrow: "00:00 to 00:59")
     tides: List<Str> = [
       "2026-03-28T18:00Z 4.0",
       "2026-03-29T00:00Z 1.0",
@@ -868,7 +855,7 @@ test "tomorrow's first window ends where the clocks go forward" with scenarios {
 test "the calendar's last day has no line" with scenarios {
   with_tool(() => {
     expect run_tides("", ["9999-12-31T22:59Z 1.0", "9999-12-31T23:59Z 1.0"]).exit_code == 0
-    expect last_line("9999-12-31-walkers.txt") == "Do not set out at any other time."
+    expect last_line(walkers_on("9999-12-31")) == "Do not set out at any other time."
   })
 }
 
@@ -886,7 +873,7 @@ test "a surge tomorrow withdraws today's table, and then its line follows" with 
       "published 2026-07-01-walkers.txt",
       "unchanged 2026-07-01-vehicles.txt",
     ])
-    expect last_line("2026-07-01-walkers.txt") == "Tomorrow's first window is 03:00 to 03:19."
+    expect last_line(walkers_on("2026-07-01")) == "Tomorrow's first window is 03:00 to 03:19."
   })
 }
 
@@ -898,8 +885,8 @@ test "an unsafe line comes down on a full disk, and for a forecast that's out of
     (issue, exit_code) = each(("", 1), ("issued 2099-01-01T00:00Z", 5))
     expect run_july("{issue}\n{dawn_surge}").exit_code == exit_code
     scenarios.power_loss()
-    expect read_file("signs/2026-07-01-walkers.txt") == closure_notice
-    expect last_line("2026-07-01-vehicles.txt") == "Tomorrow's first window is 03:00 to 03:44."
+    expect shown(walkers_on("2026-07-01")) == closure_notice
+    expect last_line(vehicles_on("2026-07-01")) == "Tomorrow's first window is 03:00 to 03:44."
   })
 }
 
@@ -908,9 +895,9 @@ test "whatever fails, an unsafe line is down before a write or an acknowledgemen
     put_up_july(has_lines: true)
     result = simulate(() => run_july(dawn_surge))
     scenarios.power_loss()
-    is_written = read_file("signs/2026-07-02-walkers.txt")?.contains("03:19") == true
+    is_written = shown(walkers_on("2026-07-02"))?.contains("03:19") == true
     if result.exit_code is 0 | 1 or is_written {
-      expect read_file("signs/2026-07-01-walkers.txt")?.contains("03:29") != true
+      expect shown(walkers_on("2026-07-01"))?.contains("03:29") != true
     }
   })
 }
@@ -918,11 +905,11 @@ test "whatever fails, an unsafe line is down before a write or an acknowledgemen
 test "on a full disk, a table is kept if its line is missing, or is still safe" with scenarios {
   with_tool(() => {
     put_up_july(has_lines: each(false, true))
-    before = read_file("signs/2026-07-01-vehicles.txt")
+    before = shown(vehicles_on("2026-07-01"))
     set_free_bytes(0)
     result = run_july(after_dawn: ["2026-07-02T04:00Z 2.0"])
     expect result.stdout.contains("kept      2026-07-01-vehicles.txt")
-    expect read_file("signs/2026-07-01-vehicles.txt") == before
+    expect shown(vehicles_on("2026-07-01")) == before
   })
 }
 
@@ -930,7 +917,7 @@ test "a failed write leaves an older table that says not to cross closed, line o
     with scenarios {
   with_tool(() => {
     tomorrow: Str? = each(none, "10:00 to 10:30")
-    put_up("2027-03-01", "walkers", "UTC", [], tomorrow)
+    put_up(walkers(1), "UTC", [], tomorrow)
     before = shown(walkers(1))
     set_free_bytes(0)
     result = run_command("- signs", input: forecast_text([(1, "0"), (2, "0")]))
@@ -941,7 +928,7 @@ test "a failed write leaves an older table that says not to cross closed, line o
 
 test "a table that rightly says not to cross is kept if only its notice fails" with scenarios {
   with_tool(() => {
-    put_up("2027-03-01", "walkers", "UTC", [], tomorrow: "10:00 to 10:29")
+    put_up(walkers(1), "UTC", [], tomorrow: "10:00 to 10:29")
     scenarios.write_file("signs/{walkers(1).notice_name()}", "")
     set_free_bytes(0)
     result = run_tides("", ["2027-03-01T10:00Z 4", "2027-03-02T10:00Z 1", "2027-03-02T11:00Z 1"])
@@ -951,7 +938,7 @@ test "a table that rightly says not to cross is kept if only its notice fails" w
 
 test "a day that's no longer forecast keeps its line only while that's safe" with scenarios {
   with_tool(() => {
-    put_up("2027-03-01", "walkers", "UTC", [], tomorrow: "10:00 to 11:30")
+    put_up(walkers(1), "UTC", [], tomorrow: "10:00 to 11:30")
     before = shown(walkers(1))
     expect run_command("- signs", input: forecast_text([(2, "0")])).exit_code == 0
     expect shown(walkers(1)) == before
@@ -972,21 +959,21 @@ fn run_heights(heights: [Str], vehicles_limit: Str = "2.1", lines: Str = "") -> 
 
 test "a mark for a missing reading isn't taken for a low tide" with scenarios {
   with_tool(() => {
-    put_up("2027-01-08", "walkers", "UTC", ["09:00 to 09:59"])
-    put_up("2027-01-08", "vehicles", "UTC", [])
+    put_up(walkers_on("2027-01-08"), "UTC", ["09:00 to 09:59"])
+    put_up(vehicles_on("2027-01-08"), "UTC", [])
     expect run_heights(["-99", "-99", "-99", "3.0"]) == acknowledged_after([
       "withdrew  2027-01-08-walkers.txt",
       "published 2027-01-08-walkers.txt",
       "unchanged 2027-01-08-vehicles.txt",
     ])
-    expect last_line("2027-01-08-walkers.txt") == "Do not cross."
+    expect last_line(walkers_on("2027-01-08")) == "Do not cross."
   })
 }
 
 test "a height is missing at -20 m, and not just above" with scenarios {
   with_tool(() => {
-    put_up("2027-01-08", "walkers", "UTC", ["09:00 to 09:59", "13:00 to 13:59"])
-    put_up("2027-01-08", "vehicles", "UTC", ["09:00 to 10:44", "13:00 to 14:44"])
+    put_up(walkers_on("2027-01-08"), "UTC", ["09:00 to 09:59", "13:00 to 13:59"])
+    put_up(vehicles_on("2027-01-08"), "UTC", ["09:00 to 10:44", "13:00 to 14:44"])
     expect run_heights(["1.0", "-19.999", "1.0", "-20", "1.0", "1.0", "1.0"])
       == acknowledged_after([
         "unchanged 2027-01-08-walkers.txt",
@@ -997,8 +984,8 @@ test "a height is missing at -20 m, and not just above" with scenarios {
 
 test "so is a correction, for the whole of its surge" with scenarios {
   with_tool(() => {
-    put_up("2027-01-08", "walkers", "UTC", ["10:00 to 10:59"])
-    put_up("2027-01-08", "vehicles", "UTC", ["10:00 to 11:44"])
+    put_up(walkers_on("2027-01-08"), "UTC", ["10:00 to 10:59"])
+    put_up(vehicles_on("2027-01-08"), "UTC", ["10:00 to 11:44"])
     surges = "surge 2027-01-08T09:00Z 2027-01-08T10:00Z -20\n"
       + "surge 2027-01-08T10:00Z 2027-01-08T12:00Z -19.999\n"
     expect run_heights(["3.0", "3.0", "3.0", "3.0"], vehicles_limit: "19.999", lines: surges)
@@ -1037,11 +1024,6 @@ test "a limit of 20 m is a wrong line" with scenarios {
     result = run_heights(["1.0", "1.0", "1.0", "1.0"], vehicles_limit: each("20", "180"))
     expect result.exit_code == 2 and result.stdout == "" and result.stderr.contains("line 2")
   })
-}
-
-fn modified(slot: Slot) -> Moment {
-  found = by_hand(() => io.stat("signs/{slot.file_name()}")) else panic("the sign has a file")
-  found.modified.moment()
 }
 
 test "a closure on a full disk looks newer than the table that it replaced" with scenarios {

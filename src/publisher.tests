@@ -2,35 +2,37 @@ import file_details
 import system { FakeDisk }
 import tasks
 import unix { FileControl }
-import ./helpers { forecast_for, march, table_until, vehicles, walkers, zone_named }
+import ./helpers {
+  forecast_for, hidden_notice, march, modified, shown, table_until, vehicles, walkers, zone_named,
+}
 
 with Fs, Disk, FileInfo, FileControl = FakeDisk.new()
 
-fn contents_of(name: Str) -> Text? { Fs.files.get("signs/{name}")?.utf8_lossy() }
-
-fn update_for(days: [(Int, Str)], today: Int = 1) -> List<Write> {
-  var progress = Progress {}
-  update(
-    io.Folder.open_or_create("signs"),
-    forecast_for(days),
-    march(today).start_of_day(),
-    edit progress,
-  )
-  progress.writes
+fn run_update(forecast: Forecast, edit progress: Progress, now: Moment = march(1).start_of_day()) {
+  update(io.Folder.open_or_create("signs"), forecast, now, edit progress)
 }
+
+fn progress_of(forecast: Forecast, now: Moment = march(1).start_of_day()) -> Progress {
+  var progress = Progress {}
+  run_update(forecast, edit progress, now)
+  progress
+}
+
+fn update_for(days: [(Int, Str)]) -> List<Write> { progress_of(forecast_for(days)).writes }
 
 fn outcomes_for(days: [(Int, Str)]) -> List<Outcome> {
   update_for(days).map(write => write.outcome)
 }
 
 test "each table goes up with a notice beside it, nearest day first" {
-  writes = update_for([(1, "0"), (2, "0"), (3, "1")], today: 2)
+  forecast = forecast_for([(1, "0"), (2, "0"), (3, "1")])
+  writes = progress_of(forecast, now: march(2).start_of_day()).writes
   expect writes.map(write => write.slot)
     == [walkers(2), vehicles(2), walkers(3), vehicles(3), walkers(1), vehicles(1)]
   expect writes.all(write => write.outcome is :written)
-  expect writes.all(write => contents_of(write.slot.notice_name()) == closure_notice)
-  expect contents_of(walkers(2).file_name()) == table_until(walkers(2), "11:59", tomorrow: "10:59")
-  expect contents_of(vehicles(3).file_name()) == table_until(vehicles(3), "11:44")
+  expect writes.all(write => hidden_notice(write.slot) == closure_notice)
+  expect shown(walkers(2)) == table_until(walkers(2), "11:59", tomorrow: "10:59")
+  expect shown(vehicles(3)) == table_until(vehicles(3), "11:44")
 }
 
 // Kiritimati is 14 hours ahead, so its 3rd begins at 10:00 on the 2nd in UTC, as does a day's tide.
@@ -38,9 +40,7 @@ test "the days, and which of them is today, go by the zone" {
   zone = zone_named("Pacific/Kiritimati")
   forecast = Forecast { ..forecast_for([(1, "0"), (2, "0"), (3, "0")]), zone }
   (utc_time, days) = each((9h + 59m, [2, 3, 4]), (10h, [3, 4, 2]))
-  var progress = Progress {}
-  now = march(2).start_of_day() + utc_time
-  update(io.Folder.open_or_create("signs"), forecast, now, edit progress)
+  progress = progress_of(forecast, now: march(2).start_of_day() + utc_time)
   expect progress.writes.map(write => write.slot)
     == days.flat_map(day => [walkers(day), vehicles(day)])
 }
@@ -54,15 +54,15 @@ test "the same forecast again needs no room" {
 test "a notice is replaced once it has been used" {
   _ = update_for([(1, "0")])
   expect outcomes_for([(1, "0.5")]) == [:written, :unchanged]
-  expect contents_of(walkers(1).file_name()) == table_until(walkers(1), "10:59")
-  expect contents_of(walkers(1).notice_name()) == closure_notice
+  expect shown(walkers(1)) == table_until(walkers(1), "10:59")
+  expect hidden_notice(walkers(1)) == closure_notice
 }
 
 test "a damaged notice is mended, even if its table is unchanged" {
   _ = update_for([(1, "0")])
   io.save("signs/{walkers(1).notice_name()}", "CAUSE")
   expect outcomes_for([(1, "0")]) == [:unchanged, :unchanged]
-  expect contents_of(walkers(1).notice_name()) == closure_notice
+  expect hidden_notice(walkers(1)) == closure_notice
 }
 
 test "a link in a notice's place doesn't keep its sign closed" {
@@ -94,11 +94,11 @@ test "whatever has taken a table's or a notice's place, one update mends it" {
   if each(false, true) { each(Intruder.all).put_at("signs/{slot.file_name()}") }
 
   expect outcomes_for([(1, "0")]) is [:written | :unchanged, :unchanged]
-  expect contents_of(slot.file_name()) == table_until(slot, "11:59")
+  expect shown(slot) == table_until(slot, "11:59")
 
   Fs.free_bytes = 0
   _ = update_for([])
-  expect contents_of(slot.file_name()) == closure_notice
+  expect shown(slot) == closure_notice
   expect io.read_text("elsewhere") == closure_notice
 }
 
@@ -106,13 +106,13 @@ test "an old table that's still safe stays up if its replacement can't be writte
   _ = update_for([(1, "0.5")])
   Fs.free_bytes = 0
   expect outcomes_for([(1, "0")]) is [:failed(io.Error { reason: :full, .. }, some(:outdated)), _]
-  expect contents_of(walkers(1).file_name()) == table_until(walkers(1), "10:59")
+  expect shown(walkers(1)) == table_until(walkers(1), "10:59")
 }
 
 test "a table isn't written if its notice can't be" {
   io.make_folders("signs/{walkers(1).notice_name()}/in the way")
   expect outcomes_for([(1, "0")]) is [:failed(_, none), :written]
-  expect contents_of(walkers(1).file_name()) is none
+  expect shown(walkers(1)) is none
 }
 
 test "nothing is written while an unsafe table is stuck" {
@@ -124,21 +124,13 @@ test "nothing is written while an unsafe table is stuck" {
 test "a failed write whose file can't be checked fails the update, after the later writes" {
   Fs.denied = ["signs/{walkers(1).file_name()}"]
   var progress = Progress {}
-  signs = io.Folder.open_or_create("signs")
-  expect update(
-    signs,
-    forecast_for([(1, "0")]),
-    march(1).start_of_day(),
-    edit progress,
-  ) fails io.Error { reason: :denied, .. }
-
+  forecast = forecast_for([(1, "0")])
+  expect run_update(forecast, edit progress) fails io.Error { reason: :denied, .. }
   expect progress.writes.map(write => write.outcome) is [:failed(_, some(:unsafe)), :written]
 }
 
 fn update_issued_at(issued: tides.IssueTime, surge: Str) {
-  var progress = Progress {}
-  forecast = Forecast { ..forecast_for([(1, surge)]), issued }
-  update(io.Folder.open_or_create("signs"), forecast, march(1).start_of_day(), edit progress)
+  _ = progress_of(Forecast { ..forecast_for([(1, surge)]), issued })
 }
 
 test "wherever the power is cut, a new table is only up if its time is remembered" {
@@ -146,7 +138,7 @@ test "wherever the power is cut, a new table is only up if its time is remembere
   Disk.power_loss_after = each(0..20)
   update_issued_at(2, "0.5") catch _ {}
   Disk.restart(each(0..10))
-  if contents_of(walkers(1).file_name()) == table_until(walkers(1), "10:59") {
+  if shown(walkers(1)) == table_until(walkers(1), "10:59") {
     expect memory.recall(io.Folder.open_to_read("signs")) == 2
   }
 }
@@ -161,7 +153,7 @@ test "whatever has taken the remembered time's place, an unsafe table comes down
   _ = update_for([(1, "0")])
   each(Intruder.all).put_at("signs/.issued")
   update_issued_at(1, "0.5")
-  expect contents_of(walkers(1).file_name()) == table_until(walkers(1), "10:59")
+  expect shown(walkers(1)) == table_until(walkers(1), "10:59")
 }
 
 // The mode, the owner and the group of a slot's table.
@@ -257,14 +249,14 @@ test "whoever can read a table after an update can read its closure" (events: Li
   // The last update may have room for the notice alone.
   Fs.free_bytes = each(closure_notice.size, 1000)
   _ = update_for([(1, "0")])
-  if contents_of(slot.file_name()) is none { return }
+  if shown(slot) is none { return }
   before = permissions_of(slot)
   io.sync("signs/{slot.file_name()}")
   Disk.restart(each(0..3))
 
   Fs.free_bytes = 0
   _ = update_for([])
-  expect contents_of(slot.file_name()) == closure_notice
+  expect shown(slot) == closure_notice
   expect permissions_of(slot) == before
 }
 
@@ -272,22 +264,14 @@ test "whatever has happened to its files, a sign reopens when there's room" (eve
   _ = update_for([(1, "0.5")])
   for event in events { event.happen(walkers(1)) }
   expect outcomes_for([(1, "0")]) is [:written | :unchanged, :unchanged]
-  expect contents_of(walkers(1).file_name()) == table_until(walkers(1), "11:59")
+  expect shown(walkers(1)) == table_until(walkers(1), "11:59")
 }
 
 fn undated_after(days: [(Int, Str)]) -> List<Slot> {
-  var progress = Progress {}
-  update(
-    io.Folder.open_or_create("signs"),
-    forecast_for(days),
-    march(1).start_of_day(),
-    edit progress,
-  )
+  progress = progress_of(forecast_for(days))
   expect progress.failed_writes() == progress.undated.size
   progress.undated.map(closure => closure.slot)
 }
-
-fn modified(slot: Slot) -> Moment { io.open("signs/{slot.file_name()}").stat().modified.moment() }
 
 // Puts up the tables for the 1st, and returns the time a minute later.
 fn publish_and_wait() -> Moment {
@@ -300,7 +284,7 @@ test "a closure that can't be dated stays up, and the next update dates it" {
   start = publish_and_wait()
   FileControl.set_times_in.answer_next(:failed(:other))
   expect undated_after([]).size == 1
-  expect contents_of(each(walkers(1), vehicles(1)).file_name()) == closure_notice
+  expect shown(each(walkers(1), vehicles(1))) == closure_notice
 
   Fs.free_bytes = 0
   expect undated_after([]).is_empty()
@@ -312,7 +296,7 @@ test "a closure whose time may not be set is replaced by a copy" {
   FileControl.set_times_in.answer_next(:failed(:denied))
   expect undated_after([]).is_empty()
   slot = each(walkers(1), vehicles(1))
-  expect contents_of(slot.file_name()) == closure_notice and modified(slot) > start
+  expect shown(slot) == closure_notice and modified(slot) > start
 }
 
 test "no copy is written while an unsafe table is stuck" {
@@ -328,5 +312,5 @@ test "a closure that can't be dated doesn't keep its new table down" {
   _ = publish_and_wait()
   FileControl.set_times_in.answer_next(:failed(:other))
   expect undated_after([(1, "0.5")]) == [walkers(1)]
-  expect contents_of(walkers(1).file_name()) == table_until(walkers(1), "10:59")
+  expect shown(walkers(1)) == table_until(walkers(1), "10:59")
 }

@@ -1,18 +1,10 @@
 import system { FakeDisk }
-import ./helpers { forecast_for, in_utc, march, table_until, vehicles, walkers }
+import ./helpers { forecast_for, in_utc, march, put_up, shown, table_until, vehicles, walkers }
 import ./tides { Crossing, Reading, Water }
 import ./timetable { Table }
 import ./windows { Window }
 
 with Fs, Disk, FileInfo, FileControl = FakeDisk.new()
-
-fn put_up(slot: Slot, last: Str) {
-  io.make_folders("signs")
-  io.save("signs/{slot.notice_name()}", closure_notice)
-  io.save("signs/{slot.file_name()}", table_until(slot, last))
-}
-
-fn shown(slot: Slot) -> Text? { Fs.files.get("signs/{slot.file_name()}")?.utf8_lossy() }
 
 fn withdraw_for(forecast: Forecast, edit withdrawals: List<Withdrawal>) -> List<ForeignTable> {
   var closures = List<Closure>()
@@ -38,10 +30,10 @@ fn outcomes_of_surge() -> List<(Slot, Outcome)> {
 }
 
 test "on a full disk, unsafe tables are closed and the rest are left alone" {
-  put_up(walkers(1), "11:59")
-  put_up(vehicles(1), "12:44")
-  put_up(walkers(2), "10:30")
-  put_up(vehicles(3), "12:44")
+  put_up(walkers(1), "UTC", ["10:00 to 11:59"])
+  put_up(vehicles(1), "UTC", ["10:00 to 12:44"])
+  put_up(walkers(2), "UTC", ["10:00 to 10:30"])
+  put_up(vehicles(3), "UTC", ["10:00 to 12:44"])
   io.save("signs/README", "not a table")
   Fs.free_bytes = 0
 
@@ -53,14 +45,14 @@ test "on a full disk, unsafe tables are closed and the rest are left alone" {
 }
 
 test "a withdrawal survives a power cut" {
-  put_up(walkers(1), "11:59")
+  put_up(walkers(1), "UTC", ["10:00 to 11:59"])
   _ = outcomes_of_surge()
   Disk.restart(each(0..10))
   expect shown(walkers(1)) == closure_notice
 }
 
 test "what a killed run renamed is made durable by the next" {
-  put_up(walkers(1), "11:59")
+  put_up(walkers(1), "UTC", ["10:00 to 11:59"])
   expect take_down(io.Folder.open_to_edit("signs"), walkers(1)) == :closed
   expect outcomes_of_surge().is_empty()
   Disk.restart(each(0..10))
@@ -68,7 +60,7 @@ test "what a killed run renamed is made durable by the next" {
 }
 
 test "a table whose notice is lost or damaged is removed" {
-  put_up(walkers(1), "11:59")
+  put_up(walkers(1), "UTC", ["10:00 to 11:59"])
   notice: Path = "signs/{walkers(1).notice_name()}"
   if each(true, false) { io.remove(notice) } else { io.save(notice, "Set out at any time\n") }
   expect outcomes_of_surge() == [(walkers(1), :removed)]
@@ -76,15 +68,15 @@ test "a table whose notice is lost or damaged is removed" {
 }
 
 test "a table whose notice can't be renamed is removed" {
-  put_up(walkers(1), "11:59")
+  put_up(walkers(1), "UTC", ["10:00 to 11:59"])
   Fs.failing_changes = [0, 0, 0]
   expect outcomes_of_surge() == [(walkers(1), :removed)]
   expect shown(walkers(1)) is none
 }
 
 test "a table that won't come down is a failure, but doesn't keep the others up" {
-  put_up(walkers(1), "11:59")
-  put_up(walkers(2), "11:59")
+  put_up(walkers(1), "UTC", ["10:00 to 11:59"])
+  put_up(walkers(2), "UTC", ["10:00 to 11:59"])
   Fs.failing_changes = [0, 0, 0, 0]  // Each rename fails, and then the removal.
   var withdrawals = List<Withdrawal>()
   expect withdraw_for_surge(edit withdrawals) fails io.Error { .. }
@@ -94,14 +86,14 @@ test "a table that won't come down is a failure, but doesn't keep the others up"
 }
 
 test "a sync that fails is a failure" {
-  put_up(walkers(1), "11:59")
+  put_up(walkers(1), "UTC", ["10:00 to 11:59"])
   Fs.failing_syncs = 1
   expect outcomes_of_surge() fails io.Error { .. }
 }
 
 test "a passing error doesn't cost a safe table or a notice" {
-  put_up(walkers(1), "11:59")
-  put_up(walkers(2), "10:30")
+  put_up(walkers(1), "UTC", ["10:00 to 11:59"])
+  put_up(walkers(2), "UTC", ["10:00 to 10:30"])
   Fs.failing_calls = [each(0..40)]
   _ = outcomes_of_surge() catch _ { [] }
   Fs.failing_calls = []
@@ -111,13 +103,13 @@ test "a passing error doesn't cost a safe table or a notice" {
 }
 
 test "a table that can't be read at all is closed" {
-  put_up(walkers(2), "10:30")
+  put_up(walkers(2), "UTC", ["10:00 to 10:30"])
   for _ in 0..attempts { Fs.read.answer_next(:failed(:other)) }
   expect outcomes_of_surge() == [(walkers(2), :closed)]
 }
 
 test "a table's zone is found by any of the tries to read it, and otherwise isn't known" {
-  put_up(walkers(1), "10:30")
+  put_up(walkers(1), "UTC", ["10:00 to 10:30"])
   errors = each(0..=attempts)
   for _ in 0..errors { Fs.read.answer_next(:failed(:other)) }
   forecast = Forecast { ..forecast_for([(1, "0")]), zone: helpers.zone_named("Europe/London") }
