@@ -5,6 +5,9 @@ import server/scenarios { CommandResult, main_host, run_command }
 import ./helpers { forecast_text, shown, vehicles, walkers }
 import ./timetable { Slot }
 
+// Every slot that `calm`, `storm` or `long_storm` reaches.
+pub const slots = [walkers(1), vehicles(1), walkers(2), vehicles(2), walkers(3), vehicles(3)]
+
 // From `calm` to `storm`, the walkers' window shrinks on the 1st and grows on the 2nd. The
 // vehicles' windows don't change.
 pub fn with_tool(scene: fn()) {
@@ -36,44 +39,24 @@ pub fn issued_at(clock: Str, surge: Str) -> Text {
   "issued 2027-03-01T{clock}Z\n" + forecast_text([(1, surge)])
 }
 
+// Pipes in a forecast that has just these lines, and then its `end`.
+pub fn run_forecast(lines: [Str]) -> CommandResult {
+  run_command("- signs", input: "{lines.join("\n")}\nend\n")
+}
+
+// The lines for tide heights that are an hour apart, from a time in UTC such as "2027-01-08T09:00".
+pub fn hourly_tides(start: Str, heights: [Str]) -> Text {
+  first = time.parse("{start}:00Z") else panic("the time is well formed")
+  List.filled_by(heights.size, hour => "tide {first + 1h * hour} {heights[hour]}").join("\n")
+}
+
+// The lines for a tide that stays at 1 m for this many hours.
+pub fn low_tide(start: Str, hours: Size) -> Text {
+  hourly_tides(start, List.filled(hours + 1, "1.0"))
+}
+
 pub fn acknowledged_after(lines: [Str]) -> CommandResult {
   CommandResult { stdout: "{lines.join("\n")}\nacknowledged: no unsafe times are published\n" }
 }
 
 pub fn last_line(slot: Slot) -> Text? { try (try shown(slot)).lines().last() }
-
-pub const slots = [walkers(1), vehicles(1), walkers(2), vehicles(2), walkers(3), vehicles(3)]
-
-pub const london: Str = "Europe/London"
-
-// Pipes in a tide of 1 m from 09:00 to 12:00 on 8 January, between these other lines.
-pub fn run_january(before: Str, after: Str = "") -> CommandResult {
-  var text = "walkers minutes 90 limit 1.8\nvehicles minutes 15 limit 2.1\n{before}\n"
-  for hour in 9..=12 { text.add("tide 2027-01-08T{hour.zero_pad(2)}:00Z 1.0\n") }
-  run_command("- signs", input: "{text}{after}\nend\n")
-}
-
-// Pipes in these lines, and a tide of 1 m at `start` and in each of the `hours` after it.
-pub fn run_low_tide(lines: Str, start: Str, hours: Int = 3) -> CommandResult {
-  var text = "walkers minutes 90 limit 1.800\nvehicles minutes 15 limit 2.100\n{lines}\n"
-  first = time.parse("{start}:00Z") else panic("the time is well formed")
-  for hour in 0..=hours { text.add("tide {first + 1h * hour} 1.000\n") }
-  run_command("- signs", input: "{text}end\n")
-}
-
-// Pipes in these lines and tide heights, for crossings of 30 and 15 minutes.
-pub fn run_tides(lines: Str, tides: [Str]) -> CommandResult {
-  crossings = "walkers minutes 30 limit 1.8\nvehicles minutes 15 limit 2.1\n"
-  heights = tides.map(tide => "tide {tide}\n").join("")
-  run_command("- signs", input: "{crossings}{lines}\n{heights}end\n")
-}
-
-// Pipes in these lines, and then these heights for each hour from 09:00 on 8 January.
-pub fn run_heights(heights: [Str], vehicles_limit: Str = "2.1", lines: Str = "") -> CommandResult {
-  var text = "walkers minutes 60 limit 1.8\nvehicles minutes 15 limit {vehicles_limit}\n{lines}"
-  for i, height in heights {
-    text.add("tide 2027-01-08T{(9 + i).zero_pad(2)}:00Z {height}\n")
-  }
-
-  run_command("- signs", input: "{text}end\n")
-}

@@ -1,13 +1,20 @@
 // Missing readings, limits that are too high, and surges that meet no tide.
 import server/scenarios { CommandResult, run_command }
 import ../helpers { forecast_text, put_up, vehicles_on, walkers_on }
-import ../main { acknowledged_after, deny_first_table, last_line, run_heights, with_tool }
+import ../main {
+  acknowledged_after, deny_first_table, hourly_tides, last_line, low_tide, run_forecast, with_tool,
+}
+
+fn crossings(vehicles_limit: Str = "2.1") -> Text {
+  "walkers minutes 60 limit 1.8\nvehicles minutes 15 limit {vehicles_limit}"
+}
 
 test "a mark for a missing reading isn't taken for a low tide" with scenarios {
   with_tool(() => {
     put_up(walkers_on("2027-01-08"), "UTC", ["09:00 to 09:59"])
     put_up(vehicles_on("2027-01-08"), "UTC", [])
-    expect run_heights(["-99", "-99", "-99", "3.0"]) == acknowledged_after([
+    tides = hourly_tides("2027-01-08T09:00", ["-99", "-99", "-99", "3.0"])
+    expect run_forecast([crossings(), tides]) == acknowledged_after([
       "withdrew  2027-01-08-walkers.txt",
       "published 2027-01-08-walkers.txt",
       "unchanged 2027-01-08-vehicles.txt",
@@ -20,11 +27,11 @@ test "a height is missing at -20 m, and not just above" with scenarios {
   with_tool(() => {
     put_up(walkers_on("2027-01-08"), "UTC", ["09:00 to 09:59", "13:00 to 13:59"])
     put_up(vehicles_on("2027-01-08"), "UTC", ["09:00 to 10:44", "13:00 to 14:44"])
-    expect run_heights(["1.0", "-19.999", "1.0", "-20", "1.0", "1.0", "1.0"])
-      == acknowledged_after([
-        "unchanged 2027-01-08-walkers.txt",
-        "unchanged 2027-01-08-vehicles.txt",
-      ])
+    tides = hourly_tides("2027-01-08T09:00", ["1.0", "-19.999", "1.0", "-20", "1.0", "1.0", "1.0"])
+    expect run_forecast([crossings(), tides]) == acknowledged_after([
+      "unchanged 2027-01-08-walkers.txt",
+      "unchanged 2027-01-08-vehicles.txt",
+    ])
   })
 }
 
@@ -33,8 +40,9 @@ test "so is a correction, for the whole of its surge" with scenarios {
     put_up(walkers_on("2027-01-08"), "UTC", ["10:00 to 10:59"])
     put_up(vehicles_on("2027-01-08"), "UTC", ["10:00 to 11:44"])
     surges = "surge 2027-01-08T09:00Z 2027-01-08T10:00Z -20\n"
-      + "surge 2027-01-08T10:00Z 2027-01-08T12:00Z -19.999\n"
-    expect run_heights(["3.0", "3.0", "3.0", "3.0"], vehicles_limit: "19.999", lines: surges)
+      + "surge 2027-01-08T10:00Z 2027-01-08T12:00Z -19.999"
+    tides = hourly_tides("2027-01-08T09:00", ["3.0", "3.0", "3.0", "3.0"])
+    expect run_forecast([crossings(vehicles_limit: "19.999"), surges, tides])
       == acknowledged_after([
         "unchanged 2027-01-08-walkers.txt",
         "unchanged 2027-01-08-vehicles.txt",
@@ -44,7 +52,8 @@ test "so is a correction, for the whole of its surge" with scenarios {
 
 test "a limit of 20 m is a wrong line" with scenarios {
   with_tool(() => {
-    result = run_heights(["1.0", "1.0", "1.0", "1.0"], vehicles_limit: each("20", "180"))
+    tide = low_tide("2027-01-08T09:00", hours: 3)
+    result = run_forecast([crossings(vehicles_limit: each("20", "180")), tide])
     expect result.exit_code == 2 and result.stdout == "" and result.stderr.contains("line 2")
   })
 }

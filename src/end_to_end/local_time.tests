@@ -3,9 +3,13 @@
 import server/scenarios { CommandResult }
 import ../helpers { put_up, shown, vehicles, vehicles_on, walkers_on }
 import ../main {
-  acknowledged_after, deny_first_table, london, run_low_tide, set_free_bytes, with_tool,
+  acknowledged_after, deny_first_table, hourly_tides, low_tide, run_forecast, set_free_bytes,
+  with_tool,
 }
 import ../timetable { closure_notice }
+
+const crossings: Str = "walkers minutes 90 limit 1.8\nvehicles minutes 15 limit 2.1"
+const london: Str = "Europe/London"
 
 // With a low tide from 09:00 in UTC, only the vehicles' is safe if it's read as summer time.
 fn put_up_july_in_utc() {
@@ -18,7 +22,8 @@ test "a summer evening's tide reaches into the next local day" with scenarios {
     put_up(walkers_on("2026-07-01"), london, ["21:30 to 22:59"])
     put_up(vehicles_on("2026-07-01"), london, ["21:30 to 23:59"])
     put_up(vehicles_on("2026-07-02"), london, ["00:00 to 00:14"])
-    expect run_low_tide("zone {london}", "2026-07-01T20:30") == acknowledged_after([
+    tide = low_tide("2026-07-01T20:30", hours: 3)
+    expect run_forecast([crossings, "zone {london}", tide]) == acknowledged_after([
       "published 2026-07-02-walkers.txt",
       "unchanged 2026-07-02-vehicles.txt",
       "unchanged 2026-07-01-walkers.txt",
@@ -31,7 +36,8 @@ test "the tables for the night when the clocks go forward" with scenarios {
   with_tool(() => {
     put_up(walkers_on("2026-03-29"), london, ["00:00 to 00:59", "02:00 to 02:29"])
     put_up(vehicles_on("2026-03-29"), london, ["00:00 to 00:59", "02:00 to 03:44"])
-    expect run_low_tide("zone {london}", "2026-03-29T00:00") == acknowledged_after([
+    tide = low_tide("2026-03-29T00:00", hours: 3)
+    expect run_forecast([crossings, "zone {london}", tide]) == acknowledged_after([
       "unchanged 2026-03-29-walkers.txt",
       "unchanged 2026-03-29-vehicles.txt",
     ])
@@ -43,7 +49,8 @@ test "the tables for the night when the clocks go back" with scenarios {
     put_up(walkers_on("2026-10-25"), london, ["01:21 to 01:29"])
     put_up(vehicles_on("2026-10-25"), london, ["00:00 to 01:04", "01:21 to 02:44"])
     surge = "surge 2026-10-25T00:20Z 2026-10-25T00:21Z 2.000"
-    expect run_low_tide("zone {london}\n{surge}", "2026-10-24T23:00", 4) == acknowledged_after([
+    tide = low_tide("2026-10-24T23:00", hours: 4)
+    expect run_forecast([crossings, "zone {london}", surge, tide]) == acknowledged_after([
       "unchanged 2026-10-25-walkers.txt",
       "unchanged 2026-10-25-vehicles.txt",
     ])
@@ -54,12 +61,13 @@ test "an unknown zone makes a file unsafe, and a forecast wrong" with scenarios 
   with_tool(() => {
     put_up(walkers_on("2026-07-01"), "UTC", ["09:00 to 10:29"])
     put_up(vehicles_on("2026-07-01"), "Europe/Atlantis", ["10:00 to 10:30"])
-    expect run_low_tide("zone UTC", "2026-07-01T09:00") == acknowledged_after([
+    tide = low_tide("2026-07-01T09:00", hours: 3)
+    expect run_forecast([crossings, "zone UTC", tide]) == acknowledged_after([
       "withdrew  2026-07-01-vehicles.txt",
       "unchanged 2026-07-01-walkers.txt",
       "published 2026-07-01-vehicles.txt",
     ])
-    expect run_low_tide("zone Europe/Londn", "2026-07-01T09:00") == CommandResult {
+    expect run_forecast([crossings, "zone Europe/Londn", tide]) == CommandResult {
       exit_code: 2,
       stderr: "causeway: not acknowledged, and nothing was changed: line 3 of the forecast: "
         + "expected an IANA zone's name, spelt exactly, as in Europe/London\n",
@@ -71,7 +79,8 @@ test "safe tables in other zones are replaced, and each zone is reported" with s
   with_tool(() => {
     put_up(walkers_on("2026-12-01"), "UTC", ["09:00 to 10:29"])
     put_up(vehicles_on("2026-12-01"), "Europe/Lisbon", ["09:00 to 11:44"])
-    expect run_low_tide("zone {london}", "2026-12-01T09:00") == acknowledged_after([
+    tide = low_tide("2026-12-01T09:00", hours: 3)
+    expect run_forecast([crossings, "zone {london}", tide]) == acknowledged_after([
       "published 2026-12-01-walkers.txt",
       "published 2026-12-01-vehicles.txt",
       "rezoned   from Europe/Lisbon to Europe/London",
@@ -88,11 +97,13 @@ test "a change to summer time, and then a forecast that leaves the zone out" wit
       "published 2026-07-01-walkers.txt",
       "published 2026-07-01-vehicles.txt",
     ]
-    expect run_low_tide("zone {london}", "2026-07-01T09:00")
+    tide = low_tide("2026-07-01T09:00", hours: 3)
+    expect run_forecast([crossings, "zone {london}", tide])
       == acknowledged_after(tables + ["rezoned   from UTC to Europe/London"])
 
-    lines = "tide 2026-07-01T09:00Z 2.000\nsurge 2025-07-01T09:00Z 2025-07-01T18:00Z 0.300"
-    expect run_low_tide(lines, "2026-07-01T10:00", 4) == acknowledged_after(
+    later_tide = hourly_tides("2026-07-01T09:00", ["2.0", "1.0", "1.0", "1.0", "1.0", "1.0"])
+    surge = "surge 2025-07-01T09:00Z 2025-07-01T18:00Z 0.300"
+    expect run_forecast([crossings, surge, later_tide]) == acknowledged_after(
       tables + [
         "rezoned   from Europe/London to UTC",
         "unused    surge 2025-07-01T09:00Z 2025-07-01T18:00Z is outside the tide heights",
@@ -106,7 +117,8 @@ test "on a full disk, a change of zone only leaves up what's safe by both clocks
     put_up_july_in_utc()
     safe_table = shown(vehicles_on("2026-07-01"))
     set_free_bytes(0)
-    result = run_low_tide("zone {london}", "2026-07-01T09:00")
+    tide = low_tide("2026-07-01T09:00", hours: 3)
+    result = run_forecast([crossings, "zone {london}", tide])
     expect result.exit_code == 1
     expect result.stdout.lines().map(line => line.cut(':').0) == [
       "withdrew  2026-07-01-walkers.txt",
@@ -125,7 +137,8 @@ test "whatever fails in a change of zone, the withdrawal comes first" with scena
   with_tool(() => {
     put_up_july_in_utc()
     on_foot = shown(walkers_on("2026-07-01"))
-    result = simulate(() => run_low_tide("zone {london}", "2026-07-01T09:00"))
+    tide = low_tide("2026-07-01T09:00", hours: 3)
+    result = simulate(() => run_forecast([crossings, "zone {london}", tide]))
     scenarios.power_loss()
     by_road = shown(vehicles_on("2026-07-01"))
     if result.exit_code is 0 | 1 or by_road?.contains(london) == true {
@@ -145,7 +158,8 @@ test "whatever fails in a change of zone, the withdrawal comes first" with scena
 test "a forecast that's out of turn withdraws by both clocks, and reports no zone" with scenarios {
   with_tool(() => {
     put_up_july_in_utc()
-    result = run_low_tide("zone {london}\nissued 2099-01-01T00:00Z", "2026-07-01T09:00")
+    tide = low_tide("2026-07-01T09:00", hours: 3)
+    result = run_forecast([crossings, "zone {london}", "issued 2099-01-01T00:00Z", tide])
     expect result.exit_code == 5
     expect result.stdout.lines() == [
       "withdrew  2026-07-01-walkers.txt",
@@ -158,7 +172,8 @@ test "a change of zone isn't reported if the update fails" with scenarios {
   with_tool(() => {
     put_up(vehicles(1), "UTC", ["10:00 to 10:30"])
     deny_first_table()
-    result = run_low_tide("zone {london}", "2027-03-01T09:00")
+    tide = low_tide("2027-03-01T09:00", hours: 3)
+    result = run_forecast([crossings, "zone {london}", tide])
     expect result.exit_code == 3 and not result.stdout.contains("rezoned")
   })
 }
@@ -167,7 +182,8 @@ test "no zone is reported for a day that isn't forecast, or a damaged table" wit
   with_tool(() => {
     put_up(walkers_on("2026-07-01"), "UTC", ["23:00 to 23:10"])
     put_up(walkers_on("2026-07-02"), "Europe/Paris", ["at dawn"])
-    expect run_low_tide("zone {london}", "2026-07-01T23:00") == acknowledged_after([
+    tide = low_tide("2026-07-01T23:00", hours: 3)
+    expect run_forecast([crossings, "zone {london}", tide]) == acknowledged_after([
       "withdrew  2026-07-02-walkers.txt",
       "withdrew  2026-07-01-walkers.txt",
       "published 2026-07-02-walkers.txt",

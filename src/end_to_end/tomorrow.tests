@@ -1,19 +1,29 @@
 // A table's line about tomorrow: what it says, and when it has the table withdrawn.
 import server/scenarios { CommandResult, run_command }
 import ../helpers { date_named, forecast_text, put_up, shown, vehicles_on, walkers, walkers_on }
-import ../main { acknowledged_after, last_line, london, run_tides, set_free_bytes, with_tool }
+import ../main {
+  acknowledged_after, hourly_tides, last_line, low_tide, run_forecast, set_free_bytes, with_tool,
+}
 import ../timetable { Slot, closure_notice }
+
+const crossings: Str = "walkers minutes 30 limit 1.8\nvehicles minutes 15 limit 2.1"
+const london: Str = "Europe/London"
 
 // This takes the end off the walkers' first window on 2 July, and changes no other window.
 const dawn_surge: Str = "surge 2026-07-02T02:50Z 2026-07-02T03:00Z 0.9"
 
-// The tide is low for an hour on 1 July, and twice on the 2nd. `after_dawn` follows the first of
-// those.
+// The tide is low for an hour on 1 July, and twice on the 2nd. `after_dawn` has any heights for the
+// hours after the first of those.
 fn run_july(lines: Str = "", after_dawn: [Str] = []) -> CommandResult {
-  first: List<Str> = ["2026-07-01T13:00Z 1.0", "2026-07-01T14:00Z 1.0"]
-  dawn: List<Str> = ["2026-07-02T02:00Z 1.0", "2026-07-02T03:00Z 1.0"]
-  last: List<Str> = ["2026-07-02T14:00Z 1.0", "2026-07-02T15:00Z 1.0"]
-  run_tides("zone {london}\n{lines}", first + dawn + after_dawn + last)
+  run_forecast([
+    crossings,
+    "zone {london}",
+    lines,
+    low_tide("2026-07-01T13:00", hours: 1),
+    low_tide("2026-07-02T02:00", hours: 1),
+    hourly_tides("2026-07-02T04:00", after_dawn),
+    low_tide("2026-07-02T14:00", hours: 1),
+  ])
 }
 
 fn put_up_july(has_lines: Bool) {
@@ -33,7 +43,7 @@ test "a table ends with tomorrow's first window, and follows it as it grows" wit
       "unchanged 2026-07-01-walkers.txt",
       "unchanged 2026-07-01-vehicles.txt",
     ])
-    expect run_july(after_dawn: ["2026-07-02T04:00Z 2.0"]) == acknowledged_after([
+    expect run_july(after_dawn: ["2.0"]) == acknowledged_after([
       "unchanged 2026-07-02-walkers.txt",
       "published 2026-07-02-vehicles.txt",
       "unchanged 2026-07-01-walkers.txt",
@@ -63,8 +73,8 @@ test "tomorrow's window is whole, even if it carries on from today's into a new 
     put_up(vehicles_on("2025-12-31"), "UTC", ["23:00 to 23:59"], tomorrow: "00:00 to 00:44")
     put_up(walkers_on("2026-01-01"), "UTC", ["00:00 to 00:29"])
     put_up(vehicles_on("2026-01-01"), "UTC", ["00:00 to 00:44"])
-    tides: List<Str> = ["2025-12-31T23:00Z 2.0", "2026-01-01T00:00Z 1.0", "2026-01-01T01:00Z 1.0"]
-    expect run_tides("", tides) == acknowledged_after([
+    tides = hourly_tides("2025-12-31T23:00", ["2.0", "1.0", "1.0"])
+    expect run_forecast([crossings, tides]) == acknowledged_after([
       "unchanged 2026-01-01-walkers.txt",
       "unchanged 2026-01-01-vehicles.txt",
       "unchanged 2025-12-31-walkers.txt",
@@ -79,15 +89,13 @@ test "there's no line if the next date has no window, or gets no table" with sce
     put_up(vehicles_on("2026-07-01"), "UTC", ["09:00 to 09:44"], tomorrow: "10:00 to 10:44")
     put_up(walkers_on("2026-07-02"), "UTC", [])
     put_up(vehicles_on("2026-07-02"), "UTC", ["10:00 to 10:44"])
-    tides: List<Str> = [
-      "2026-07-01T09:00Z 1.0",
-      "2026-07-01T10:00Z 1.0",
-      "2026-07-02T10:00Z 2.0",
-      "2026-07-02T11:00Z 2.0",
-      "2026-07-04T11:00Z 1.0",
-      "2026-07-04T12:00Z 1.0",
-    ]
-    expect run_tides("", tides) == acknowledged_after([
+    result = run_forecast([
+      crossings,
+      low_tide("2026-07-01T09:00", hours: 1),
+      hourly_tides("2026-07-02T10:00", ["2.0", "2.0"]),
+      low_tide("2026-07-04T11:00", hours: 1),
+    ])
+    expect result == acknowledged_after([
       "published 2026-07-04-walkers.txt",
       "published 2026-07-04-vehicles.txt",
       "unchanged 2026-07-02-walkers.txt",
@@ -102,13 +110,8 @@ test "tomorrow's first window ends where the clocks go forward" with scenarios {
   with_tool(() => {
     put_up(walkers_on("2026-03-28"), london, [], tomorrow: "00:00 to 00:59")
     put_up(vehicles_on("2026-03-28"), london, [], tomorrow: "00:00 to 00:59")
-    tides: List<Str> = [
-      "2026-03-28T18:00Z 4.0",
-      "2026-03-29T00:00Z 1.0",
-      "2026-03-29T01:00Z 1.0",
-      "2026-03-29T02:00Z 1.0",
-    ]
-    expect run_tides("zone {london}", tides) == acknowledged_after([
+    tides = "tide 2026-03-28T18:00Z 4.0\n" + low_tide("2026-03-29T00:00", hours: 2)
+    expect run_forecast([crossings, "zone {london}", tides]) == acknowledged_after([
       "published 2026-03-29-walkers.txt",
       "published 2026-03-29-vehicles.txt",
       "unchanged 2026-03-28-walkers.txt",
@@ -119,7 +122,7 @@ test "tomorrow's first window ends where the clocks go forward" with scenarios {
 
 test "the calendar's last day has no line" with scenarios {
   with_tool(() => {
-    expect run_tides("", ["9999-12-31T22:59Z 1.0", "9999-12-31T23:59Z 1.0"]).exit_code == 0
+    expect run_forecast([crossings, low_tide("9999-12-31T22:59", hours: 1)]).exit_code == 0
     expect last_line(walkers_on("9999-12-31")) == "Do not set out at any other time."
   })
 }
@@ -180,7 +183,7 @@ test "on a full disk, a table is kept if its line is missing, or is still safe" 
     put_up_july(has_lines: each(false, true))
     before = shown(vehicles_on("2026-07-01"))
     set_free_bytes(0)
-    result = run_july(after_dawn: ["2026-07-02T04:00Z 2.0"])
+    result = run_july(after_dawn: ["2.0"])
     expect result.stdout.contains("kept      2026-07-01-vehicles.txt")
     expect shown(vehicles_on("2026-07-01")) == before
   })
@@ -204,7 +207,8 @@ test "a table that rightly says not to cross is kept if only its notice fails" w
     put_up(walkers(1), "UTC", [], tomorrow: "10:00 to 10:29")
     scenarios.write_file("signs/{walkers(1).notice_name()}", "")
     set_free_bytes(0)
-    result = run_tides("", ["2027-03-01T10:00Z 4", "2027-03-02T10:00Z 1", "2027-03-02T11:00Z 1"])
+    tides = "tide 2027-03-01T10:00Z 4\n" + low_tide("2027-03-02T10:00", hours: 1)
+    result = run_forecast([crossings, tides])
     expect result.stdout.starts_with("kept      2027-03-01-walkers.txt shows the right times")
   })
 }

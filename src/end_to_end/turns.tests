@@ -3,8 +3,8 @@ import io
 import server/scenarios { CommandResult, main_host, run_command, start_command }
 import ../helpers { forecast_text, hidden_notice, march, shown, table_until, vehicles, walkers }
 import ../main {
-  acknowledged_after, issued_at, long_storm, run_heights, run_january, set_free_bytes, slots,
-  with_tool,
+  acknowledged_after, hourly_tides, issued_at, long_storm, low_tide, run_forecast, set_free_bytes,
+  slots, with_tool,
 }
 import ../timetable { closure_notice }
 
@@ -34,23 +34,25 @@ test "nor does one that was issued a second earlier" with scenarios {
 
 test "a calm forecast and a storm's, a second apart" with scenarios {
   with_tool(() => {
-    calm: List<Str> = ["1.0", "1.0", "1.0", "1.0"]
-    storm: List<Str> = ["2.0", "2.0", "2.0", "2.0"]
-    expect run_heights(calm, lines: "issued 2027-01-08T07:00:04Z\n") == acknowledged_after([
+    crossings = "walkers minutes 60 limit 1.8\nvehicles minutes 15 limit 2.1"
+    calm = low_tide("2027-01-08T09:00", hours: 3)
+    storm = hourly_tides("2027-01-08T09:00", ["2.0", "2.0", "2.0", "2.0"])
+    expect run_forecast([crossings, "issued 2027-01-08T07:00:04Z", calm]) == acknowledged_after([
       "published 2027-01-08-walkers.txt",
       "published 2027-01-08-vehicles.txt",
     ])
-    expect run_heights(storm, lines: "issued 2027-01-08T08:00:05+01:00\n") == acknowledged_after([
-      "withdrew  2027-01-08-walkers.txt",
-      "published 2027-01-08-walkers.txt",
-      "unchanged 2027-01-08-vehicles.txt",
-    ])
-    expect run_heights(calm, lines: "issued 2027-01-08T07:00:04Z\n") == CommandResult {
+    expect run_forecast([crossings, "issued 2027-01-08T08:00:05+01:00", storm])
+      == acknowledged_after([
+        "withdrew  2027-01-08-walkers.txt",
+        "published 2027-01-08-walkers.txt",
+        "unchanged 2027-01-08-vehicles.txt",
+      ])
+    expect run_forecast([crossings, "issued 2027-01-08T07:00:04Z", calm]) == CommandResult {
       exit_code: 5,
       stdout: "not published: the signs follow a forecast issued 2027-01-08T07:00:05Z\n",
     }
 
-    fraction = run_heights(calm, lines: "issued 2027-01-08T07:00:05.5Z\n")
+    fraction = run_forecast([crossings, "issued 2027-01-08T07:00:05.5Z", calm])
     expect fraction.exit_code == 2 and fraction.stdout == "" and fraction.stderr.contains("line 3")
   })
 }
@@ -61,21 +63,24 @@ test "a morning's forecasts, in and out of turn" with scenarios {
     (on_foot, by_road) = ("2027-01-08-walkers.txt\n", "2027-01-08-vehicles.txt\n")
     acknowledged = "acknowledged: no unsafe times are published\n"
     superseded = "not published: the signs follow a forecast issued 2027-01-08T07:00Z\n"
+    crossings = "walkers minutes 90 limit 1.8\nvehicles minutes 15 limit 2.1"
+    tide = low_tide("2027-01-08T09:00", hours: 3)
     surge = "surge 2027-01-08T09:00Z 2027-01-08T18:00Z"
 
-    expect run_january("issued 2027-01-08T05:00Z")
+    expect run_forecast([crossings, "issued 2027-01-08T05:00Z", tide])
       == CommandResult { stdout: "published {on_foot}published {by_road}{acknowledged}" }
-    expect run_january("issued 2027-01-08T08:00+01:00", "{surge} +1.0") == CommandResult {
-      stdout: "withdrew  {on_foot}published {on_foot}unchanged {by_road}{acknowledged}",
-    }
+    expect run_forecast([crossings, "issued 2027-01-08T08:00+01:00", tide, "{surge} +1.0"])
+      == CommandResult {
+        stdout: "withdrew  {on_foot}published {on_foot}unchanged {by_road}{acknowledged}",
+      }
 
-    expect run_january("issued 2027-01-08T06:59Z")
+    expect run_forecast([crossings, "issued 2027-01-08T06:59Z", tide])
       == CommandResult { exit_code: 5, stdout: superseded }
-    expect run_january("issued 2027-01-08T07:00Z", "{surge} +1.0")
+    expect run_forecast([crossings, "issued 2027-01-08T07:00Z", tide, "{surge} +1.0"])
       == CommandResult { stdout: "unchanged {on_foot}unchanged {by_road}{acknowledged}" }
-    expect run_january("", "{surge} +1.2")
+    expect run_forecast([crossings, tide, "{surge} +1.2"])
       == CommandResult { exit_code: 5, stdout: "withdrew  {by_road}{superseded}" }
-    expect run_january("issued 2099-01-08T07:30Z") == CommandResult {
+    expect run_forecast([crossings, "issued 2099-01-08T07:30Z", tide]) == CommandResult {
       exit_code: 5,
       stdout: "not published: the time of issue is ahead of the clock\n",
     }
@@ -86,7 +91,7 @@ test "a morning's forecasts, in and out of turn" with scenarios {
       surge 2027-01-08T11:59Z 2027-01-08T12:00Z +0.1
       surge 2027-01-08T13:00+01:00 2027-01-08T18:00Z +1.0
       """
-    expect run_january("issued 2027-01-08T07:30Z", surges) == CommandResult {
+    expect run_forecast([crossings, "issued 2027-01-08T07:30Z", tide, surges]) == CommandResult {
       stdout: """
         published 2027-01-08-walkers.txt
         published 2027-01-08-vehicles.txt
@@ -97,7 +102,7 @@ test "a morning's forecasts, in and out of turn" with scenarios {
         """,
     }
 
-    twice = run_january("issued 2027-01-08T08:00Z\nissued 2027-01-08T08:00Z")
+    twice = run_forecast([crossings, "issued 2027-01-08T08:00Z", "issued 2027-01-08T08:00Z", tide])
     expect twice.exit_code == 2 and twice.stdout == "" and twice.stderr.contains("line 4")
   })
 }
