@@ -71,6 +71,8 @@ test "the warden is told of a closed sign even if standard output fails" with sc
     process.close_output()
     expect process.wait_for_exit(1m) == 4
     expect process.stderr().contains("closed    2027-03-01-walkers.txt")
+    expect process.stderr().lines().last()
+      == "causeway: the update is over, and its report is above: standard output: it's closed"
   })
 }
 
@@ -80,6 +82,11 @@ test "a lost report doesn't hide that unsafe times may be up" with scenarios {
     process = start_command("calm signs")
     process.close_output()
     expect process.wait_for_exit(1m) == 3
+    expect process.stderr().lines()[4..] == [
+      "causeway: the report is above: \"standard output\": it's closed",
+      "causeway: NOT ACKNOWLEDGED, unsafe times may be up: "
+        + "signs/2027-03-01-walkers.txt: access is denied",
+    ]
   })
 }
 
