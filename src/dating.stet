@@ -86,15 +86,3 @@ fn set_time(signs: io.Folder, closure: Closure) {
   latest = max(latest, FileTime.of(Clock.now()))
   file_details.set_metadata(file, modified: just_after(latest))
 }
-
-// A withdrawal loses the table's time if the run is then killed, and the clock may be behind that.
-// So the notice is given it beforehand.
-pub fn date_notice(signs: io.Folder, slot: Slot) {
-  claim never uses files except [files.read, file_details.set_metadata]
-
-  table = signs.stat(slot.file_name()) else return
-  notice = signs.open(slot.notice_name())
-  if notice.stat().modified < table.modified {
-    file_details.set_metadata(notice, modified: table.modified)
-  }
-}

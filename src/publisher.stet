@@ -1,19 +1,19 @@
 // One update of the signs' folder: withdraw what's unsafe, and only then write.
-import file_details
 import io
 import time
-import ./dating { Undated, date_closures, date_notice }
+import ./dating { Undated, date_closures }
 import ./memory
+import ./notices { match_notice_to_table, prepare_notice }
 import ./saving { save }
 import ./tides { Forecast, Surge, Traveller }
 import ./timetable { Slot, Standing, closure_notice }
 import ./turn { OutOfTurn }
-import ./withdrawal { Closure, ForeignTable, Withdrawal, inspect, is_notice_ready, withdraw_unsafe }
+import ./withdrawal { Closure, ForeignTable, Withdrawal, inspect, withdraw_unsafe }
 import ./zones { Zone }
 
 // After a failure, `showing` is what the sign has now, or none if it has no file.
-pub type Outcome = written | unchanged | failed(cause: io.Error, showing: Standing?)
-pub data Write { slot: Slot, outcome: Outcome }
+pub type WriteOutcome = written | unchanged | failed(cause: io.Error, showing: Standing?)
+pub data Write { slot: Slot, outcome: WriteOutcome }
 pub data Rezoning { from: Zone, to: Zone }
 
 // What an update has done. It's printed at the end, so that a full or blocked output delays
@@ -44,17 +44,7 @@ pub fn Progress.without_remarks(self) -> Progress {
 pub fn update(signs: io.Folder, forecast: Forecast, now: Moment, edit progress: Progress) {
   proved require progress == Progress {}
 
-  // **Withdraw first.** Nothing is saved, and no update succeeds, until the withdrawal has.
-  claim never uses files except [
-    files.read,
-    withdraw_unsafe,
-    date_closures,
-    memory.remember,
-    save,
-    clear_notice_name,
-    match_permissions,
-    date_notice,
-  ]
+  // These four steps are all that change the folder. Each has claims on what it may change.
   claim never uses files except [
     files.read,
     withdraw_unsafe,
@@ -62,6 +52,8 @@ pub fn update(signs: io.Folder, forecast: Forecast, now: Moment, edit progress: 
     memory.remember,
     publish,
   ]
+
+  // **Withdraw first.** Nothing is saved, and no update succeeds, until the withdrawal has.
   claim before publish(_, _, _) { has_withdrawn(forecast) }
   claim before save(_, _, _, _) { has_withdrawn(forecast) }
   claim if succeeds { has_withdrawn(forecast) }
@@ -254,10 +246,10 @@ fn rezonings(foreign: [ForeignTable], forecast: Forecast) -> List<Rezoning> {
   changes
 }
 
-fn publish(signs: io.Folder, slot: Slot, forecast: Forecast) -> Outcome {
+fn publish(signs: io.Folder, slot: Slot, forecast: Forecast) -> WriteOutcome {
   // **A notice for every table.** No table is saved until its notice is ready.
   claim before save_table(_, saved, _) { prepare_notice(_, saved) returned _ }
-  claim never uses files except [files.read, prepare_notice, match_table, save_table]
+  claim never uses files except [files.read, prepare_notice, match_notice_to_table, save_table]
 
   // Unless it fails, the sign has the new table.
   claim if succeeds {
@@ -273,83 +265,16 @@ fn publish(signs: io.Folder, slot: Slot, forecast: Forecast) -> Outcome {
   }
 
   prepare_notice(signs, slot)
-  match_table(signs, slot)
+  match_notice_to_table(signs, slot)
   if inspect(signs, slot, forecast)?.standing == :current { return :unchanged }
   save_table(signs, slot, forecast)
-  match_table(signs, slot)  // There may have been no table to match until now.
+  match_notice_to_table(signs, slot)  // There may have been no table to match until now.
   :written
-}
-
-// A notice that's already there is durable, since the withdrawal has synced the folder.
-fn prepare_notice(signs: io.Folder, slot: Slot) {
-  claim before save(_, name, _, _) { name == slot.notice_name() }
-  claim if succeeds {
-    is_notice_ready(_, slot) returned true or any save(_, name, contents, _) returned _ {
-      name == slot.notice_name() and contents == closure_notice.bytes
-    }
-  }
-
-  if is_notice_ready(signs, slot) { return }
-  clear_notice_name(signs, slot)
-  save_notice(signs, slot)
-}
-
-fn save_notice(signs: io.Folder, slot: Slot) {
-  // A notice that only its owner may use has no readers to keep, and another user can't copy its
-  // permissions.
-  is_private =
-    file_details.metadata_in(signs, slot.notice_name()) is some(found) and (found.mode & 0o077) == 0
-  save(signs, slot.notice_name(), closure_notice, if is_private { :any_file } else { :read_only })
-}
-
-// A save only replaces a regular file, so this removes a link, a pipe or an empty folder.
-fn clear_notice_name(signs: io.Folder, slot: Slot) {
-  // No file is ever lost here, since one that couldn't be read may still be a good notice.
-  claim never uses files except [files.read, io.Folder.remove]
-  claim before io.Folder.remove(_, name, _) {
-    name == slot.notice_name() and any io.Folder.stat(_, examined) returned some(found) {
-      examined == name and found.kind != :file
-    }
-  }
-
-  name = slot.notice_name()
-  if signs.stat(name) is some(found) and found.kind != :file { signs.remove(name) }
-}
-
-fn match_table(signs: io.Folder, slot: Slot) {
-  match_permissions(signs, slot)
-
-  // This is only a precaution, since a closure is dated when it goes up. It mustn't cost a table.
-  date_notice(signs, slot) catch _ {}
-}
-
-// A rename brings the notice's own permissions, and the next table inherits them. So they have to
-// be the table's, or a sign might be able to read neither.
-fn match_permissions(signs: io.Folder, slot: Slot) {
-  claim never uses files except [files.read, file_details.copy_permissions, io.File.sync, save]
-  claim before save(_, name, _, _) { name == slot.notice_name() }
-
-  table = signs.open(slot.file_name()) catch io.Error { reason: :missing, .. } { return }
-  copy_permissions(table, signs.open(slot.notice_name())) catch io.Error { reason: :denied, .. } {
-    // Only a file's owner may change its permissions.
-    save_notice(signs, slot)
-    copy_permissions(table, signs.open(slot.notice_name()))
-  }
-}
-
-fn copy_permissions(table: io.File, notice: io.File) {
-  before = permissions(notice)
-  if not file_details.copy_permissions(from: table, to: notice) { fail notice.error(:denied) }
-  if permissions(notice) != before { notice.sync() }
-}
-
-fn permissions(file: io.File) -> (Int, Int, Int) {
-  metadata = file_details.metadata_of(file)
-  (metadata.mode, metadata.user, metadata.group)
 }
 
 // A save replaces the old file in one step, so that stays whole if this fails.
 fn save_table(signs: io.Folder, slot: Slot, forecast: Forecast) {
+  claim never uses files except [files.read, save]
   claim before save(_, name, _, overwrite) { name == slot.file_name() and overwrite is :read_only }
 
   save(signs, slot.file_name(), slot.table_text(slot.new_table(forecast)))

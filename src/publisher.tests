@@ -20,7 +20,7 @@ fn progress_of(forecast: Forecast, now: Moment = march(1).start_of_day()) -> Pro
 
 fn update_for(days: [(Int, Str)]) -> List<Write> { progress_of(forecast_for(days)).writes }
 
-fn outcomes_for(days: [(Int, Str)]) -> List<Outcome> {
+fn outcomes_for(days: [(Int, Str)]) -> List<WriteOutcome> {
   update_for(days).map(write => write.outcome)
 }
 

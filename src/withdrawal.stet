@@ -2,21 +2,15 @@
 import io
 import system { FileTime }
 import time
+import ./disk_limits { attempts, max_file_bytes }
+import ./notices { is_notice_ready }
 import ./tides { Forecast }
-import ./timetable { Slot, Standing, closure_notice }
+import ./timetable { Slot, Standing }
 import ./zones { Zone }
 
-// One passing disk error shouldn't cost a sign its safe table or its notice. There's no pause
-// between attempts, since other signs may still be waiting to be closed.
-const attempts = 3
-
-// A table with a window in every other minute has 17 kB. Reading a far larger file could use up the
-// memory, and end the run with unsafe tables still up.
-const max_file_bytes = 64 * 1024
-
 // An unsafe table is `closed` by its notice, or else `removed`, or at worst `stuck` where it is.
-pub type Outcome = closed | removed | stuck(io.Error)
-pub data Withdrawal { slot: Slot, outcome: Outcome }
+pub type WithdrawalOutcome = closed | removed | stuck(io.Error)
+pub data Withdrawal { slot: Slot, outcome: WithdrawalOutcome }
 
 // A closure notice that's on a sign. It replaced a table in an `earlier` update, or else in this
 // one, and that table's modification time is given unless it's `unknown`.
@@ -64,30 +58,6 @@ pub fn inspect(signs: io.Folder, slot: Slot, forecast: Forecast) -> Finding? {
 
 spec fn Finding.describes(self, contents: [u8], slot: Slot, forecast: Forecast) -> Bool {
   @standing == slot.judge(contents, forecast) and @zone == slot.read_table(contents)?.zone
-}
-
-// A notice is read before it's relied on, since it goes straight onto a sign.
-pub fn is_notice_ready(signs: io.Folder, slot: Slot) -> Bool {
-  claim if result {
-    any io.Folder.read(_, name, _) returned contents {
-      name == slot.notice_name() and contents == closure_notice.bytes
-    }
-  }
-
-  // A good notice is only given up on if it couldn't be read in three tries.
-  claim before io.Folder.read(_, name, _) { name == slot.notice_name() }
-  claim every io.Folder.read(_, _, _) returned contents {
-    result == (contents == closure_notice.bytes)
-  }
-
-  claim io.Folder.read returned _ or io.Folder.read.calls.size == 3
-
-  for _ in 0..attempts {
-    contents = signs.read(slot.notice_name(), max_file_bytes) catch _ { continue }
-    return contents == closure_notice.bytes
-  }
-
-  false
 }
 
 // Takes down every unsafe table that it can, and adds each to `withdrawals`, and every closure
@@ -222,7 +192,7 @@ fn list_slots(signs: io.Folder, today: time.Date) -> List<Slot> {
 }
 
 // The caller syncs once for all the tables, so that no sign waits on a slow disk for its turn.
-fn take_down(signs: io.Folder, slot: Slot) -> Outcome {
+fn take_down(signs: io.Folder, slot: Slot) -> WithdrawalOutcome {
   claim if succeeds {
     (any io.Folder.rename(_, from, to, _, _) returned _ {
       from == slot.notice_name() and to == slot.file_name()

@@ -1,7 +1,7 @@
 import system { FakeDisk }
 import ./helpers { forecast_for, in_utc, march, put_up, shown, table_until, vehicles, walkers }
 import ./tides { Crossing, Reading, Water }
-import ./timetable { Table }
+import ./timetable { Table, closure_notice }
 import ./windows { Window }
 
 with Fs, Disk, FileInfo, FileControl = FakeDisk.new()
@@ -23,7 +23,7 @@ fn withdraw_for_surge(edit withdrawals: List<Withdrawal>) {
   _ = withdraw_for(forecast, edit withdrawals)
 }
 
-fn outcomes_of_surge() -> List<(Slot, Outcome)> {
+fn outcomes_of_surge() -> List<(Slot, WithdrawalOutcome)> {
   var withdrawals = List<Withdrawal>()
   withdraw_for_surge(edit withdrawals)
   withdrawals.map(each => (each.slot, each.outcome))
