@@ -8,7 +8,7 @@ import ./saving { save }
 import ./tides { Forecast, Surge, Traveller }
 import ./timetable { Slot, Standing, closure_notice }
 import ./turn { OutOfTurn }
-import ./withdrawal { Closure, ForeignTable, Withdrawal, inspect, withdraw_unsafe }
+import ./withdrawal { ForeignTable, Withdrawal, inspect, withdraw_unsafe }
 import ./zones { Zone }
 
 // After a failure, `showing` is what the sign has now, or none if it has no file.
@@ -61,8 +61,7 @@ pub fn update(signs: io.Folder, forecast: Forecast, now: Moment, edit progress: 
   // **Dating never delays a withdrawal,** and follows every one, even one that has failed.
   claim withdraw_unsafe.calls.size == 1
   claim before date_closures(_, closures, _) {
-    (any withdraw_unsafe(_, _, _, _, found) returned _ { found == closures })
-      or any withdraw_unsafe(_, _, _, _, found) failed _ { found == closures }
+    any withdraw_unsafe(_, _, _) returned sweep { sweep.closures == closures }
   }
 
   claim any date_closures(_, _, _) returned undated { progress.undated == undated }
@@ -119,27 +118,21 @@ pub fn update(signs: io.Folder, forecast: Forecast, now: Moment, edit progress: 
   // Changes of zone and unused surges are reported with an acknowledgement, and only then.
   claim if succeeds and progress.out_of_turn is none {
     progress.unused_surges == forecast.water.unused_surges()
-      and any withdraw_unsafe(_, _, _, _, _) returned foreign {
-        progress.rezonings == rezonings(foreign, forecast)
+      and any withdraw_unsafe(_, _, _) returned sweep {
+        progress.rezonings == rezonings(sweep.foreign, forecast)
       }
   } else {
     progress.unused_surges.is_empty() and progress.rezonings.is_empty()
   }
 
   today = forecast.zone.date_at(now)
-  var closures = List<Closure>()
-  foreign = withdraw_unsafe(
-    signs,
-    forecast,
-    today,
-    edit progress.withdrawals,
-    edit closures,
-  ) catch e {
-    progress.undated = date_closures(signs, closures, may_write: false)
-    fail e
-  }
+  sweep = withdraw_unsafe(signs, forecast, today)
+  progress.withdrawals = sweep.withdrawals
 
-  progress.undated = date_closures(signs, closures, may_write: true)
+  // The closures are dated even if the withdrawal failed. But an unsafe table may then be up, and
+  // nothing may be written until it's down.
+  progress.undated = date_closures(signs, sweep.closures, may_write: sweep.failure is none)
+  if sweep.failure is some(e) { fail e }
 
   remembered = memory.recall(signs)
   progress.out_of_turn = turn.objection(forecast.issued, remembered, now)
@@ -168,12 +161,14 @@ pub fn update(signs: io.Folder, forecast: Forecast, now: Moment, edit progress: 
   }
 
   if doubt is some(e) { fail e }
-  progress.rezonings = rezonings(foreign, forecast)
+  progress.rezonings = rezonings(sweep.foreign, forecast)
   progress.unused_surges = forecast.water.unused_surges()
 }
 
 spec fn has_withdrawn(forecast: Forecast) -> Bool {
-  any withdraw_unsafe(_, against, _, _, _) returned _ { against == forecast }
+  any withdraw_unsafe(_, against, _) returned sweep {
+    against == forecast and sweep.failure is none
+  }
 }
 
 spec fn has_turn(forecast: Forecast, now: Moment) -> Bool {

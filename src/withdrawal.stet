@@ -23,6 +23,14 @@ pub data Finding { standing: Standing, zone: Zone? = none }
 // A table that was found in a zone other than the forecast's.
 pub data ForeignTable { slot: Slot, zone: Zone }
 
+// All that one pass over the folder found and did, which is complete even if it has failed.
+pub data Sweep {
+  withdrawals: List<Withdrawal> = [],
+  closures: List<Closure> = [],      // every closure that's now up, for dating
+  foreign: List<ForeignTable> = [],  // whether or not they came down
+  failure: io.Error? = none,         // none only if every unsafe table is down for good
+}
+
 // Returns none if the slot has no file. One that can't be read might say anything, so it's unsafe.
 pub fn inspect(signs: io.Folder, slot: Slot, forecast: Forecast) -> Finding? {
   claim if result is some(found) and (found.standing is not :unsafe or found.zone is not none) {
@@ -60,21 +68,14 @@ spec fn Finding.describes(self, contents: [u8], slot: Slot, forecast: Forecast) 
   @standing == slot.judge(contents, forecast) and @zone == slot.read_table(contents)?.zone
 }
 
-// Takes down every unsafe table that it can, and adds each to `withdrawals`, and every closure
-// that's then up to `closures`. It fails unless all are down for good. Returns the tables that were
-// in another zone, whether or not they came down.
-pub fn withdraw_unsafe(
-  signs: io.Folder,
-  forecast: Forecast,
-  today: time.Date,
-  edit withdrawals: List<Withdrawal>,
-  edit closures: List<Closure>,
-) -> List<ForeignTable> {
+// Takes down every unsafe table that it can. A failure is part of the result, since what did come
+// down still has to be dated and reported.
+pub fn withdraw_unsafe(signs: io.Folder, forecast: Forecast, today: time.Date) -> Sweep {
   // **Nothing is written.** Withdrawing only reads, renames, removes and syncs.
   claim never uses files except [files.read, io.Folder.rename, io.Folder.remove, io.Folder.sync]
-  claim never uses files except [files.read, take_down, io.Folder.sync]
 
-  // **Only unsafe tables come down.**
+  // **Only unsafe tables come down,** and nothing but `take_down` renames or removes a file.
+  claim never uses files except [files.read, take_down, io.Folder.sync]
   claim before take_down(_, slot) {
     last inspect(_, inspected, against) returned found
       and inspected == slot
@@ -83,55 +84,54 @@ pub fn withdraw_unsafe(
   }
 
   // **All of them come down,** and the folder is synced afterward.
-  claim if succeeds {
+  claim if result.failure is none {
     any list_slots(_, _) returned slots {
       every slot in slots { is_cleared(slot, forecast) }
     }
   }
 
-  claim if succeeds {
+  claim if result.failure is none {
     any io.Folder.sync(_, below) returned _ { below.is_empty() }
   }
 
   claim before take_down(_, _) { not io.Folder.sync called }
 
   // Each one is recorded for the report, with what became of it.
-  claim withdrawals.size == old withdrawals.size + take_down.calls.size
-  claim are_all_recorded(withdrawals)
-  claim are_all_closures(closures)
+  claim result.withdrawals.size == take_down.calls.size
+  claim are_all_recorded(result.withdrawals)
+  claim are_all_closures(result.closures)
 
-  claim if succeeds { are_the_foreign_tables(result, forecast) }
+  claim if result.failure is none { are_the_foreign_tables(result.foreign, forecast) }
 
-  var failure: io.Error? = none, foreign = List<ForeignTable>()
-  slots = list_slots(signs, today)
+  slots = list_slots(signs, today) catch e { return Sweep { failure: e } }
+  var sweep = Sweep {}
   for at, slot in slots {
-    invariant withdrawals.size == old withdrawals.size + take_down.calls.size
-    invariant if failure is none {
+    invariant sweep.withdrawals.size == take_down.calls.size
+    invariant if sweep.failure is none {
       every done in slots[..at] { is_cleared(done, forecast) }
     }
 
     found = inspect(signs, slot, forecast) else continue
     if found.zone is some(zone) and zone != forecast.zone {
-      foreign.push(ForeignTable { slot, zone })
+      sweep.foreign.push(ForeignTable { slot, zone })
     }
 
-    if found.standing == :closed { closures.push(Closure { slot, replaced: :earlier }) }
+    if found.standing == :closed { sweep.closures.push(Closure { slot, replaced: :earlier }) }
     if found.standing != :unsafe { continue }
     replaced = time_of_table(signs, slot)
     outcome = take_down(signs, slot) catch e {
-      failure = e
+      sweep.failure = e
       :stuck(e)
     }
 
-    withdrawals.push(Withdrawal { slot, outcome })
-    if outcome is :closed { closures.push(Closure { slot, replaced }) }
+    sweep.withdrawals.push(Withdrawal { slot, outcome })
+    if outcome is :closed { sweep.closures.push(Closure { slot, replaced }) }
   }
 
   // This is needed even if nothing came down. A run that was killed before its own sync leaves
   // notices that look fine, and that a power cut would turn back into unsafe tables.
-  signs.sync()
-  if failure is some(e) { fail e }
-  foreign
+  signs.sync() catch e { sweep.failure = e }
+  sweep
 }
 
 spec fn are_the_foreign_tables(tables: [ForeignTable], forecast: Forecast) -> Bool {

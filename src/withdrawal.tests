@@ -6,27 +6,18 @@ import ./windows { Window }
 
 with Fs, Disk, FileInfo, FileControl = FakeDisk.new()
 
-fn withdraw_for(forecast: Forecast, edit withdrawals: List<Withdrawal>) -> List<ForeignTable> {
-  var closures = List<Closure>()
-  withdraw_unsafe(
-    io.Folder.open_to_edit("signs"),
-    forecast,
-    march(1),
-    edit withdrawals,
-    edit closures,
-  )
+fn withdraw_for(forecast: Forecast) -> Sweep {
+  withdraw_unsafe(io.Folder.open_to_edit("signs"), forecast, march(1))
 }
 
 // Withdraws what a surge on the 1st and 2nd makes unsafe for walkers.
-fn withdraw_for_surge(edit withdrawals: List<Withdrawal>) {
-  forecast = forecast_for([(1, "0.5"), (2, "0.5")])
-  _ = withdraw_for(forecast, edit withdrawals)
-}
+fn withdraw_for_surge() -> Sweep { withdraw_for(forecast_for([(1, "0.5"), (2, "0.5")])) }
 
+// Fails if the withdrawal does.
 fn outcomes_of_surge() -> List<(Slot, WithdrawalOutcome)> {
-  var withdrawals = List<Withdrawal>()
-  withdraw_for_surge(edit withdrawals)
-  withdrawals.map(each => (each.slot, each.outcome))
+  sweep = withdraw_for_surge()
+  if sweep.failure is some(e) { fail e }
+  sweep.withdrawals.map(each => (each.slot, each.outcome))
 }
 
 test "on a full disk, unsafe tables are closed and the rest are left alone" {
@@ -78,9 +69,9 @@ test "a table that won't come down is a failure, but doesn't keep the others up"
   put_up(walkers(1), "UTC", ["10:00 to 11:59"])
   put_up(walkers(2), "UTC", ["10:00 to 11:59"])
   Fs.failing_changes = [0, 0, 0, 0]  // Each rename fails, and then the removal.
-  var withdrawals = List<Withdrawal>()
-  expect withdraw_for_surge(edit withdrawals) fails io.Error { .. }
-  expect withdrawals.map(each => each.outcome) is [:stuck(_), :closed]
+  sweep = withdraw_for_surge()
+  expect sweep.failure is not none
+  expect sweep.withdrawals.map(each => each.outcome) is [:stuck(_), :closed]
   Disk.restart(each(0..10))
   expect shown(walkers(2)) == closure_notice
 }
@@ -113,13 +104,13 @@ test "a table's zone is found by any of the tries to read it, and otherwise isn'
   errors = each(0..=attempts)
   for _ in 0..errors { Fs.read.answer_next(:failed(:other)) }
   forecast = Forecast { ..forecast_for([(1, "0")]), zone: helpers.zone_named("Europe/London") }
-  var withdrawals = List<Withdrawal>()
-  foreign = withdraw_for(forecast, edit withdrawals)
+  sweep = withdraw_for(forecast)
+  expect sweep.failure is none
   if errors < attempts {
-    expect withdrawals.is_empty()
-    expect foreign == [ForeignTable { slot: walkers(1), zone: Zone.utc() }]
+    expect sweep.withdrawals.is_empty()
+    expect sweep.foreign == [ForeignTable { slot: walkers(1), zone: Zone.utc() }]
   } else {
-    expect shown(walkers(1)) == closure_notice and foreign.is_empty()
+    expect shown(walkers(1)) == closure_notice and sweep.foreign.is_empty()
   }
 }
 
