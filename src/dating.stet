@@ -3,14 +3,18 @@
 import file_details
 import io
 import system { FileTime }
-import ./saving { just_after, save }
+import ./saving { later_by, save }
 import ./timetable { Slot, closure_notice }
 import ./withdrawal { Closure }
 
+// How far ahead of the clock a closure is dated. `is_dated` relies on this being longer than it
+// takes to set the time. If a run is held up for longer, the next one just dates the closure again.
+const head_start = 1ms
+
 pub data Undated { slot: Slot, cause: io.Error }
 
-// Returns the closures that couldn't be dated, which stay up. Unless `may_write`, it only sets
-// times.
+// Returns the closures that couldn't be dated, which stay up. Another user's can only be dated by
+// writing a copy, which isn't done unless `may_write`.
 pub fn date_closures(signs: io.Folder, closures: [Closure], may_write: Bool) -> List<Undated> {
   claim never uses files except [files.read, set_time, save, io.Folder.sync_all]
   claim before save(_, name, contents, _) {
@@ -47,9 +51,10 @@ spec fn is_settled(closure: Closure, undated: [Undated]) -> Bool {
     or any failure in undated { failure.slot == closure.slot }
 }
 
-// `set_time` leaves a file's modification time ahead of its time of last change. Writing a notice
-// doesn't, and a rename only moves the second on. So this needs no record, which a full disk or a
-// kill could lose.
+// Besides its modification time, a file has a change time, which the kernel sets to the clock
+// whenever the file is written, renamed or given a time. So the modification time is only the later
+// of the two if it was set ahead of the clock, as `set_time` does by `head_start`. That marks a
+// closure as dated without any record, which a full disk or a kill could lose.
 fn is_dated(signs: io.Folder, slot: Slot) -> Bool {
   file_details.metadata_in(signs, slot.file_name()) is some(found)
     and found.modified > found.changed
@@ -64,6 +69,8 @@ fn date(signs: io.Folder, closure: Closure, may_write: Bool) {
     set_time(signs, closure)
   }
 
+  // If the table's time couldn't be read, the clock was the best guess, and is worth having set.
+  // But the table may have been ahead of the clock, so the closure is still reported as undated.
   if closure.replaced is :unknown(cause) { fail cause }
 }
 
@@ -84,5 +91,5 @@ fn set_time(signs: io.Folder, closure: Closure) {
   var latest = max(found.modified, found.changed)
   if closure.replaced is :table(table) { latest = max(latest, table) }
   latest = max(latest, FileTime.of(Clock.now()))
-  file_details.set_metadata(file, modified: just_after(latest))
+  file_details.set_metadata(file, modified: later_by(latest, head_start))
 }

@@ -50,7 +50,7 @@ fn save_notice(signs: io.Folder, slot: Slot) {
   // permissions.
   is_private =
     file_details.metadata_in(signs, slot.notice_name()) is some(found) and (found.mode & 0o077) == 0
-  save(signs, slot.notice_name(), closure_notice, if is_private { :any_file } else { :read_only })
+  save(signs, slot.notice_name(), closure_notice, if is_private { :fresh } else { :inherited })
 }
 
 // A save only replaces a regular file, so this removes a link, a pipe or an empty folder.

@@ -270,7 +270,9 @@ fn publish(signs: io.Folder, slot: Slot, forecast: Forecast) -> WriteOutcome {
 // A save replaces the old file in one step, so that stays whole if this fails.
 fn save_table(signs: io.Folder, slot: Slot, forecast: Forecast) {
   claim never uses files except [files.read, save]
-  claim before save(_, name, _, overwrite) { name == slot.file_name() and overwrite is :read_only }
+  claim before save(_, name, _, permissions) {
+    name == slot.file_name() and permissions is :inherited
+  }
 
   save(signs, slot.file_name(), slot.table_text(slot.new_table(forecast)))
 }

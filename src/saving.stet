@@ -1,13 +1,15 @@
 // Puts a whole file in the signs' folder, in place of any that has its name.
 import file_changes { PendingFile, SaveOptions }
 import io
-import system { FileTime, Overwrite }
+import system { FileTime }
 import unix { FileControl }
 
+// Whether a saved file gets its permissions from the file that it replaces, or from the umask.
+pub type Permissions = inherited | fresh
+
 // It's like `io.Folder.save`, which refuses to replace a file that this user may not write. Here
-// only the folder has a say. By default, the new file has the old one's permissions. It never looks
-// older than the old one.
-pub fn save(signs: io.Folder, name: Str, contents: [u8], overwrite: Overwrite = :read_only) {
+// only the folder has a say. The new file never looks older than the old one.
+pub fn save(signs: io.Folder, name: Str, contents: [u8], permissions: Permissions = :inherited) {
   // **Whole files.** The contents go to a draft, which is synced before it takes the name.
   claim never uses files except [
     files.read,
@@ -16,10 +18,20 @@ pub fn save(signs: io.Folder, name: Str, contents: [u8], overwrite: Overwrite = 
     FileControl.set_times_in,
     PendingFile.commit,
   ]
-  claim before file_changes.with_uncommitted_file_in(_, path, _, _) { path == name }
+  claim before file_changes.with_uncommitted_file_in(_, path, options, _) {
+    path == name and if permissions is :inherited { options.overwrite is :read_only }
+  }
+
   claim before system.OpenFile.write_at(_, at, bytes) { at == 0 and bytes == contents }
   claim before PendingFile.commit(_) { system.OpenFile.write_at returned _ }
   claim if succeeds { PendingFile.commit returned _ }
+
+  // The library's names say what may be replaced. Both allow a read-only file, and only the first
+  // keeps its permissions.
+  overwrite: system.Overwrite = match permissions {
+    :inherited => :read_only
+    :fresh => :any_file
+  }
 
   file_changes.with_uncommitted_file_in(
     signs,
@@ -43,12 +55,13 @@ fn fill(draft: PendingFile, contents: [u8]) {
   }
 
   if written >= replaced.modified { return }
-  time = just_after(replaced.modified)
+  time = later_by(replaced.modified, 1ms)
   if FileControl.set_times_in(draft.file, "", time, time) is :failed(reason) { fail reason }
 }
 
-pub fn just_after(time: FileTime) -> FileTime {
+// A file's time may be beyond the last Moment, and is then left as it is.
+pub fn later_by(time: FileTime, step: Duration) -> FileTime {
   claim result >= time
 
-  max(time, FileTime.of(time.moment() + 1ms))
+  max(time, FileTime.of(time.moment() + step))
 }
