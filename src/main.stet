@@ -7,8 +7,9 @@ import file_details
 import io
 import system
 import ./forecast_file
-import ./publisher
+import ./publisher { Conclusion, Progress }
 import ./report
+import ./tides { Forecast }
 
 // Withdraws unsafe crossing times, and then publishes new ones.
 data Options {
@@ -17,6 +18,9 @@ data Options {
 }
 
 Options is cli.Cli { forecast as "FORECAST", signs as "SIGNS" }
+
+// A run is `refused` if its update can't start, and then nothing has changed.
+type Ending = refused(reason: Text) | failed(cause: io.Error) | concluded(Conclusion)
 
 const all_published: u8 = 0
 const some_writes_failed: u8 = 1
@@ -48,7 +52,7 @@ claim before Clock.now() { has_name returned true }
 
 // **Acknowledgement.** It's only put in words once an update has succeeded in its turn, and with
 // the number of writes that failed.
-claim before report.acknowledgement(count) { has_succeeded() and has_succeeded_with(count) }
+claim before report.acknowledgement(count) { has_succeeded_in_turn(failed_writes: count) }
 
 // The update returned, and its folder then still had the name.
 spec fn has_succeeded() -> Bool {
@@ -57,24 +61,25 @@ spec fn has_succeeded() -> Bool {
   }
 }
 
-spec fn has_succeeded_with(failed_writes: Int) -> Bool {
-  any publisher.update(_, _, _, progress) returned _ {
-    progress.out_of_turn is none
-      and failed_writes
-        == progress.undated.size
-          + progress.writes.count(write => write.outcome is :failed(_, _))
-          + if progress.unsaved is none { 0 } else { 1 }
-  }
+spec fn was_out_of_turn() -> Bool { publisher.update returned :out_of_turn(_) }
+
+spec fn count_failed_writes(progress: Progress) -> Int {
+  progress.undated.size
+    + progress.writes.count(write => write.outcome is :failed(_, _))
+    + if progress.unsaved is none { 0 } else { 1 }
 }
 
-spec fn was_out_of_turn() -> Bool {
-  any publisher.update(_, _, _, progress) returned _ { progress.out_of_turn is not none }
+// The update succeeded in its turn, and just this many writes failed.
+spec fn has_succeeded_in_turn(failed_writes: Int) -> Bool {
+  has_succeeded() and any publisher.update(_, _, _, progress) returned :in_turn(_) {
+    failed_writes == count_failed_writes(progress)
+  }
 }
 
 spec fn has_earned(exit_code: u8) -> Bool {
   match exit_code {
-    0 => has_succeeded() and has_succeeded_with(0)
-    1 => has_succeeded() and not was_out_of_turn() and not has_succeeded_with(0)
+    0 => has_succeeded_in_turn(failed_writes: 0)
+    1 => has_succeeded() and not was_out_of_turn() and not has_succeeded_in_turn(failed_writes: 0)
     2 => publisher.update never called
     3 => publisher.update called and not has_succeeded()
     4 => has_succeeded() and io.write_stdout failed _
@@ -88,25 +93,21 @@ fn main() -> u8 {
   claim cli.read<Options> failed _ or has_earned(result)
 
   options = cli.read<Options>("causeway") catch e { return cli.report(e) }
-  run(options) catch e {
-    reason = match e {
-      io.Error(cause) => cause.unquoted()
-      forecast_file.BadLine(bad) => "line {bad.number} of the forecast: {bad.problem.message}"
-    }
-
-    complain(not_started, "not acknowledged, and nothing was changed: {reason}")
-  }
+  run(options)
 }
 
 fn run(options: Options) -> u8 {
-  // **The report** of what the update did is printed, whether or not it succeeded.
-  claim if succeeds { io.write_stdout called }
+  // **The report** of what the update did is printed, whether or not it succeeded. Its remarks are
+  // only printed with an acknowledgement.
+  claim publisher.update never called or io.write_stdout called
   claim before io.write_stdout(text) {
-    (any publisher.update(_, _, _, progress) returned _ {
-      if has_succeeded() {
-        text.starts_with(report.lines(progress))
+    (any publisher.update(_, _, _, progress) returned conclusion {
+      if not has_succeeded() {
+        text == report.lines(progress).bytes
+      } else if conclusion is :in_turn(remarks) {
+        text.starts_with(report.lines(progress).bytes + report.remark_lines(remarks).bytes)
       } else {
-        text == report.lines(progress.without_remarks()).bytes
+        text.starts_with(report.lines(progress))
       }
     })
       or (any publisher.update(_, _, _, progress) failed _ { text == report.lines(progress).bytes })
@@ -117,36 +118,42 @@ fn run(options: Options) -> u8 {
     any io.print_error(again) returned _ { again.bytes == text.trim_end() }
   }
 
-  var progress = publisher.Progress {}
-  failure = update_under_lock(options, edit progress)
-  if failure is some(cause) {
-    lines = report.lines(progress.without_remarks())
-    print_report(lines) catch e { Log.line("causeway: the report is above: {e}") }
-    return complain(maybe_unsafe, "NOT ACKNOWLEDGED, unsafe times may be up: {cause.unquoted()}")
+  var progress = Progress {}
+  ending = update_under_lock(options, edit progress)
+  (last_lines, exit_code) = match ending {
+    :refused(reason) =>
+      return complain(not_started, "not acknowledged, and nothing was changed: {reason}")
+    :failed(_) => ("", maybe_unsafe)
+    :concluded(:out_of_turn(reason)) => (report.not_published(reason), out_of_turn)
+    :concluded(:in_turn(remarks)) => {
+      failed_writes = progress.failed_writes()
+      (
+        report.remark_lines(remarks) + report.acknowledgement(failed_writes),
+        if failed_writes == 0 { all_published } else { some_writes_failed },
+      )
+    }
   }
 
-  (ending, exit_code) = if progress.out_of_turn is some(reason) {
-    (report.not_published(reason), out_of_turn)
-  } else {
-    failed_writes = progress.failed_writes()
-    (
-      report.acknowledgement(failed_writes),
-      if failed_writes == 0 { all_published } else { some_writes_failed },
-    )
+  print_report(report.lines(progress) + last_lines) catch e {
+    // That unsafe times may be up matters more than where the report went.
+    if exit_code != maybe_unsafe {
+      return complain(
+        report_diverted,
+        "the update is over, and its report is above: {e.unquoted()}",
+      )
+    }
+
+    Log.line("causeway: the report is above: {e}")
   }
 
-  print_report(report.lines(progress) + ending) catch e {
-    return complain(report_diverted, "the update is over, and its report is above: {e.unquoted()}")
-  }
-
-  exit_code
+  :failed(cause) = ending else return exit_code
+  complain(exit_code, "NOT ACKNOWLEDGED, unsafe times may be up: {cause.unquoted()}")
 }
 
-// Fails if the update can't start, and returns its failure if it does start. The lock is released
-// before anything is printed, so that a reader who has stopped reading can't hold up the next
-// update.
-fn update_under_lock(options: Options, edit progress: publisher.Progress) -> io.Error? {
-  proved require progress == publisher.Progress {}
+// The lock is released before anything is printed, so that a reader who has stopped reading can't
+// hold up the next update.
+fn update_under_lock(options: Options, edit progress: Progress) -> Ending {
+  proved require progress == Progress {}
 
   // The folder and the forecast are those that the warden named, and all of the forecast is parsed.
   claim before io.Folder.open_to_edit(path) { path == options.signs.path() }
@@ -164,36 +171,46 @@ fn update_under_lock(options: Options, edit progress: publisher.Progress) -> io.
     }
   }
 
+  // Standard input is read before the lock, since a pipe may stall. A file is read after it, so
+  // that a run that had to wait can't publish an earlier version.
+  claim before io.read_stdin(_) { not io.Folder.lock called }
+  claim before file_details.open_regular_file(_) { has_name returned true }
+
   // Nothing is printed, since any output could block with unsafe times still up.
   claim never uses Console
   claim never uses Stdout
   claim never uses Stderr
   claim never uses Log except [io.Folder.lock]
 
-  // Standard input is read before the lock, since a pipe may stall. A file is read after it, so
-  // that a run that had to wait can't publish an earlier version.
-  claim before io.read_stdin(_) { not io.Folder.lock called }
-  claim before file_details.open_regular_file(_) { has_name returned true }
+  (signs, _lock, forecast) = lock_and_read(options) catch e {
+    return :refused(match e {
+      io.Error(cause) => cause.unquoted()
+      forecast_file.BadLine(bad) => "line {bad.number} of the forecast: {bad.problem.message}"
+    })
+  }
 
+  {
+    conclusion = publisher.update(signs, forecast, Clock.now(), edit progress)
+
+    // The lock doesn't stop anyone from moving the folder.
+    if not has_name(signs, options.signs.path()) { fail signs.error("", :changed) }
+    :concluded(conclusion)
+  } catch e {
+    :failed(e)
+  }
+}
+
+// The order of these steps matters, as the claims on `update_under_lock` explain.
+fn lock_and_read(options: Options) -> (io.Folder, io.Lock, Forecast) {
   piped = if options.forecast.path() is none { io.read_stdin() } else { [] }
-  (signs, _lock) = lock_signs(options.signs.path())
+  (signs, lock) = lock_signs(options.signs.path())
   contents = if options.forecast.path() is some(path) {
     file_details.open_regular_file(path).read_all()
   } else {
     piped
   }
 
-  forecast = forecast_file.parse(contents.utf8_lossy())
-  {
-    publisher.update(signs, forecast, Clock.now(), edit progress)
-
-    // The lock doesn't stop anyone from moving the folder.
-    if not has_name(signs, options.signs.path()) { fail signs.error("", :changed) }
-  } catch e {
-    return e
-  }
-
-  none
+  (signs, lock, forecast_file.parse(contents.utf8_lossy()))
 }
 
 // Locks the folder that has this name once the wait is over, which may not be the first to have it.

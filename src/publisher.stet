@@ -16,17 +16,18 @@ pub type WriteOutcome = written | unchanged | failed(cause: io.Error, showing: S
 pub data Write { slot: Slot, outcome: WriteOutcome }
 pub data Rezoning { from: Zone, to: Zone }
 
-// What an update has done. It's printed at the end, so that a full or blocked output delays
-// nothing.
+// What an update has done, which is reported even if it fails. It's printed at the end, so that a
+// full or blocked output delays nothing.
 pub data Progress {
   withdrawals: List<Withdrawal> = [],
   undated: List<Undated> = [],
-  out_of_turn: OutOfTurn? = none,
   unsaved: io.Error? = none,  // why the time of issue couldn't be remembered
   writes: List<Write> = [],
-  rezonings: List<Rezoning> = [],
-  unused_surges: List<Surge> = [],
 }
+
+// How an update that succeeds ends. Only one that's in turn is acknowledged, and has remarks.
+pub type Conclusion = in_turn(Remarks) | out_of_turn(OutOfTurn)
+pub data Remarks { rezonings: List<Rezoning>, unused_surges: List<Surge> }
 
 pub fn Progress.failed_writes(self) -> Int {
   @undated.size
@@ -34,14 +35,14 @@ pub fn Progress.failed_writes(self) -> Int {
     + if @unsaved is none { 0 } else { 1 }
 }
 
-// Changes of zone and unused surges are only reported with an acknowledgement.
-pub fn Progress.without_remarks(self) -> Progress {
-  Progress { ..self, rezonings: [], unused_surges: [] }
-}
-
 // Succeeds only if no unsafe table is up, though some tables may not have been written. The caller
 // holds the folder's lock.
-pub fn update(signs: io.Folder, forecast: Forecast, now: Moment, edit progress: Progress) {
+pub fn update(
+  signs: io.Folder,
+  forecast: Forecast,
+  now: Moment,
+  edit progress: Progress,
+) -> Conclusion {
   proved require progress == Progress {}
 
   // These four steps are all that change the folder. Each has claims on what it may change.
@@ -80,14 +81,15 @@ pub fn update(signs: io.Folder, forecast: Forecast, now: Moment, edit progress: 
     has_turn(forecast, now) and (forecast.issued is none or memory.remember called)
   }
 
-  claim if succeeds and forecast.issued is not none and progress.out_of_turn is none {
+  claim if succeeds and forecast.issued is not none and result is :in_turn(_) {
     memory.remember called
   }
 
   claim (progress.unsaved is not none) == (memory.remember failed _)
   claim if succeeds {
     any memory.recall(_) returned remembered {
-      progress.out_of_turn == turn.objection(forecast.issued, remembered, now)
+      turn.objection(forecast.issued, remembered, now)
+        == if result is :out_of_turn(reason) { some(reason) } else { none }
     }
   }
 
@@ -115,14 +117,12 @@ pub fn update(signs: io.Folder, forecast: Forecast, now: Moment, edit progress: 
 
   claim every write in progress.writes { is_true_record(write, forecast) }
 
-  // Changes of zone and unused surges are reported with an acknowledgement, and only then.
-  claim if succeeds and progress.out_of_turn is none {
-    progress.unused_surges == forecast.water.unused_surges()
+  // The remarks have every change of zone, and every unused surge.
+  claim if succeeds and result is :in_turn(remarks) {
+    remarks.unused_surges == forecast.water.unused_surges()
       and any withdraw_unsafe(_, _, _) returned sweep {
-        progress.rezonings == rezonings(sweep.foreign, forecast)
+        remarks.rezonings == rezonings(sweep.foreign, forecast)
       }
-  } else {
-    progress.unused_surges.is_empty() and progress.rezonings.is_empty()
   }
 
   today = forecast.zone.date_at(now)
@@ -135,8 +135,10 @@ pub fn update(signs: io.Folder, forecast: Forecast, now: Moment, edit progress: 
   if sweep.failure is some(e) { fail e }
 
   remembered = memory.recall(signs)
-  progress.out_of_turn = turn.objection(forecast.issued, remembered, now)
-  if progress.out_of_turn is not none { return }
+  if turn.objection(forecast.issued, remembered, now) is some(reason) {
+    return :out_of_turn(reason)
+  }
+
   if forecast.issued is some(issued) {
     memory.remember(signs, remembered, issued) catch e { progress.unsaved = e }
   }
@@ -161,8 +163,10 @@ pub fn update(signs: io.Folder, forecast: Forecast, now: Moment, edit progress: 
   }
 
   if doubt is some(e) { fail e }
-  progress.rezonings = rezonings(sweep.foreign, forecast)
-  progress.unused_surges = forecast.water.unused_surges()
+  :in_turn(Remarks {
+    rezonings: rezonings(sweep.foreign, forecast),
+    unused_surges: forecast.water.unused_surges(),
+  })
 }
 
 spec fn has_withdrawn(forecast: Forecast) -> Bool {

@@ -9,7 +9,7 @@ import ./helpers {
 with Fs, Disk, FileInfo, FileControl = FakeDisk.new()
 
 fn run_update(forecast: Forecast, edit progress: Progress, now: Moment = march(1).start_of_day()) {
-  update(io.Folder.open_or_create("signs"), forecast, now, edit progress)
+  _ = update(io.Folder.open_or_create("signs"), forecast, now, edit progress)
 }
 
 fn progress_of(forecast: Forecast, now: Moment = march(1).start_of_day()) -> Progress {

@@ -2,7 +2,7 @@
 import io
 import time
 import ./dating { Undated }
-import ./publisher { Progress, Rezoning, Write }
+import ./publisher { Progress, Remarks, Rezoning, Write }
 import ./tides { Surge }
 import ./timetable { Slot }
 import ./turn { OutOfTurn }
@@ -10,19 +10,23 @@ import ./withdrawal { Withdrawal }
 import ./zones { Second }
 
 pub fn lines(progress: Progress) -> Text {
-  // **Nothing goes untold.** Each withdrawal, failure, write, change of zone and unused surge has a
-  // line.
+  // **Nothing goes untold.** Each withdrawal, failure and write has a line.
   claim every withdrawal in progress.withdrawals { result.contains(withdrawal_line(withdrawal)) }
   claim every closure in progress.undated { result.contains(undated_line(closure)) }
   claim every write in progress.writes { result.contains(write_line(write)) }
   claim if progress.unsaved is some(cause) { result.contains(unsaved_line(cause)) }
-  claim every change in progress.rezonings { result.contains(rezoned_line(change)) }
-  claim every surge in progress.unused_surges { result.contains(unused_line(surge)) }
 
   var all = progress.withdrawals.map(withdrawal_line) + progress.undated.map(undated_line)
   if progress.unsaved is some(cause) { all.push(unsaved_line(cause)) }
-  all += progress.writes.map(write_line) + progress.rezonings.map(rezoned_line)
-  (all + progress.unused_surges.map(unused_line)).join("")
+  (all + progress.writes.map(write_line)).join("")
+}
+
+pub fn remark_lines(remarks: Remarks) -> Text {
+  // Each change of zone and each unused surge has a line.
+  claim every change in remarks.rezonings { result.contains(rezoned_line(change)) }
+  claim every surge in remarks.unused_surges { result.contains(unused_line(surge)) }
+
+  (remarks.rezonings.map(rezoned_line) + remarks.unused_surges.map(unused_line)).join("")
 }
 
 pub fn acknowledgement(failed_writes: Int) -> Text {
