@@ -3,7 +3,8 @@ part forecast_meaning
 
 import time
 import zone
-import ./tides { Crossing, Forecast, IssueTime, Metres, Minute, Reading, Surge, Traveller, Water }
+import ./tides { Crossing, Forecast, Metres, Reading, Surge, Traveller, Water }
+import ./units { IssueTime, Minute }
 import ./zones { Zone }
 
 pub table Problem | message: Str {
@@ -134,7 +135,7 @@ fn parse_crossing(words: [Str]) -> Crossing {
   minutes = digits.to_int() else fail Problem.bad_minutes
   if minutes < 1 { fail Problem.bad_minutes }
   limit = parse_metres(height)
-  if limit >= 20.0 { fail Problem.high_limit }
+  if limit >= tides.lowest_wrong_limit { fail Problem.high_limit }
   Crossing { minutes, limit }
 }
 

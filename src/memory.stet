@@ -4,7 +4,7 @@
 // That file has a folder to itself, since a new name among the tables could need another block.
 import file_details
 import io
-import ./tides { IssueTime }
+import ./units { IssueTime }
 
 const folder_name = ".issued"
 

@@ -5,6 +5,7 @@ import unix { FileControl }
 import ./helpers {
   forecast_for, hidden_notice, march, modified, shown, table_until, vehicles, walkers, zone_named,
 }
+import ./units { IssueTime }
 
 with Fs, Disk, FileInfo, FileControl = FakeDisk.new()
 
@@ -129,7 +130,7 @@ test "a failed write whose file can't be checked fails the update, after the lat
   expect progress.writes.map(write => write.outcome) is [:failed(_, some(:unsafe)), :written]
 }
 
-fn update_issued_at(issued: tides.IssueTime, surge: Str) {
+fn update_issued_at(issued: IssueTime, surge: Str) {
   _ = progress_of(Forecast { ..forecast_for([(1, surge)]), issued })
 }
 

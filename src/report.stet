@@ -6,8 +6,8 @@ import ./publisher { Progress, Remarks, Rezoning, Write }
 import ./tides { Surge }
 import ./timetable { Slot }
 import ./turn { OutOfTurn }
+import ./units { Second }
 import ./withdrawal { Withdrawal }
-import ./zones { Second }
 
 pub fn lines(progress: Progress) -> Text {
   // **Nothing goes untold.** Each withdrawal, failure and write has a line.

@@ -1,22 +1,21 @@
 // The warden's forecast, and what it says about the water on the causeway.
 import time
+import ./units { IssueTime, Minute }
 import ./zones { Span, Zone }
-
-pub const minutes_per_day = 24 * 60
 
 // A whole tide could pass unseen in a long gap between readings, so such a gap counts as flooded.
 const max_gap_minutes = 60
 
-// Minutes since the start of 1970 in UTC. The range is that of a date: the years 0 to 9999.
-pub type Minute = Int where -719_528 * minutes_per_day <= it < 2_932_897 * minutes_per_day
-
-// Seconds since the start of 1970 in UTC, in the same years.
-pub type IssueTime = Int where -719_528 * 86_400 <= it < 2_932_897 * 86_400
 pub type Metres = Decimal(3)
 pub type Traveller = walkers | vehicles
 
-// A height or a correction this low is a mark for a missing reading, such as -99.
-fn is_missing(height: Metres) -> Bool { height <= -20.0 }
+// A height or a correction this low, or lower, is a mark for a missing reading, such as -99.
+const highest_missing_mark: Metres = -20.0
+
+// A limit this high, or higher, is taken for a mistake, such as one given in centimetres.
+pub const lowest_wrong_limit: Metres = 20.0
+
+fn is_missing(height: Metres) -> Bool { height <= highest_missing_mark }
 
 // How long a crossing takes, and the height that the water has to stay below.
 pub data Crossing { minutes: Int, limit: Metres } where minutes > 0

@@ -1,6 +1,7 @@
 // The files that the signs read: their names, their text, and whether one is safe to show.
 import time
-import ./tides { Forecast, Traveller, minutes_per_day }
+import ./tides { Forecast, Traveller }
+import ./units { minutes_per_day }
 import ./windows { MinuteOfDay, Window }
 import ./zones { Zone }
 

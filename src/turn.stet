@@ -1,5 +1,5 @@
 // Decides whether it's a forecast's turn to be published, by its time of issue.
-import ./tides { IssueTime }
+import ./units { IssueTime }
 
 // The warden's clock may be a little ahead of this one.
 const clock_allowance = 5m

@@ -2,8 +2,9 @@
 part windows_by_span
 
 import time
-import ./tides { Crossing, Water, minutes_per_day }
-import ./zones { Second, Span, Zone }
+import ./tides { Crossing, Water }
+import ./units { Second, minutes_per_day }
+import ./zones { Span, Zone }
 
 pub type MinuteOfDay = Int where 0 <= it < minutes_per_day
 

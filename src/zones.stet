@@ -3,14 +3,10 @@
 import time
 import tzdata
 import zone { OffsetSeconds }
-
-const seconds_per_day = 24 * 60 * 60
+import ./units { Second, seconds_per_day }
 
 // No `OffsetSeconds` is as large as this.
 const offset_bound = 8 * seconds_per_day
-
-// The range is that of a Moment.
-pub type Second = Int where -576_460_752_303 <= it <= 576_460_752_303
 
 // The rules are built into the program, so judging a table needs no file but the table itself.
 pub type Zone { pub readonly name: Text }
