@@ -127,14 +127,17 @@ pub spec fn wording(slot: Slot, table: Table) -> [u8] {
     "Do not set out at any other time.\n"
   }
 
-  title.bytes + table.offered.flat_map(window => advice(window)) + warning.bytes + outlook(table)
+  title.bytes
+    + table.offered.flat_map(window => advice(window))
+    + warning.bytes
+    + tomorrow_line(table)
 }
 
 spec fn advice(window: Window) -> [u8] {
   "Set out ".bytes + dial(window.first) + " to ".bytes + dial(window.last) + "\n".bytes
 }
 
-spec fn outlook(table: Table) -> [u8] {
+spec fn tomorrow_line(table: Table) -> [u8] {
   window = table.tomorrow else return []
   "Tomorrow's first window is ".bytes
     + dial(window.first)
@@ -185,7 +188,7 @@ pub fn Slot.read_table(self, contents: [u8]) -> Table? {
   lines = (try contents.utf8()).lines()
   zone = try read_zone(try lines.first())
   offered = lines.filter_map(line => read_advice(line))
-  shown = Table { zone, offered, tomorrow: read_outlook(try lines.last()) }
+  shown = Table { zone, offered, tomorrow: read_tomorrow_line(try lines.last()) }
   if contents == @table_text(shown).bytes { shown } else { none }
 }
 
@@ -196,7 +199,7 @@ fn read_zone(title: Str) -> Zone? {
 
 fn read_advice(line: Str) -> Window? { read_window(try line.strip_prefix("Set out ")) }
 
-fn read_outlook(line: Str) -> Window? {
+fn read_tomorrow_line(line: Str) -> Window? {
   read_window(try (try line.strip_prefix("Tomorrow's first window is ")).strip_suffix("."))
 }
 

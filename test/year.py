@@ -38,7 +38,7 @@ def publish(surge):
 
 
 def offered(who):
-    minutes, promised = set(), []
+    minutes, tomorrow = set(), []
     for day in range(365):
         with open(f"signs/{START + timedelta(days=day):%Y-%m-%d}-{who}.txt") as table:
             text = table.read()
@@ -48,9 +48,9 @@ def offered(who):
             minutes.update(range(first, last + 1))
 
         # Yesterday's table ended with this one's first window.
-        assert day == 0 or promised == windows[:1], (who, day)
-        promised = re.findall(r"Tomorrow's first window is (\d\d):(\d\d) to (\d\d):(\d\d)", text)
-    assert not promised
+        assert day == 0 or tomorrow == windows[:1], (who, day)
+        tomorrow = re.findall(r"Tomorrow's first window is (\d\d):(\d\d) to (\d\d):(\d\d)", text)
+    assert not tomorrow
     return minutes
 
 
