@@ -59,6 +59,9 @@ pub fn update(
   claim before save(_, _, _, _) { has_withdrawn(forecast) }
   claim if succeeds { has_withdrawn(forecast) }
 
+  // Each table that it took down goes into the report, even if the update fails.
+  claim any withdraw_unsafe(_, _, _) returned sweep { progress.withdrawals == sweep.withdrawals }
+
   // **Dating never delays a withdrawal,** and follows every one, even one that has failed.
   claim withdraw_unsafe.calls.size == 1
   claim before date_closures(_, closures, _) {
