@@ -5,110 +5,106 @@ There are none.
 
 ## Rules that must always hold
 1. Whenever the local clock shows a date and time that a new table offers, I can set out and be
-   across before the water reaches my limit, on the nights when the clocks change too.
-2. An update is acknowledged only when no file offers a departure that the new forecast doesn't
-   allow, and a power cut afterward can't bring one back.
+   across before the water reaches my limit, on the nights when the clocks change too. No such
+   crossing relies on a missing reading.
+2. An update is acknowledged only when no file in the folder that my signs read offers a departure
+   that the new forecast doesn't allow, and a power cut afterward can't bring one back.
 3. Every unsafe table is down before anything is written, and taking it down needs no free space.
-   Setting a closure's time isn't writing.
-4. No table goes up until its closure notice is ready on the disk.
-5. An old table that is still safe stays up if its replacement can't be written.
-6. A sign never reads half a file.
-7. Tables are written nearest day first, and I'm told of each one that couldn't be.
-8. Once a time of issue is remembered, no forecast issued earlier puts up a table, in whatever order
+   That includes a table that a change of zone makes unsafe by either clock. Setting a closure's time
+   isn't writing.
+4. No well-formed time of issue, and nothing that the folder remembers, keeps an unsafe table up.
+   Dating a closure never delays or prevents a withdrawal.
+5. No table goes up until its closure notice is ready on the disk.
+6. An old table that is still safe stays up if its replacement can't be written.
+7. A sign never reads half a file.
+8. Tables are written nearest day first, and I'm told of each one that couldn't be.
+9. Once a time of issue is remembered, no forecast issued earlier puts up a table, in whatever order
    the runs go, and even if the disk was full for the newer one.
-9. No well-formed time of issue, and nothing that the folder remembers, keeps an unsafe table up.
-10. A change of zone never leaves up a table that's unsafe by either clock, and taking it down needs
-    no free space.
-11. A new table's line about tomorrow matches the first window of the next day's new table, and is
+10. A new table's line about tomorrow matches the first window of the next day's new table, and is
     missing only if there's no such window. It has no effect on the day's own windows.
-12. An acknowledgement is about the folder that my signs read.
-13. No crossing that's offered relies on a missing reading.
-14. Dating a closure never delays or prevents a withdrawal.
 
 ## Other rules
-- A forecast replaces the last one. A table that offers a departure which the new forecast doesn't
-  cover is withdrawn, even if that time has passed.
-- Days and times in the tables are those of the forecast's zone, which each title names. With no
-  `zone` line that's `UTC`, whatever the last forecast had. Times in the report are always UTC.
-- A second `zone` line is wrong, and so is a name that isn't IANA's, spelt exactly. Unless the zone
-  is `UTC`, a tide height outside the UTC years 1980 to 9998 has the forecast refused, at its `end`.
-- Two names for the same clock are two zones. Going from `GB` to `Europe/London` rewrites the tables
-  and is reported as `rezoned`, and `Etc/UTC` is held to the years 1980 to 9998.
-- A crossing's duration, and the hour allowed between tide heights, are real minutes.
-- A time that the clocks skip is never offered. One that happens twice on a date is offered only if
-  it's safe both times. Every other safe minute is offered, in windows that are in clock order, never
-  overlap, and are as long as they can be.
-- A table in another zone is safe only if each of its times would be offered for that date both in
-  its title's zone and in the forecast's. A forecast that's out of turn goes by that too.
-- An acknowledged report has a `rezoned` line for each other zone that a table of the forecast's days
-  had when the update began. They're in byte order, after the tables and before any `unused` line.
-- A file whose title has an unknown zone isn't a table, and is unsafe. It gives no `rezoned` line,
-  and nor does a table that's damaged, or can't be read in three tries.
-- Between two tide heights, the higher one counts. If they're over an hour apart, the water is
-  unknown, and unsafe.
-- A missing tide height still has to be in order and in the allowed years, gives its day tables, and
-  counts in deciding whether a surge is `unused`. The report doesn't mention it.
-- Water that's exactly at the limit is unsafe. A window includes the whole of its last minute.
-- A crossing may end on the next day, if the forecast reaches that far.
-- Each local day that has a tide height gets both tables, even if they only say not to cross.
-- A table ends with the first window of the same traveller's table for the next date in the calendar,
-  whole, even if it says not to cross. There's no line if that date has no window, or no tide height.
-  It doesn't depend on whether that date's table could be written.
-- That line offers its times on the next date. So a table is unsafe if the forecast doesn't allow
-  them all, by both clocks, or no longer reaches them.
-- Today's sign closes even if only that line is unsafe. The table is `withdrew` and then `published`,
-  but on a full disk, or out of turn, it stays closed, since taking out one line needs a write.
-- A table isn't unsafe for lacking the line, or because its safe window is no longer the first or
-  whole. It's rewritten if its own day is in the forecast, and is otherwise left as it is.
-- If a write fails, an older table that says `Do not cross.` is `closed`, with or without the line.
-  One that's exactly right, and whose notice or sync has failed, is `kept`.
-- The local date sets the order of the tables: today, the days ahead, and then past days, latest first.
-- A forecast with any wrong line, or with no `end`, is refused whole. A comment is wrong if it may
-  hide another line: if it has a zero byte, or a line break with no line feed, such as a lone carriage
+These are the rules that neither SPEC.md nor README.md gives.
+
+### The forecast
+- A forecast with any wrong line is refused whole, as is a named one that isn't a regular file. A
+  comment is wrong if it has a zero byte, or a line break with no line feed, such as a lone carriage
   return or U+2028. White space at its end is fine.
-- A forecast that's refused changes nothing, so the old tables stay up even if it was a storm's.
-- A sign shows closed if its file is missing or unreadable. An unsafe table is removed only as the
-  last resort, when its closure notice is lost or can't be renamed.
-- A file with a table's name is unsafe if it can't be read in three tries, was edited out of the
-  table's exact form, is over 64 KiB, or is a link or a pipe. Files with other names are left alone.
-- If an unsafe table can't be taken down, the others still are, and are dated, but nothing is written.
-- A time of issue with a fraction of a second other than zero, or outside the years 0 to 9999 in UTC,
-  is a wrong line. The report shows its seconds unless they're `:00`.
-- If the remembered time can't be read, unsafe tables still come down and are dated, but nothing is
-  published, and the exit code is 3.
-- A storm's forecast that wasn't remembered holds back no other. If it was out of turn, or a table
-  was stuck, or its time was `unsaved`, a calm forecast that's in turn can put back what it withdrew.
-- With exit code 3 there's no `not published` line. Unused surges are only reported with an
-  acknowledgement. After the withdrawals come any `undated` lines, then `unsaved`, then the tables.
-- A folder's first time of issue needs room for the hidden folder `.issued`. That gets the mode of the
-  signs' folder, and its group and owner if it may. If something other than a folder has that name,
-  it's left alone, nothing is remembered, and each time of issue is `unsaved`.
-- If the folder can't be listed or synced at the first try, the update fails, and nothing is written.
-- One failed write doesn't stop the later ones. If its file then can't be confirmed as safe, the
-  update isn't acknowledged.
+- Heights are to the millimetre. Tides and surges are at whole minutes. A time of issue is at a whole
+  second, in the UTC years 0 to 9999.
+- There's at most one `zone` line, with IANA's name spelt exactly. Two names for one clock, such as
+  `GB` and `Europe/London`, are two zones. Unless the name is `UTC`, a tide height outside the UTC years
+  1980 to 9998 has the forecast refused, at its `end`. `TZ` is ignored.
+- The water is unknown, and so unsafe, between heights that are over an hour apart, from the height
+  before a missing one to the height after it, and throughout a surge whose correction is missing.
+- A missing height otherwise counts as a height: it has to be in order and in the allowed years, gives
+  its day tables, and can keep a surge from being `unused`. The report doesn't mention it.
+
+### The tables
+- Each local day that has a tide height gets both tables, even if they only say not to cross. Today's
+  are written first, then those of the days ahead, and then those of past days, latest first.
+- Water that's exactly at the limit is unsafe. A crossing is timed in real minutes, as is the hour
+  between heights, and may end on the next day.
+- A time that the clocks skip is never offered, and one that happens twice is offered only if it's safe
+  both times. Windows are in clock order, are as long as they can be, and include the whole of their
+  last minute.
+- The line about tomorrow gives the same traveller's whole window on the next date, even if that
+  carries on from today's, today's says not to cross, or that date's table couldn't be written.
 - A table that's already right isn't written again, but its notice is if that's lost or damaged.
-- A notice has its table's permissions, as they were at the last update. So if a table has been
-  opened up to a sign since then, a withdrawal undoes that.
-- Each update gives the notices of its days their tables' mode, group and ACL, and owner if it may.
-  Another user's notice is written afresh if it needs changing. If the group or the ACL of either file
-  matters and can't be kept, that table's write fails.
-- A day's first table has the permissions that the umask gives. So does one that follows a table that
-  was removed, as another user's of mode 600 is, since neither it nor its notice can be read.
+
+### Withdrawing
+- A forecast replaces the last one. A table is unsafe if it offers a time that the forecast doesn't
+  cover, even in the past or in its line about tomorrow. So a forecast with no tide heights closes
+  every sign that offers a time.
+- A table that's withdrawn for that line alone stays closed on a full disk, or out of turn. One that
+  lacks the line, or gives a safe window that's no longer the first or whole, isn't unsafe. It's only
+  rewritten if its own day is in the forecast.
+- A file with a table's name is unsafe if it can't be read in three tries, names an unknown zone, is
+  over 64 KiB, or is a link or a pipe. Files with other names are left alone.
 - A link, a pipe or an empty folder in a notice's place is replaced. A folder with anything in it is
   never removed: in a notice's place it fails that table's write, and in a table's it's stuck.
-- Every update dates each closure that needs it, on any day. One that's dated is left alone, until
-  something such as a `chmod` or a copy of the folder makes it look undated. Its time may be a
-  millisecond ahead of the clock.
+- Notices for old days are never cleared away. They may be deleted by hand.
+
+### Dating closures
+- Every update dates each closure that needs it, on any day, even if it's out of turn or fails. One
+  that's dated is left alone, until something such as a `chmod` or a copy of the folder makes it look
+  undated. Its time may be a millisecond ahead of the clock.
 - Another user's closure is dated by replacing it with a copy, even by a forecast that's out of turn.
-  The owner has settled that. The copy needs room, and isn't made beside a stuck table (rule 3), so
-  the closure is then `undated`.
+  The owner has settled that. It's `undated` if there's no room, if its group or ACL can't be kept, or
+  if the withdrawal failed (rule 3).
 - After a kill or a failure to date it, a closure is dated by the clock, and by the time that its table
   had at its last update. So it may stay older than a table whose time was moved ahead since then, or
   whose notice couldn't be given that time. The owner has settled that too.
-- An `undated` closure is still replaced by its new table, and still counts as a failed write. It
-  doesn't change exit code 3 or 5. A closure is also `undated` if its table's time couldn't be read.
+- A closure is also `undated` if its table's time couldn't be read. An `undated` closure is still
+  replaced by its new table.
 - A file that's written is never older than the one that it replaces, even if that's ahead of the clock.
-- Closure notices for old days are never cleared away. They may be deleted by hand.
-- The signs' folder is never created. A forecast that's named has to be a regular file.
-- If the folder loses its name during an update, the exit code is 3, in turn or not. The report is of
-  what was done in that folder, and the one that has taken the name isn't touched.
+
+### The folder and its permissions
+- The signs' folder is never created. A run that has waited updates whichever folder then has the name,
+  under that folder's own lock, and exits with 2 if there's none.
+- Whoever may change the folder can replace its tables, even if they're read-only or another user's.
+- A new table keeps the old one's mode, group and ACL, and its owner if the run is root's. Each update
+  gives those to the notices of its days too, and writes another user's notice afresh to do so. A
+  withdrawal undoes any change to the table's permissions since then.
+- A group only has to be kept if the file has an ACL, or gives its group other rights than everyone else.
+- A day's first table has the permissions that the umask gives. So does one that follows a table that
+  was removed, as another user's of mode 600 is, since neither it nor its notice can be read.
+- A folder's first time of issue needs room for the hidden folder `.issued`. That gets the mode of the
+  signs' folder, and its group and owner if it may. If something other than a folder has that name,
+  it's left alone, and each time of issue is `unsaved`.
+
+### The report and the exit code
+- The lines come in this order: withdrawals, `undated`, `unsaved`, tables, `rezoned`, `unused`, and
+  then the acknowledgement or `not published`. `rezoned` and `unused` only come with an acknowledgement.
+- There's one `rezoned` line for each other zone, in byte order. A file that's damaged or unreadable,
+  or names an unknown zone, gives none.
+- A surge is `unused` if it ends at or before the first tide height, or begins at or after the last.
+- After a failed write, an older table is `kept` only if it offers a time on its own day. One that's
+  exactly right is `kept` even if it says `Do not cross.`
+- The report's times are in UTC, and show their seconds unless those are `:00`.
+- If a table is stuck, the folder can't be listed or synced at the first try, or the remembered time
+  can't be read, the exit code is 3 and nothing is published. What can come down still does.
+- The exit code is also 3 if the folder loses its name during the update. The report is then of what
+  was done in that folder, and the one that has taken the name isn't touched.
+- Exit code 3 outranks 4, 4 outranks 5, and 5 outranks 1. With 3 there's no `not published` line. A
+  wrong command line exits with 2, and `--help` with 0.
